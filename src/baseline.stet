@@ -1,0 +1,66 @@
+// The line along which a piece of scenery meets the ground, and the test of who is behind it.
+
+import ./geometry { Coordinate, Point }
+
+// The points run from left to right, so the line has one height in each column.
+pub type Baseline { points: List<Point> }
+  where points.size > 0 and every i in 0..points.size {
+    every j in 0..i { points[j].x < points[i].x }
+  }
+
+// Why some points aren't a baseline. `doubles_back` has the first point that turns around, or is
+// straight above or below the one before it.
+pub type Flaw = missing | doubles_back(Point)
+
+// Takes the points in either direction. A point may be repeated, as a double click would do.
+pub fn Baseline.new(drawn: [Point]) -> Baseline fails Flaw {
+  var points = copy drawn
+  points.dedup()
+  if points.is_empty() { fail :missing }
+
+  is_rightward = points.size == 1 or points[0].x < points[1].x
+  for i in 1..points.size {
+    step = points[i].x - points[i - 1].x
+    if step == 0 or (step > 0) != is_rightward { fail :doubles_back(points[i]) }
+  }
+
+  if not is_rightward { points.reverse() }
+  Baseline { points }
+}
+
+// Whether someone who stands at `feet` is behind the line. On the line counts as in front.
+pub fn Baseline.is_in_front_of(self, feet: Point) -> Bool {
+  spec first = @points[0]
+  spec last = @points[@points.size - 1]
+
+  claim every i in 1..@points.size {
+    if @points[i - 1].x <= feet.x <= @points[i].x {
+      result == is_above(feet, @points[i - 1], @points[i])
+    }
+  }
+
+  // Beyond its ends, the line carries on level.
+  claim if feet.x <= first.x { result == (feet.y < first.y) }
+  claim if feet.x >= last.x { result == (feet.y < last.y) }
+
+  // Whatever its shape, it never hides someone who is nearer than all of it, and never lets someone
+  // who is beyond all of it be drawn on top.
+  claim if @points.all(point => point.y <= feet.y) { not result }
+  claim if @points.all(point => point.y > feet.y) { result }
+
+  feet.y < @front_row(feet.x)
+}
+
+// Returns the first row of column x that isn't behind the line.
+pub fn Baseline.front_row(self, x: Coordinate) -> Int {
+  next = @points.partition_point(point => point.x <= x)
+  if next == 0 { return @points[0].y }
+  left = @points[next - 1]
+  right = @points.get(next) else return left.y
+  left.y + ((right.y - left.y) * (x - left.x)).ceil_div(right.x - left.x)
+}
+
+// Whether a point is strictly higher in the picture than the line through `left` and `right`.
+spec fn is_above(point: Point, left: Point, right: Point) -> Bool {
+  (point.y - left.y) * (right.x - left.x) < (right.y - left.y) * (point.x - left.x)
+}

@@ -1,0 +1,16 @@
+// Positions in a picture. x grows to the right, and y grows downward, toward the viewer.
+
+// All geometry is exact, and this keeps the product of two distances within an Int.
+pub const max_coordinate = 100_000_000
+
+pub type Coordinate = Int where -max_coordinate <= it <= max_coordinate
+
+pub data Point { x: Coordinate, y: Coordinate }
+
+// Returns none if either number is out of range, as one from a mod's file may be.
+pub fn Point.of(x: Int, y: Int) -> Point? {
+  Point { x: try Coordinate.of(x), y: try Coordinate.of(y) }
+}
+
+expect Point.of(-max_coordinate, 7) == Point { x: -max_coordinate, y: 7 }
+expect Point.of(0, max_coordinate + 1) is none
