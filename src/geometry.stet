@@ -14,3 +14,21 @@ pub fn Point.of(x: Int, y: Int) -> Point? {
 
 expect Point.of(-max_coordinate, 7) == Point { x: -max_coordinate, y: 7 }
 expect Point.of(0, max_coordinate + 1) is none
+
+// The pixels from `left` up to but not including `right`, and likewise from `top` to `bottom`.
+pub data Rect { left: Int, top: Int, right: Int, bottom: Int }
+
+pub const nowhere = Rect { left: 0, top: 0, right: 0, bottom: 0 }
+
+pub fn Rect.is_empty(self) -> Bool { @left >= @right or @top >= @bottom }
+
+pub fn Rect.intersection(self, other: Rect) -> Rect {
+  Rect {
+    left: max(@left, other.left),
+    top: max(@top, other.top),
+    right: min(@right, other.right),
+    bottom: min(@bottom, other.bottom),
+  }
+}
+
+pub fn Rect.overlaps(self, other: Rect) -> Bool { not @intersection(other).is_empty() }

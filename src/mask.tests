@@ -1,0 +1,46 @@
+import random
+import ./helpers { pixels_of }
+
+// Some of the spans touch. `density` is the chance in 8 of keeping each one.
+fn any_spans(edit rng: random.Rng, longest: Int, density: Int) -> List<Span> {
+  var spans = List<Span>()
+  for y in 0..4 {
+    var left = 0
+    while left < 80 {
+      right = left + 1 + rng.below(longest)
+      if rng.below(8) < density {
+        spans.push(Span { y: i32(y), left: i32(left), right: i32(right) })
+      }
+
+      left = right
+    }
+  }
+
+  spans
+}
+
+test "split deals out each pixel once, to the right list and in order" (seed: Int) {
+  var rng = random.new(seed), rest = List<Span>(), covered = List<Span>()
+  spans = any_spans(edit rng, 1 + rng.below(20), rng.below(9))
+  cover = any_spans(edit rng, 1 + rng.below(3).pow(4), rng.below(9))
+  split(spans, cover, edit rest, edit covered)
+
+  under = Set.of(pixels_of(cover))
+  expect pixels_of(rest) == pixels_of(spans).filter(pixel => not under.has(pixel))
+  expect pixels_of(covered) == pixels_of(spans).filter(pixel => under.has(pixel))
+}
+
+test "split finds one picket anywhere in a long fence" {
+  fence = List.filled_by(100, i => Span { y: 0, left: i32(2 * i), right: i32(2 * i + 1) })
+  for x in 0..210 {
+    var rest = List<Span>(), covered = List<Span>()
+    split([Span { y: 0, left: i32(x), right: i32(x + 1) }], fence, edit rest, edit covered)
+    expect (rest.size, covered.size) == if x < 200 and x % 2 == 0 { (0, 1) } else { (1, 0) }
+  }
+}
+
+test "a mask's bounds fit it tightly" {
+  mask = Mask([Span { y: 2, left: 5, right: 9 }, Span { y: 4, left: 3, right: 6 }])
+  expect mask.bounds == Rect { left: 3, top: 2, right: 9, bottom: 5 }
+  expect Mask([]).bounds.is_empty()
+}
