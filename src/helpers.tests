@@ -1,5 +1,6 @@
 import ./geometry { Point }
 import ./mask { Span }
+import ./picture { Color, Picture }
 
 pub fn at(x: Int, y: Int) -> Point { Point { x, y } }
 
@@ -13,4 +14,28 @@ pub fn box(left: Int, top: Int, right: Int, bottom: Int) -> List<Point> {
 pub fn pixels_of(spans: [Span]) -> List<(Int, Int)> {
   expect spans.all(span => span.left < span.right)
   spans.flat_map(span => List.filled_by(span.right - span.left, i => (Int(span.y), span.left + i)))
+}
+
+// A space is clear, and any other character is an opaque color of its own.
+pub fn picture_of(rows: [Str]) -> Picture {
+  pixels =
+    rows.flat_map(row => row.bytes.map(c => if c == ' ' { u32(0) } else { 0xff00_0000 | u32(c) }))
+  Picture { width: rows[0].size, height: rows.size, pixels }
+}
+
+pub fn text_of(picture: Picture) -> List<Text> {
+  picture.pixels.chunks(picture.width)
+    .map(row => row.map(color => u8.wrap(color)).into_text_lossy())
+}
+
+pub fn plain_blend(over: Color, under: Color) -> Color {
+  alpha = Int(over >> 24)
+  var mixed = 0
+  for shift in [0, 8, 16, 24] {
+    top = if shift == 24 { 255 } else { Int(over >> shift) % 256 }
+    bottom = Int(under >> shift) % 256
+    mixed += ((top * alpha + bottom * (255 - alpha) + 127) / 255) << shift
+  }
+
+  u32(mixed)
 }

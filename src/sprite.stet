@@ -1,0 +1,72 @@
+// Pictures with clear parts, and the loops that copy their spans into a frame.
+
+import ./geometry { Point, Rect }
+import ./mask { Mask, Span }
+import ./picture { Color, Picture, blend }
+
+// One pose of a character. A copy shares the pixels, so it's cheap to give one to a whole crowd.
+pub type Sprite { art: Frozen<Art> }
+
+type Art { picture: Picture, feet: Point, shape: Mask, is_translucent: Bool }
+
+// `feet` is the pixel of the picture that the character stands on. It may lie outside the picture,
+// as it does for something that flies.
+pub fn Sprite.new(take picture: Picture, feet: Point) -> Sprite {
+  var spans = List<Span>()
+  for y in 0..picture.height {
+    row = picture.pixels.chunk(y, picture.width)
+    var x = 0
+    while row[x..].find_where(color => color >> 24 != 0) is some(gap) {
+      left = x + gap
+      x = left + (row[left..].find_where(color => color >> 24 == 0) else row.size - left)
+      spans.push(Span { y: i32(y), left: i32(left), right: i32(x) })
+    }
+  }
+
+  is_translucent = picture.pixels.any(color => 0 < color >> 24 < 255)
+  Sprite { art: Frozen.of(Art { picture, feet, shape: Mask(spans), is_translucent }) }
+}
+
+// Adds the spans that the sprite has inside `clip`, when it stands at `feet`.
+internal fn Sprite.add_spans(self, feet: Point, clip: Rect, edit out: List<Span>) {
+  (dx, dy) = @offset(feet)
+  for span in @art.shape.spans {
+    y = span.y + dy
+    left = max(span.left + dx, clip.left)
+    right = min(span.right + dx, clip.right)
+    if clip.top <= y < clip.bottom and left < right {
+      out.push(Span { y: i32(y), left: i32(left), right: i32(right) })
+    }
+  }
+}
+
+internal fn Sprite.bounds_at(self, feet: Point) -> Rect {
+  (dx, dy) = @offset(feet)
+  Rect { left, top, right, bottom } = @art.shape.bounds
+  Rect { left: left + dx, top: top + dy, right: right + dx, bottom: bottom + dy }
+}
+
+// Where the top left corner of the sprite's picture goes.
+fn Sprite.offset(self, feet: Point) -> (Int, Int) { (feet.x - @art.feet.x, feet.y - @art.feet.y) }
+
+// Draws what `spans` have inside `clip`. They have to be part of what `add_spans` gave for `feet`.
+internal simd fn Sprite.draw(self, feet: Point, spans: [Span], clip: Rect, edit frame: Picture) {
+  (dx, dy) = @offset(feet)
+  picture = @art.picture
+  for span in spans[spans.partition_point(span => span.y < clip.top)..] {
+    if span.y >= clip.bottom { break }
+    left = max(Int(span.left), clip.left)
+    size = min(Int(span.right), clip.right) - left
+    if size <= 0 { continue }
+
+    source = picture.pixels[(span.y - dy) * picture.width + left - dx..][..size]
+    edit target = frame.pixels[span.y * frame.width + left..][..size]
+    if @art.is_translucent { blend_row(source, edit target) } else { target.copy_from(source) }
+  }
+}
+
+inline fn blend_row(source: [Color], edit target: [Color]) {
+  require source.size == target.size
+
+  for i in 0..source.size { target[i] = blend(source[i], target[i]) }
+}
