@@ -26,9 +26,9 @@ pub fn Mask.new(take spans: List<Span>) -> Mask {
   Mask { spans, bounds }
 }
 
-// Deals out the pixels of `spans`: those that `cover` has too are added to `covered`, and the
-// others to `rest`.
-pub fn split(spans: [Span], cover: [Span], edit rest: List<Span>, edit covered: List<Span>) {
+// Sets `rest` to the pixels of `spans` that `cover` doesn't have.
+pub fn subtract(spans: [Span], cover: [Span], edit rest: List<Span>) {
+  rest.clear()
   var next = 0
   for span in spans {
     next = skip_to(span, cover, next)
@@ -36,12 +36,6 @@ pub fn split(spans: [Span], cover: [Span], edit rest: List<Span>, edit covered: 
     while next < cover.size and not span.precedes(cover[next]) {
       over = cover[next]
       if left < over.left { rest.push(Span { y: span.y, left, right: over.left }) }
-      covered.push(Span {
-        y: span.y,
-        left: max(left, over.left),
-        right: min(span.right, over.right),
-      })
-
       left = over.right
       if left >= span.right { break }  // What's left of `over` may cover the next span too.
       next += 1

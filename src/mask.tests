@@ -19,23 +19,22 @@ fn any_spans(edit rng: random.Rng, longest: Int, density: Int) -> List<Span> {
   spans
 }
 
-test "split deals out each pixel once, to the right list and in order" (seed: Int) {
-  var rng = random.new(seed), rest = List<Span>(), covered = List<Span>()
+test "subtracting leaves each uncovered pixel once, in order" (seed: Int) {
+  var rng = random.new(seed), rest = List<Span>()
   spans = any_spans(edit rng, 1 + rng.below(20), rng.below(9))
   cover = any_spans(edit rng, 1 + rng.below(3).pow(4), rng.below(9))
-  split(spans, cover, edit rest, edit covered)
+  subtract(spans, cover, edit rest)
 
   under = Set.of(pixels_of(cover))
   expect pixels_of(rest) == pixels_of(spans).filter(pixel => not under.has(pixel))
-  expect pixels_of(covered) == pixels_of(spans).filter(pixel => under.has(pixel))
 }
 
-test "split finds one picket anywhere in a long fence" {
+test "subtracting finds one picket anywhere in a long fence" {
   fence = List.filled_by(100, i => Span { y: 0, left: i32(2 * i), right: i32(2 * i + 1) })
   for x in 0..210 {
-    var rest = List<Span>(), covered = List<Span>()
-    split([Span { y: 0, left: i32(x), right: i32(x + 1) }], fence, edit rest, edit covered)
-    expect (rest.size, covered.size) == if x < 200 and x % 2 == 0 { (0, 1) } else { (1, 0) }
+    var rest = List<Span>()
+    subtract([Span { y: 0, left: i32(x), right: i32(x + 1) }], fence, edit rest)
+    expect rest.is_empty() == (x < 200 and x % 2 == 0)
   }
 }
 

@@ -5,14 +5,14 @@
 // polygons that share an edge have no gap between them and no overlap.
 
 import ./geometry { Point, Rect }
-import ./mask { Mask, Span, split }
+import ./mask { Mask, Span, subtract }
 
 // Returns the pixels within `clip` that are inside `corners`, and not inside any of the holes.
 pub fn fill(corners: [Point], holes: [List<Point>], clip: Rect) -> Mask {
   var spans = spans_inside(corners, clip)
   for hole in holes {
-    var rest = List<Span>(), removed = List<Span>()
-    split(spans, spans_inside(hole, clip), edit rest, edit removed)
+    var rest = List<Span>()
+    subtract(spans, spans_inside(hole, clip), edit rest)
     spans = rest
   }
 
