@@ -1,3 +1,32 @@
 // Draws characters into a painted isometric background, behind its pillars, arches and doors.
 
 pub module
+
+import ./src/contradiction
+import ./src/figure
+import ./src/geometry
+import ./src/location
+import ./src/picture
+import ./src/scene
+import ./src/sprite
+
+pub type Coordinate = geometry.Coordinate
+pub type Point = geometry.Point
+pub type Rect = geometry.Rect
+pub type Color = picture.Color
+pub type Extent = picture.Extent
+pub type Picture = picture.Picture
+
+// What a modder supplies.
+pub type Location = location.Location
+pub type Outline = location.Outline
+pub type Sprite = sprite.Sprite
+
+// What a game works with.
+pub type Scene = scene.Scene
+pub type Character = figure.Character
+pub type CharacterId = scene.CharacterId
+
+// What can go wrong.
+pub type Contradiction = contradiction.Contradiction
+pub type Contradictions = contradiction.Contradictions

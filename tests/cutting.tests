@@ -1,0 +1,63 @@
+import scenery { Character, Contradictions, Location, Outline, Scene, Sprite }
+import /src/helpers { at, box, picture_of, points, text_of }
+
+fn figure(letter: Str, x: Int, y: Int) -> Character {
+  row = letter.repeat(3)
+  Character { sprite: Sprite(picture_of([row, row, row]), at(1, 2)), feet: at(x, y) }
+}
+
+fn shown(painting: [Str], outlines: [Outline], cast: [Character]) -> List<Text> {
+  var scene = Scene(Location { painting: picture_of(painting), outlines: copy outlines })
+  for character in cast { _ = scene.add(character) }
+  scene.draw()
+  text_of(scene.picture)
+}
+
+fn by_pillar(cast: [Character]) -> List<Text> {
+  pillar = Outline { name: "pillar", corners: box(2, 0, 4, 4), baseline: points([(2, 3), (4, 3)]) }
+  shown(["..##..", "..##..", "..##..", "..##.."], [pillar], cast)
+}
+
+test "a pillar cuts someone who is behind it, and not someone on its baseline" {
+  expect by_pillar([figure("a", 2, 2)]) == [".a##..", ".a##..", ".a##..", "..##.."]
+  expect by_pillar([figure("a", 2, 3)]) == ["..##..", ".aaa..", ".aaa..", ".aaa.."]
+}
+
+test "an arm is cut though the feet are beyond the end of the baseline" {
+  expect by_pillar([figure("a", 1, 2)]) == ["aa##..", "aa##..", "aa##..", "..##.."]
+}
+
+test "the nearer character is on top, and in a tie the one that was added later" {
+  expect by_pillar([figure("a", 2, 4), figure("b", 3, 3)])[2] == ".aaab."
+  expect by_pillar([figure("a", 2, 3), figure("b", 3, 3)])[2] == ".abbb."
+}
+
+test "two characters in one row are on opposite sides of a slanting wall" {
+  wall = Outline { name: "wall", corners: box(0, 1, 8, 4), baseline: points([(0, 4), (8, 0)]) }
+  painting = ["........", "########", "########"]
+  expect shown(painting, [wall], [figure("a", 1, 2), figure("b", 6, 2)])
+    == ["aaa..bbb", "#####bbb", "#####bbb"]
+}
+
+test "someone behind an arch is seen through its opening" {
+  arch = Outline {
+    name: "arch",
+    corners: box(0, 0, 5, 3),
+    baseline: [at(2, 3)],
+    holes: [box(2, 1, 3, 3)],
+  }
+
+  expect shown(["#####", "##.##", "##.##"], [arch], [figure("a", 2, 2)])
+    == ["#####", "##a##", "##a##"]
+}
+
+test "every unusable baseline is reported by name" {
+  corners = box(0, 0, 1, 1)
+  outlines = [
+    Outline { name: "well", corners, baseline: [] },
+    Outline { name: "hedge", corners, baseline: points([(0, 5), (9, 7), (4, 9)]) },
+  ]
+
+  report = { shown(["."], outlines, []).join("") } catch e { e.text() }
+  expect report == "well has no baseline; the baseline of hedge doubles back at (4, 9)"
+}
