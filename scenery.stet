@@ -25,6 +25,7 @@ pub type Sprite = sprite.Sprite
 // What a game works with.
 pub type Scene = scene.Scene
 pub type Character = figure.Character
+pub type Side = figure.Side
 pub type CharacterId = scene.CharacterId
 
 // What can go wrong.

@@ -7,6 +7,7 @@ import ./location { Location }
 import ./mask { Span }
 import ./occluders { Occluders }
 import ./picture { Picture }
+import ./sprite { Fill }
 
 pub type Scene {
   // As of the last call of `draw`.
@@ -42,8 +43,15 @@ pub fn Scene.draw(edit self) {
   @figures.each((_, edit figure) => figure.cut(@occluders, clip, edit @spare))
 
   figures = @figures.values
-  for i in figures.sorted_indexes((a, b) => a.depth() < b.depth()) {
-    Character { sprite, feet } = figures[i].character
-    sprite.draw(feet, figures[i].visible, clip, edit @picture)
+  order = figures.sorted_indexes((a, b) => a.depth() < b.depth())
+
+  // Ghosts go first. Whoever is in view on the same pixel is in front of the scenery that hides the
+  // ghost, even if a slanting wall has put their feet higher in the picture.
+  for fill in [Fill.stipple, :solid] {
+    for i in order {
+      figure = figures[i]
+      spans = if fill is :stipple { figure.ghost[..] } else { figure.visible[..] }
+      figure.character.sprite.draw(figure.character.feet, spans, clip, fill, edit @picture)
+    }
   }
 }

@@ -2,7 +2,7 @@
 
 import ./geometry { Point, Rect }
 import ./mask { Mask, Span }
-import ./picture { Color, Picture, blend }
+import ./picture { Picture, blend }
 
 // One pose of a character. A copy shares the pixels, so it's cheap to give one to a whole crowd.
 pub type Sprite { art: Frozen<Art> }
@@ -49,8 +49,18 @@ internal fn Sprite.bounds_at(self, feet: Point) -> Rect {
 // Where the top left corner of the sprite's picture goes.
 fn Sprite.offset(self, feet: Point) -> (Int, Int) { (feet.x - @art.feet.x, feet.y - @art.feet.y) }
 
+// A stipple is every other pixel, like one color of a chessboard that's fixed to the frame.
+pub type Fill = solid | stipple
+
 // Draws what `spans` have inside `clip`. They have to be part of what `add_spans` gave for `feet`.
-internal simd fn Sprite.draw(self, feet: Point, spans: [Span], clip: Rect, edit frame: Picture) {
+internal simd fn Sprite.draw(
+  self,
+  feet: Point,
+  spans: [Span],
+  clip: Rect,
+  fill: Fill,
+  edit frame: Picture,
+) {
   (dx, dy) = @offset(feet)
   picture = @art.picture
   for span in spans[spans.partition_point(span => span.y < clip.top)..] {
@@ -61,12 +71,12 @@ internal simd fn Sprite.draw(self, feet: Point, spans: [Span], clip: Rect, edit 
 
     source = picture.pixels[(span.y - dy) * picture.width + left - dx..][..size]
     edit target = frame.pixels[span.y * frame.width + left..][..size]
-    if @art.is_translucent { blend_row(source, edit target) } else { target.copy_from(source) }
+    match fill {
+      :solid if @art.is_translucent => for i in 0..size { target[i] = blend(source[i], target[i]) }
+      :solid => target.copy_from(source)
+      :stipple => for i in (left + span.y) % 2..size by 2 {
+        target[i] = blend(source[i], target[i])
+      }
+    }
   }
-}
-
-inline fn blend_row(source: [Color], edit target: [Color]) {
-  require source.size == target.size
-
-  for i in 0..source.size { target[i] = blend(source[i], target[i]) }
 }

@@ -1,9 +1,9 @@
-import scenery { Character, Contradictions, Location, Outline, Scene, Sprite }
+import scenery { Character, Contradictions, Location, Outline, Scene, Side, Sprite }
 import /src/helpers { at, box, picture_of, points, text_of }
 
-fn figure(letter: Str, x: Int, y: Int) -> Character {
+fn figure(letter: Str, x: Int, y: Int, side: Side = :enemy) -> Character {
   row = letter.repeat(3)
-  Character { sprite: Sprite(picture_of([row, row, row]), at(1, 2)), feet: at(x, y) }
+  Character { sprite: Sprite(picture_of([row, row, row]), at(1, 2)), feet: at(x, y), side }
 }
 
 fn shown(painting: [Str], outlines: [Outline], cast: [Character]) -> List<Text> {
@@ -49,6 +49,27 @@ test "someone behind an arch is seen through its opening" {
 
   expect shown(["#####", "##.##", "##.##"], [arch], [figure("a", 2, 2)])
     == ["#####", "##a##", "##a##"]
+}
+
+test "the hidden part of a party member is stippled, and that of anyone else is gone" {
+  expect by_pillar([figure("a", 2, 2, :party)]) == [".aa#..", ".a#a..", ".aa#..", "..##.."]
+  expect by_pillar([figure("a", 2, 2, each(:enemy, :neutral))])[1] == ".a##.."
+}
+
+fn by_slanting_wall(cast: [Character]) -> List<Text> {
+  wall = Outline { name: "wall", corners: box(0, 0, 5, 4), baseline: points([(1, 4), (3, 1)]) }
+  shown(["#####", "#####", "#####", "#####"], [wall], cast)
+}
+
+test "a hidden enemy leaves no hole in the ghost behind it" {
+  hero = figure("h", 1, 2, :party)
+  expect by_slanting_wall([hero]) == ["h#h##", "#h###", "h#h##", "#####"]
+  expect by_slanting_wall([hero, figure("e", 1, 3)]) == by_slanting_wall([hero])
+}
+
+test "a ghost doesn't cover someone in view, even one whose feet are higher up" {
+  expect by_slanting_wall([figure("h", 1, 3, :party), figure("e", 3, 2)])
+    == ["##eee", "#heee", "h#eee", "#h###"]
 }
 
 test "every unusable baseline is reported by name" {
