@@ -1,0 +1,54 @@
+// Random locations and characters. Things often overlap, and often hang off the picture's edges.
+
+import random { Rng }
+import scenery { Character, Location, Outline, Picture, Point, Side, Sprite }
+import /src/helpers { at }
+import ./plain { Actor }
+
+pub fn any_location(edit rng: Rng) -> Location {
+  painting = any_picture(edit rng, 1 + rng.below(50), 1 + rng.below(40), [255])
+  Location { outlines: any_outlines(edit rng, painting, 5), painting }
+}
+
+fn any_outlines(edit rng: Rng, painting: Picture, most: Int) -> List<Outline> {
+  List.filled_by(rng.below(most + 1), _ => {
+    var baseline = any_points(edit rng, painting, 1 + rng.below(4)).sorted_by(point => point.x)
+    baseline.dedup_by(point => point.x)
+    if rng.chance(0.5) { baseline.reverse() }
+    corners = any_points(edit rng, painting, 3 + rng.below(5))
+    holes = List.filled_by(rng.below(3), _ => any_points(edit rng, painting, 3))
+    Outline { name: "outline {rng.next()}", corners, baseline, holes }
+  })
+}
+
+pub fn any_actor(edit rng: Rng, painting: Picture) -> Actor {
+  alphas: List<u8> = if rng.chance(0.5) { [0, 255, 255] } else { [0, 1, 128, 255] }
+  picture = any_picture(edit rng, rng.below(24), rng.below(24), alphas)
+  anchor = any_point(edit rng, picture)
+  Actor { picture, anchor, feet: any_point(edit rng, painting), side: Side.all[rng.below(3)] }
+}
+
+pub fn character_of(actor: Actor) -> Character {
+  Character { sprite: Sprite(actor.picture, actor.anchor), feet: actor.feet, side: actor.side }
+}
+
+// Alphas come in runs, so that there are long spans as well as short ones.
+fn any_picture(edit rng: Rng, width: Int, height: Int, alphas: [u8]) -> Picture {
+  var alpha = alphas[0]
+  pixels = List.filled_by(width * height, _ => {
+    if rng.chance(0.2) { alpha = alphas[rng.below(alphas.size)] }
+    (u32(alpha) << 24) | u32(rng.below(1 << 24))
+  })
+
+  Picture { width, height, pixels }
+}
+
+// Half of the points are on every eighth row, to make ties.
+pub fn any_point(edit rng: Rng, picture: Picture) -> Point {
+  y = rng.below(picture.height + 12) - 6
+  at(rng.below(picture.width + 12) - 6, if rng.chance(0.5) { y.round_down(8) } else { y })
+}
+
+fn any_points(edit rng: Rng, picture: Picture, count: Int) -> List<Point> {
+  List.filled_by(count, _ => any_point(edit rng, picture))
+}

@@ -1,0 +1,76 @@
+// A slow renderer that's written from the spec's words. It judges each pixel by itself, and has no
+// spans, no index and no memory of the last frame.
+
+import scenery { Location, Outline, Picture, Point, Side }
+import /src/helpers { plain_blend }
+
+// `anchor` is the pixel of `picture` that stands on `feet`.
+pub data Actor { picture: Picture, anchor: Point, feet: Point, side: Side }
+
+// The actors are in the order that they were added.
+pub fn render(location: Location, actors: [Actor]) -> Picture {
+  var picture = copy location.painting
+  back_to_front = actors.sorted_by(actor => actor.feet.y)
+  for y in 0..picture.height {
+    for x in 0..picture.width {
+      var ghosts = List<u32>(), bodies = List<u32>()
+      for actor in back_to_front {
+        u = x - actor.feet.x + actor.anchor.x
+        v = y - actor.feet.y + actor.anchor.y
+        color = pixel(actor.picture, u, v) else continue
+        if not is_hidden(location.outlines, actor.feet, x, y) {
+          bodies.push(color)
+        } else if actor.side is :party and (x + y) % 2 == 0 {
+          ghosts.push(color)
+        }
+      }
+
+      edit target = picture.pixels[y * picture.width + x]
+      for color in ghosts + bodies { target = plain_blend(color, target) }
+    }
+  }
+
+  picture
+}
+
+fn pixel(picture: Picture, x: Int, y: Int) -> u32? {
+  if 0 <= x < picture.width and 0 <= y < picture.height {
+    picture.pixels[y * picture.width + x]
+  } else {
+    none
+  }
+}
+
+pub fn is_hidden(outlines: [Outline], feet: Point, x: Int, y: Int) -> Bool {
+  outlines.any(outline => is_behind(outline.baseline, feet) and covers(outline, x, y))
+}
+
+pub fn is_behind(baseline: [Point], feet: Point) -> Bool {
+  points = baseline.sorted_by(point => point.x)
+  if feet.x <= points[0].x { return feet.y < points[0].y }
+  for i in 1..points.size {
+    (a, b) = (points[i - 1], points[i])
+    if feet.x <= b.x {
+      return feet.y * (b.x - a.x) < a.y * (b.x - feet.x) + b.y * (feet.x - a.x)
+    }
+  }
+
+  feet.y < points[points.size - 1].y
+}
+
+pub fn covers(outline: Outline, x: Int, y: Int) -> Bool {
+  encloses(outline.corners, x, y) and not outline.holes.any(hole => encloses(hole, x, y))
+}
+
+// Counts the edges that a ray meets, going left from the pixel's center.
+fn encloses(corners: [Point], x: Int, y: Int) -> Bool {
+  var is_inside = false
+  for i, a in corners {
+    b = corners[(i + 1) % corners.size]
+    if (a.y <= y) == (b.y <= y) { continue }
+    turn = (2 * x + 1 - 2 * a.x) * (b.y - a.y) - (2 * y + 1 - 2 * a.y) * (b.x - a.x)
+    if turn * (b.y - a.y).sign() >= 0 { is_inside = not is_inside }
+  }
+
+  is_inside
+}
