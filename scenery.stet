@@ -31,3 +31,4 @@ pub type CharacterId = scene.CharacterId
 // What can go wrong.
 pub type Contradiction = contradiction.Contradiction
 pub type Contradictions = contradiction.Contradictions
+pub type NoSuchCharacter = scene.NoSuchCharacter

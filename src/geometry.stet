@@ -31,4 +31,20 @@ pub fn Rect.intersection(self, other: Rect) -> Rect {
   }
 }
 
+// The columns and rows that this touches, in a grid of squares that are `size` pixels wide.
+internal fn Rect.cells(self, size: Int) -> Rect {
+  if @is_empty() { return nowhere }
+
+  Rect {
+    left: @left.floor_div(size),
+    top: @top.floor_div(size),
+    right: @right.ceil_div(size),
+    bottom: @bottom.ceil_div(size),
+  }
+}
+
+internal fn Rect.scaled(self, by: Int) -> Rect {
+  Rect { left: @left * by, top: @top * by, right: @right * by, bottom: @bottom * by }
+}
+
 pub fn Rect.overlaps(self, other: Rect) -> Bool { not @intersection(other).is_empty() }

@@ -31,6 +31,14 @@ pub fn Picture.color_at(self, x: Int, y: Int) -> Color {
   @pixels[y * @width + x]
 }
 
+// Copies an area from another picture of the same size.
+internal fn Picture.restore(edit self, original: Picture, area: Rect) {
+  for y in area.top..area.bottom {
+    (start, end) = (y * @width + area.left, y * @width + area.right)
+    @pixels[start..end].copy_from(original.pixels[start..end])
+  }
+}
+
 // Lays `over` on `under`, and rounds each channel to the nearest. It works on two channels at once.
 pub fn blend(over: Color, under: Color) -> Color {
   alpha = over >> 24

@@ -1,7 +1,12 @@
 // A location with characters in it, and the picture that they make.
+//
+// A change only marks the tiles that it affects. `draw` then builds those tiles again from the
+// painting up, so nothing of an earlier frame is left in them.
 
 import idmap { Id, IdMap }
 import ./contradiction { Contradiction, Contradictions }
+import ./damage { Damage }
+import ./geometry { Point, Rect }
 import ./figure { Character, Figure }
 import ./location { Location }
 import ./mask { Span }
@@ -14,6 +19,7 @@ pub type Scene {
   pub readonly picture: Picture,
   painting: Picture,
   occluders: Occluders,
+  damage: Damage,
   figures: IdMap<Figure> = IdMap(),
   added: Int = 0,
   spare: List<Span> = [],
@@ -24,12 +30,21 @@ pub type CharacterId { id: Id<Figure> }
 
 pub CharacterId is Equal
 
+// The character has been removed.
+pub data NoSuchCharacter {}
+
+NoSuchCharacter is Shown {
+  fn text(self) -> Text { "that character isn't in the scene" }
+}
+
 pub fn Scene.new(take location: Location) -> Scene fails Contradictions {
   var found = List<Contradiction>()
   occluders = Occluders(location, edit found)
   if not found.is_empty() { fail Contradictions { found } }
   picture = copy location.painting
-  Scene { picture, painting: take location.painting, occluders }
+  var damage = Damage(picture.bounds())
+  damage.add(picture.bounds())
+  Scene { picture, painting: take location.painting, occluders, damage }
 }
 
 pub fn Scene.add(edit self, take character: Character) -> CharacterId {
@@ -37,21 +52,69 @@ pub fn Scene.add(edit self, take character: Character) -> CharacterId {
   CharacterId { id: @figures.add(Figure { character, serial: @added - 1 }) }
 }
 
-pub fn Scene.draw(edit self) {
-  clip = @painting.bounds()
-  @picture.pixels.copy_from(@painting.pixels)
-  @figures.each((_, edit figure) => figure.cut(@occluders, clip, edit @spare))
+pub fn Scene.character(self, who: CharacterId) -> read Character? {
+  @figures.get(who.id)?.character
+}
 
-  figures = @figures.values
-  order = figures.sorted_indexes((a, b) => a.depth() < b.depth())
+pub fn Scene.move(edit self, who: CharacterId, feet: Point) fails NoSuchCharacter {
+  edit figure = @figures.get(who.id) else fail NoSuchCharacter {}
+  if figure.character.feet == feet { return }
+  erase(edit figure, edit @damage)
+  figure.character.feet = feet
+}
+
+// Changes anything about a character, such as its sprite for the next step of a walk.
+pub fn Scene.replace(edit self, who: CharacterId, take character: Character) fails NoSuchCharacter {
+  edit figure = @figures.get(who.id) else fail NoSuchCharacter {}
+  erase(edit figure, edit @damage)
+  figure.character = character
+}
+
+pub fn Scene.remove(edit self, who: CharacterId) fails NoSuchCharacter {
+  var figure = @figures.remove(who.id) else fail NoSuchCharacter {}
+  erase(edit figure, edit @damage)
+}
+
+// This has to come before a change to the character. A stale figure has been erased already, or was
+// never drawn.
+fn erase(edit figure: Figure, edit damage: Damage) {
+  if not figure.is_stale { damage.add(figure.bounds()) }
+  figure.is_stale = true
+}
+
+// Brings `picture` up to date. It returns the areas that it drew, which don't overlap, so that a
+// game can send just those to the screen. The first call draws all of the picture.
+pub fn Scene.draw(edit self) -> ignorable List<Rect> {
+  whole = @painting.bounds()
+  @figures.each((_, edit figure) => if figure.is_stale {
+    figure.cut(@occluders, whole, edit @spare)
+    @damage.add(figure.bounds())
+  })
+
+  var drawn = List<Rect>()
+  @damage.each_part(whole, part => {
+    @picture.restore(@painting, part)
+    drawn.push(part)
+  })
+
+  @draw_figures()
+  @damage.clear()
+  drawn
+}
+
+fn Scene.draw_figures(edit self) {
+  var touched = List<read Figure>()
+  for figure in @figures.values {
+    if @damage.touches(figure.bounds()) { touched.push(figure) }
+  }
+
+  touched.sort_by(figure => figure.depth())
 
   // Ghosts go first. Whoever is in view on the same pixel is in front of the scenery that hides the
   // ghost, even if a slanting wall has put their feet higher in the picture.
   for fill in [Fill.stipple, :solid] {
-    for i in order {
-      figure = figures[i]
-      spans = if fill is :stipple { figure.ghost[..] } else { figure.visible[..] }
-      figure.character.sprite.draw(figure.character.feet, spans, clip, fill, edit @picture)
+    for figure in touched {
+      @damage.each_part(figure.bounds(), part => figure.draw(fill, part, edit @picture))
     }
   }
 }

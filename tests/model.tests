@@ -1,7 +1,8 @@
-import random
-import scenery { Scene }
-import ./generated { any_actor, any_location, character_of }
-import ./plain
+import random { Rng }
+import scenery { CharacterId, Location, Picture, Rect, Scene }
+import /src/helpers { at }
+import ./generated { any_actor, any_location, any_point, character_of }
+import ./plain { Actor }
 
 test "a first draw agrees with the plain renderer" (seed: Int) {
   var rng = random.new(seed)
@@ -11,4 +12,65 @@ test "a first draw agrees with the plain renderer" (seed: Int) {
   for actor in actors { _ = scene.add(character_of(actor)) }
   scene.draw()
   expect scene.picture == plain.render(location, actors)
+}
+
+type Step = add | nudge | jump | replace | remove | draw
+
+// A scene, and beside it the plain facts that it should show.
+type Game {
+  scene: Scene,
+  location: Location,
+  ids: List<CharacterId> = [],
+  actors: List<Actor> = [],
+  // This only gets the areas that `draw` returns.
+  screen: Picture,
+}
+
+fn Game.take_step(edit self, step: Step, edit rng: Rng) {
+  i = rng.below(max(@ids.size, 1))
+  match step {
+    :draw => @draw()
+    :add => {
+      actor = any_actor(edit rng, @screen)
+      @ids.push(@scene.add(character_of(actor)))
+      @actors.push(actor)
+    }
+    _ if @ids.is_empty() => {}
+    :nudge | :jump => {
+      near = at(@actors[i].feet.x + rng.below(3) - 1, @actors[i].feet.y + rng.below(3) - 1)
+      @actors[i].feet = if step is :nudge { near } else { any_point(edit rng, @screen) }
+      @scene.move(@ids[i], @actors[i].feet)
+    }
+    :replace => {
+      @actors[i] = any_actor(edit rng, @screen)
+      @scene.replace(@ids[i], character_of(@actors[i]))
+    }
+    :remove => {
+      @scene.remove(@ids.remove(i))
+      @actors.remove(i)
+    }
+  }
+}
+
+fn Game.draw(edit self) {
+  for area in @scene.draw() {
+    for y in area.top..area.bottom {
+      for x in area.left..area.right {
+        @screen.pixels[y * @screen.width + x] = @scene.picture.color_at(x, y)
+      }
+    }
+  }
+
+  expect @scene.picture == plain.render(@location, @actors)
+  expect @screen == @scene.picture
+}
+
+test "after any changes, the picture is the one that a fresh draw would give" (seed: Int) {
+  var rng = random.new(seed)
+  location = any_location(edit rng)
+  screen = Picture.filled(location.painting.width, location.painting.height, 0)
+  var game = Game { scene: Scene(location), location, screen }
+  for _ in 0..4 { game.take_step(:add, edit rng) }
+  for _ in 0..40 { game.take_step(Step.all[rng.below(Step.all.size)], edit rng) }
+  game.draw()
 }
