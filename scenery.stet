@@ -3,6 +3,7 @@
 pub module
 
 import ./src/contradiction
+import ./src/doorway
 import ./src/figure
 import ./src/geometry
 import ./src/location
@@ -20,6 +21,9 @@ pub type Picture = picture.Picture
 // What a modder supplies.
 pub type Location = location.Location
 pub type Outline = location.Outline
+pub type Door = location.Door
+pub type Pose = location.Pose
+pub type Patch = location.Patch
 pub type Sprite = sprite.Sprite
 
 // What a game works with.
@@ -27,8 +31,10 @@ pub type Scene = scene.Scene
 pub type Character = figure.Character
 pub type Side = figure.Side
 pub type CharacterId = scene.CharacterId
+pub type DoorState = doorway.DoorState
 
 // What can go wrong.
 pub type Contradiction = contradiction.Contradiction
 pub type Contradictions = contradiction.Contradictions
 pub type NoSuchCharacter = scene.NoSuchCharacter
+pub type DoorError = scene.DoorError

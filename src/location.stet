@@ -3,7 +3,12 @@
 import ./geometry { Point }
 import ./picture { Picture }
 
-pub data Location { painting: Picture, outlines: List<Outline> = [] }
+// Doors go by name. Where their patches overlap, the one that was put in later is on top.
+pub data Location {
+  painting: Picture,
+  outlines: List<Outline> = [],
+  doors: Map<Text, Door> = Map(),
+}
 
 // A piece of scenery. `corners` go around it, and each of `holes` is cut out of it, as for the
 // opening of an arch. `baseline` runs along the ground under it, from one side to the other, and
@@ -14,3 +19,13 @@ pub data Outline {
   baseline: List<Point>,
   holes: List<List<Point>> = [],
 }
+
+// Scenery that moves. `swinging` has any poses that it goes through between shut and open.
+pub data Door { shut: Pose, open: Pose, swinging: List<Pose> = [] }
+
+// How a door looks in one position, and what it hides there. A pose that's already in the painting
+// needs no patch.
+pub data Pose { patch: Patch? = none, outlines: List<Outline> = [] }
+
+// A picture that's laid on the painting, under all characters, with its top left corner at `at`.
+pub data Patch { picture: Picture, at: Point }

@@ -3,27 +3,22 @@
 import ./baseline { Baseline }
 import ./contradiction { Contradiction }
 import ./geometry { Point, Rect }
-import ./location { Location, Outline }
+import ./location { Outline }
 import ./mask { Mask }
 import ./polygon
 
-pub data Occluder { name: Text, mask: Mask, baseline: Baseline }
+// An outline of a door only stands while the door is in that pose.
+pub data Occluder { name: Text, mask: Mask, baseline: Baseline, is_standing: Bool = true }
 
-pub type Occluders { all: List<Occluder> }
+pub type OccluderId = index of Occluders.all
 
-// An outline that has no usable baseline is left out, and added to `found`.
-pub fn Occluders.new(location: Location, edit found: List<Contradiction>) -> Occluders {
-  var all = List<Occluder>()
-  for outline in location.outlines {
-    if prepare(outline, location.painting.bounds(), edit found) is some(occluder) {
-      all.push(occluder)
-    }
-  }
+// Masks are cut off at `clip`, which is the painting's bounds.
+pub type Occluders { pub readonly clip: Rect, pub readonly all: List<Occluder> = [] }
 
-  Occluders { all }
-}
+pub fn Occluders.new(clip: Rect) -> Occluders { Occluders { clip } }
 
-fn prepare(outline: Outline, clip: Rect, edit found: List<Contradiction>) -> Occluder? {
+// An outline that has no usable baseline is left out, and reported in `found`.
+pub fn Occluders.add(edit self, outline: Outline, edit found: List<Contradiction>) -> OccluderId? {
   baseline = Baseline(outline.baseline) catch flaw {
     found.push(match flaw {
       :missing => :no_baseline(outline.name)
@@ -33,18 +28,19 @@ fn prepare(outline: Outline, clip: Rect, edit found: List<Contradiction>) -> Occ
     return none
   }
 
-  Occluder {
-    name: outline.name,
-    mask: polygon.fill(outline.corners, outline.holes, clip),
-    baseline,
-  }
+  mask = polygon.fill(outline.corners, outline.holes, @clip)
+  @all.push(Occluder { name: outline.name, mask, baseline })
+  OccluderId.at(@all, @all.size - 1)
+}
+
+pub fn Occluders.set_standing(edit self, id: OccluderId, is_standing: Bool) {
+  @all[id].is_standing = is_standing
 }
 
 // Visits each occluder that comes near `area` and is in front of someone who stands at `feet`.
 pub fn Occluders.each_in_front(self, feet: Point, area: Rect, visit: fn(Occluder)) {
   for occluder in @all {
-    if occluder.mask.bounds.overlaps(area) and occluder.baseline.is_in_front_of(feet) {
-      visit(occluder)
-    }
+    if not occluder.is_standing or not occluder.mask.bounds.overlaps(area) { continue }
+    if occluder.baseline.is_in_front_of(feet) { visit(occluder) }
   }
 }

@@ -6,6 +6,7 @@
 import idmap { Id, IdMap }
 import ./contradiction { Contradiction, Contradictions }
 import ./damage { Damage }
+import ./doorway { DoorState, Doorway }
 import ./geometry { Point, Rect }
 import ./figure { Character, Figure }
 import ./location { Location }
@@ -19,6 +20,7 @@ pub type Scene {
   pub readonly picture: Picture,
   painting: Picture,
   occluders: Occluders,
+  doorways: Map<Text, Doorway>,
   damage: Damage,
   figures: IdMap<Figure> = IdMap(),
   added: Int = 0,
@@ -37,14 +39,27 @@ NoSuchCharacter is Shown {
   fn text(self) -> Text { "that character isn't in the scene" }
 }
 
+pub type DoorError = no_such_door(name: Text) | no_such_pose(name: Text, state: DoorState)
+
+DoorError is Shown {
+  fn text(self) -> Text {
+    match self {
+      :no_such_door(name) => "there's no door named {name}"
+      :no_such_pose(name, state) => "the door {name} has no pose {state}"
+    }
+  }
+}
+
 pub fn Scene.new(take location: Location) -> Scene fails Contradictions {
-  var found = List<Contradiction>()
-  occluders = Occluders(location, edit found)
+  var occluders = Occluders(location.painting.bounds()), found = List<Contradiction>()
+  for outline in location.outlines { _ = occluders.add(outline, edit found) }
+  var doorways = Map<Text, Doorway>()
+  for name, door in location.doors { doorways[name] = Doorway(door, edit occluders, edit found) }
   if not found.is_empty() { fail Contradictions { found } }
   picture = copy location.painting
   var damage = Damage(picture.bounds())
   damage.add(picture.bounds())
-  Scene { picture, painting: take location.painting, occluders, damage }
+  Scene { picture, painting: take location.painting, occluders, doorways, damage }
 }
 
 pub fn Scene.add(edit self, take character: Character) -> CharacterId {
@@ -75,6 +90,28 @@ pub fn Scene.remove(edit self, who: CharacterId) fails NoSuchCharacter {
   erase(edit figure, edit @damage)
 }
 
+pub fn Scene.door(self, name: Str) -> DoorState? { (try @doorways.get(name)).state() }
+
+pub fn Scene.set_door(edit self, name: Str, state: DoorState) fails DoorError {
+  edit doorway = @doorways.get(name) else fail :no_such_door(name)
+  next = doorway.find(state) else fail :no_such_pose(name, state)
+  if next == doorway.current { return }
+
+  for position in [doorway.current, next] {
+    pose = doorway.poses[position]
+    if pose.patch is some(patch) { @damage.add(patch.bounds()) }
+    for id in pose.occluders {
+      @occluders.set_standing(id, position == next)
+      area = @occluders.all[id].mask.bounds
+      @figures.each((_, edit figure) => if figure.bounds().overlaps(area) {
+        erase(edit figure, edit @damage)
+      })
+    }
+  }
+
+  doorway.current = next
+}
+
 // This has to come before a change to the character. A stale figure has been erased already, or was
 // never drawn.
 fn erase(edit figure: Figure, edit damage: Damage) {
@@ -97,6 +134,7 @@ pub fn Scene.draw(edit self) -> ignorable List<Rect> {
     drawn.push(part)
   })
 
+  for _, doorway in @doorways { doorway.draw(@damage, edit @picture) }
   @draw_figures()
   @damage.clear()
   drawn

@@ -1,13 +1,33 @@
 // Random locations and characters. Things often overlap, and often hang off the picture's edges.
 
 import random { Rng }
-import scenery { Character, Location, Outline, Picture, Point, Side, Sprite }
+import scenery { Character, Door, Location, Outline, Patch, Picture, Point, Pose, Side, Sprite }
 import /src/helpers { at }
 import ./plain { Actor }
 
 pub fn any_location(edit rng: Rng) -> Location {
   painting = any_picture(edit rng, 1 + rng.below(50), 1 + rng.below(40), [255])
-  Location { outlines: any_outlines(edit rng, painting, 5), painting }
+  var doors = Map<Text, Door>()
+  for i in 0..rng.below(3) {
+    swinging = List.filled_by(rng.below(3), _ => any_pose(edit rng, painting))
+    (shut, open) = (any_pose(edit rng, painting), any_pose(edit rng, painting))
+    doors["door {i}"] = Door { shut, open, swinging }
+  }
+
+  Location { outlines: any_outlines(edit rng, painting, 5), painting, doors }
+}
+
+// The patch and the outlines are unrelated, so that redrawing one can't hide a failure to redraw
+// the other.
+fn any_pose(edit rng: Rng, painting: Picture) -> Pose {
+  picture = any_picture(edit rng, rng.below(20), rng.below(20), [0, 90, 255])
+  patch = if rng.chance(0.7) {
+    some(Patch { picture, at: any_point(edit rng, painting) })
+  } else {
+    none
+  }
+
+  Pose { patch, outlines: any_outlines(edit rng, painting, 2) }
 }
 
 fn any_outlines(edit rng: Rng, painting: Picture, most: Int) -> List<Outline> {

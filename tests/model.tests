@@ -1,5 +1,5 @@
 import random { Rng }
-import scenery { CharacterId, Location, Picture, Rect, Scene }
+import scenery { CharacterId, DoorState, Location, Picture, Rect, Scene }
 import /src/helpers { at }
 import ./generated { any_actor, any_location, any_point, character_of }
 import ./plain { Actor }
@@ -11,10 +11,10 @@ test "a first draw agrees with the plain renderer" (seed: Int) {
   var scene = Scene(location)
   for actor in actors { _ = scene.add(character_of(actor)) }
   scene.draw()
-  expect scene.picture == plain.render(location, actors)
+  expect scene.picture == plain.render(location, actors, Map())
 }
 
-type Step = add | nudge | jump | replace | remove | draw
+type Step = add | nudge | jump | replace | remove | swing | draw
 
 // A scene, and beside it the plain facts that it should show.
 type Game {
@@ -22,6 +22,7 @@ type Game {
   location: Location,
   ids: List<CharacterId> = [],
   actors: List<Actor> = [],
+  doors: Map<Text, DoorState> = Map(),
   // This only gets the areas that `draw` returns.
   screen: Picture,
 }
@@ -34,6 +35,18 @@ fn Game.take_step(edit self, step: Step, edit rng: Rng) {
       actor = any_actor(edit rng, @screen)
       @ids.push(@scene.add(character_of(actor)))
       @actors.push(actor)
+    }
+    :swing => if rng.choice(@location.doors.entry_list()) is some(door) {
+      step_number = rng.below(door.value.swinging.size + 2) - 2
+      state: DoorState = match step_number {
+        -2 => :shut
+        -1 => :open
+        else => :swinging(step_number)
+      }
+
+      @scene.set_door(door.key, state)
+      @doors[door.key] = state
+      expect @scene.door(door.key) == state
     }
     _ if @ids.is_empty() => {}
     :nudge | :jump => {
@@ -61,7 +74,7 @@ fn Game.draw(edit self) {
     }
   }
 
-  expect @scene.picture == plain.render(@location, @actors)
+  expect @scene.picture == plain.render(@location, @actors, @doors)
   expect @screen == @scene.picture
 }
 

@@ -1,14 +1,25 @@
 // A slow renderer that's written from the spec's words. It judges each pixel by itself, and has no
 // spans, no index and no memory of the last frame.
 
-import scenery { Location, Outline, Picture, Point, Side }
+import scenery { DoorState, Location, Outline, Picture, Point, Pose, Side }
 import /src/helpers { plain_blend }
 
 // `anchor` is the pixel of `picture` that stands on `feet`.
 pub data Actor { picture: Picture, anchor: Point, feet: Point, side: Side }
 
-// The actors are in the order that they were added.
-pub fn render(location: Location, actors: [Actor]) -> Picture {
+// The actors are in the order that they were added. A door that isn't in `doors` is shut.
+pub fn render(location: Location, actors: [Actor], doors: Map<Text, DoorState>) -> Picture {
+  var poses = List<Pose>()
+  for name, door in location.doors {
+    poses.push(match doors.get(name) else :shut {
+      :shut => door.shut
+      :swinging(step) => door.swinging[step]
+      :open => door.open
+    })
+  }
+
+  outlines = location.outlines + poses.flat_map(pose => pose.outlines)
+  patches = poses.filter_map(pose => pose.patch)
   var picture = copy location.painting
   back_to_front = actors.sorted_by(actor => actor.feet.y)
   for y in 0..picture.height {
@@ -18,7 +29,7 @@ pub fn render(location: Location, actors: [Actor]) -> Picture {
         u = x - actor.feet.x + actor.anchor.x
         v = y - actor.feet.y + actor.anchor.y
         color = pixel(actor.picture, u, v) else continue
-        if not is_hidden(location.outlines, actor.feet, x, y) {
+        if not is_hidden(outlines, actor.feet, x, y) {
           bodies.push(color)
         } else if actor.side is :party and (x + y) % 2 == 0 {
           ghosts.push(color)
@@ -26,7 +37,8 @@ pub fn render(location: Location, actors: [Actor]) -> Picture {
       }
 
       edit target = picture.pixels[y * picture.width + x]
-      for color in ghosts + bodies { target = plain_blend(color, target) }
+      painted = patches.filter_map(patch => pixel(patch.picture, x - patch.at.x, y - patch.at.y))
+      for color in painted + ghosts + bodies { target = plain_blend(color, target) }
     }
   }
 

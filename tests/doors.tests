@@ -1,0 +1,50 @@
+import scenery { Character, Door, DoorState, Location, Outline, Patch, Pose, Scene, Sprite }
+import /src/helpers { at, box, picture_of, text_of }
+
+fn leaf(width: Int) -> Pose {
+  row = "=".repeat(width)
+  outline = Outline { name: "leaf", corners: box(1, 0, 1 + width, 2), baseline: [at(1, 2)] }
+  Pose { patch: Patch { picture: picture_of([row, row]), at: at(1, 0) }, outlines: [outline] }
+}
+
+// An orc stands still, just inside the gate.
+fn gatehouse() -> Scene {
+  gate = Door { shut: leaf(3), swinging: [leaf(2), leaf(1)], open: Pose {} }
+  var scene = Scene(Location {
+    painting: picture_of(["#...#", "#...#"]),
+    doors: Map.of_pairs([("gate", gate)]),
+  })
+
+  _ = scene.add(Character {
+    sprite: Sprite(picture_of(["ooo", "o o"]), at(1, 1)),
+    feet: at(2, 1),
+    side: :enemy,
+  })
+
+  scene
+}
+
+fn shown(edit scene: Scene, state: DoorState) -> List<Text> {
+  scene.set_door("gate", state)
+  scene.draw()
+  text_of(scene.picture)
+}
+
+test "an opening door uncovers an enemy, and shutting it leaves no trace" {
+  var scene = gatehouse()
+  expect scene.door("gate") == :shut
+  expect shown(edit scene, :shut) == ["#===#", "#===#"]
+  expect shown(edit scene, :swinging(0)) == ["#==o#", "#==o#"]
+  expect shown(edit scene, :swinging(1)) == ["#=oo#", "#=.o#"]
+  expect shown(edit scene, :open) == ["#ooo#", "#o.o#"]
+  expect shown(edit scene, :shut) == ["#===#", "#===#"]
+}
+
+test "an unknown door or pose is refused, and changes nothing" {
+  var scene = gatehouse()
+  scene.draw()
+  expect scene.set_door("hatch", :open) fails :no_such_door("hatch")
+  step = each(-1, 2, Int.max_value())
+  expect scene.set_door("gate", :swinging(step)) fails :no_such_pose("gate", _)
+  expect scene.door("hatch") is none and scene.door("gate") == :shut and scene.draw() == []
+}
