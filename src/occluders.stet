@@ -3,6 +3,7 @@
 import ./baseline { Baseline }
 import ./contradiction { Contradiction }
 import ./geometry { Point, Rect }
+import ./grid { Grid }
 import ./location { Outline }
 import ./mask { Mask }
 import ./polygon
@@ -13,9 +14,9 @@ pub data Occluder { name: Text, mask: Mask, baseline: Baseline, is_standing: Boo
 pub type OccluderId = index of Occluders.all
 
 // Masks are cut off at `clip`, which is the painting's bounds.
-pub type Occluders { pub readonly clip: Rect, pub readonly all: List<Occluder> = [] }
+pub type Occluders { pub readonly clip: Rect, pub readonly all: List<Occluder> = [], grid: Grid }
 
-pub fn Occluders.new(clip: Rect) -> Occluders { Occluders { clip } }
+pub fn Occluders.new(clip: Rect) -> Occluders { Occluders { clip, grid: Grid(clip) } }
 
 // An outline that has no usable baseline is left out, and reported in `found`.
 pub fn Occluders.add(edit self, outline: Outline, edit found: List<Contradiction>) -> OccluderId? {
@@ -29,6 +30,7 @@ pub fn Occluders.add(edit self, outline: Outline, edit found: List<Contradiction
   }
 
   mask = polygon.fill(outline.corners, outline.holes, @clip)
+  @grid.add(mask.bounds, @all.size)
   @all.push(Occluder { name: outline.name, mask, baseline })
   OccluderId.at(@all, @all.size - 1)
 }
@@ -39,8 +41,8 @@ pub fn Occluders.set_standing(edit self, id: OccluderId, is_standing: Bool) {
 
 // Visits each occluder that comes near `area` and is in front of someone who stands at `feet`.
 pub fn Occluders.each_in_front(self, feet: Point, area: Rect, visit: fn(Occluder)) {
-  for occluder in @all {
-    if not occluder.is_standing or not occluder.mask.bounds.overlaps(area) { continue }
-    if occluder.baseline.is_in_front_of(feet) { visit(occluder) }
-  }
+  @grid.each_overlapping(area, number => {
+    occluder = @all[number]
+    if occluder.is_standing and occluder.baseline.is_in_front_of(feet) { visit(occluder) }
+  })
 }

@@ -6,7 +6,9 @@ import /src/helpers { at }
 import ./plain { Actor }
 
 pub fn any_location(edit rng: Rng) -> Location {
-  painting = any_picture(edit rng, 1 + rng.below(50), 1 + rng.below(40), [255])
+  // Some are large enough to have several cells in the index of outlines.
+  most = if rng.chance(0.1) { 160 } else { 50 }
+  painting = any_picture(edit rng, most - rng.below(50), most - rng.below(50), [255])
   var doors = Map<Text, Door>()
   for i in 0..rng.below(3) {
     swinging = List.filled_by(rng.below(3), _ => any_pose(edit rng, painting))
