@@ -5,7 +5,7 @@ import ./damage { Damage }
 import ./geometry { Point, Rect }
 import ./location { Door, Patch }
 import ./mask { Span }
-import ./occluders { Occluders, OccluderId }
+import ./occluders { Owner, Occluders, OccluderId }
 import ./picture { Picture }
 import ./sprite { Sprite }
 
@@ -21,14 +21,15 @@ pub type ReadyPatch { sprite: Sprite, at: Point, spans: List<Span> }
 
 // Adds the outlines of all the poses to `occluders`. The door starts shut.
 pub fn Doorway.new(
+  name: Str,
   door: Door,
   edit occluders: Occluders,
   edit found: List<Contradiction>,
 ) -> Doorway {
   var poses = List<ReadyPose>()
-  for pose in [door.shut] + door.swinging + [door.open] {
-    ids = pose.outlines.filter_map(outline => occluders.add(outline, edit found))
-    for id in ids { occluders.set_standing(id, poses.is_empty()) }
+  for position, pose in [door.shut] + door.swinging + [door.open] {
+    owner = Owner { door: name, pose: position }
+    ids = pose.outlines.filter_map(outline => occluders.add(outline, owner, edit found))
     patch = pose.patch.map(patch => ReadyPatch(patch, occluders.clip))
     poses.push(ReadyPose { patch, occluders: ids })
   }

@@ -8,18 +8,29 @@ import ./location { Outline }
 import ./mask { Mask }
 import ./polygon
 
-// An outline of a door only stands while the door is in that pose.
-pub data Occluder { name: Text, mask: Mask, baseline: Baseline, is_standing: Bool = true }
+pub data Occluder { name: Text, mask: Mask, baseline: Baseline, owner: Owner?, is_standing: Bool }
+
+// An outline of a door only stands while the door is in this pose. A door starts in pose 0.
+pub data Owner { door: Text, pose: Int }
 
 pub type OccluderId = index of Occluders.all
 
 // Masks are cut off at `clip`, which is the painting's bounds.
-pub type Occluders { pub readonly clip: Rect, pub readonly all: List<Occluder> = [], grid: Grid }
+pub type Occluders {
+  pub readonly clip: Rect,
+  pub readonly all: List<Occluder> = [],
+  pub readonly grid: Grid,
+}
 
 pub fn Occluders.new(clip: Rect) -> Occluders { Occluders { clip, grid: Grid(clip) } }
 
-// An outline that has no usable baseline is left out, and reported in `found`.
-pub fn Occluders.add(edit self, outline: Outline, edit found: List<Contradiction>) -> OccluderId? {
+// Reports in `found` if the outline contradicts itself. One with no usable baseline is left out.
+pub fn Occluders.add(
+  edit self,
+  outline: Outline,
+  take owner: Owner?,
+  edit found: List<Contradiction>,
+) -> OccluderId? {
   baseline = Baseline(outline.baseline) catch flaw {
     found.push(match flaw {
       :missing => :no_baseline(outline.name)
@@ -30,8 +41,14 @@ pub fn Occluders.add(edit self, outline: Outline, edit found: List<Contradiction
   }
 
   mask = polygon.fill(outline.corners, outline.holes, @clip)
+  if not mask.spans.is_empty()
+      and not outline.corners.any(corner => baseline.is_in_front_of(corner)) {
+    found.push(:buried(outline.name))
+  }
+
+  is_standing = owner is none or owner?.pose == 0
   @grid.add(mask.bounds, @all.size)
-  @all.push(Occluder { name: outline.name, mask, baseline })
+  @all.push(Occluder { name: outline.name, mask, baseline, owner, is_standing })
   OccluderId.at(@all, @all.size - 1)
 }
 

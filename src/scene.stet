@@ -5,6 +5,7 @@
 
 import idmap { Id, IdMap }
 import ./contradiction { Contradiction, Contradictions }
+import ./crossing
 import ./damage { Damage }
 import ./doorway { DoorState, Doorway }
 import ./geometry { Point, Rect }
@@ -50,16 +51,29 @@ DoorError is Shown {
   }
 }
 
+// Fails with everything that's wrong with the location's baselines, if anything is.
 pub fn Scene.new(take location: Location) -> Scene fails Contradictions {
-  var occluders = Occluders(location.painting.bounds()), found = List<Contradiction>()
-  for outline in location.outlines { _ = occluders.add(outline, edit found) }
-  var doorways = Map<Text, Doorway>()
-  for name, door in location.doors { doorways[name] = Doorway(door, edit occluders, edit found) }
+  (scene, found) = Scene.despite_contradictions(take location)
   if not found.is_empty() { fail Contradictions { found } }
+  scene
+}
+
+// For an editor, which has to show a location that isn't finished. An outline whose baseline is
+// missing or doubles back hides nobody, and the others follow the usual rule.
+pub fn Scene.despite_contradictions(take location: Location) -> (Scene, List<Contradiction>) {
+  whole = location.painting.bounds()
+  var occluders = Occluders(whole), doorways = Map<Text, Doorway>(), found = List<Contradiction>()
+  for outline in location.outlines { _ = occluders.add(outline, none, edit found) }
+  for name, door in location.doors {
+    doorways[name] = Doorway(name, door, edit occluders, edit found)
+  }
+
+  found.append(crossing.find_all(occluders))
+
   picture = copy location.painting
-  var damage = Damage(picture.bounds())
-  damage.add(picture.bounds())
-  Scene { picture, painting: take location.painting, occluders, doorways, damage }
+  var damage = Damage(whole)
+  damage.add(whole)
+  (Scene { picture, painting: take location.painting, occluders, doorways, damage }, found)
 }
 
 pub fn Scene.add(edit self, take character: Character) -> CharacterId {

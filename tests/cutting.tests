@@ -1,4 +1,4 @@
-import scenery { Character, Contradictions, Location, Outline, Scene, Side, Sprite }
+import scenery { Character, Location, Outline, Scene, Side, Sprite }
 import /src/helpers { at, box, picture_of, points, text_of }
 
 fn figure(letter: Str, x: Int, y: Int, side: Side = :enemy) -> Character {
@@ -70,15 +70,4 @@ test "a hidden enemy leaves no hole in the ghost behind it" {
 test "a ghost doesn't cover someone in view, even one whose feet are higher up" {
   expect by_slanting_wall([figure("h", 1, 3, :party), figure("e", 3, 2)])
     == ["##eee", "#heee", "h#eee", "#h###"]
-}
-
-test "every unusable baseline is reported by name" {
-  corners = box(0, 0, 1, 1)
-  outlines = [
-    Outline { name: "well", corners, baseline: [] },
-    Outline { name: "hedge", corners, baseline: points([(0, 5), (9, 7), (4, 9)]) },
-  ]
-
-  report = { shown(["."], outlines, []).join("") } catch e { e.text() }
-  expect report == "well has no baseline; the baseline of hedge doubles back at (4, 9)"
 }

@@ -8,7 +8,7 @@ test "a first draw agrees with the plain renderer" (seed: Int) {
   var rng = random.new(seed)
   location = any_location(edit rng)
   actors = List.filled_by(rng.below(8), _ => any_actor(edit rng, location.painting))
-  var scene = Scene(location)
+  var scene = Scene.despite_contradictions(location).0
   for actor in actors { _ = scene.add(character_of(actor)) }
   scene.draw()
   expect scene.picture == plain.render(location, actors, Map())
@@ -82,7 +82,7 @@ test "after any changes, the picture is the one that a fresh draw would give" (s
   var rng = random.new(seed)
   location = any_location(edit rng)
   screen = Picture.filled(location.painting.width, location.painting.height, 0)
-  var game = Game { scene: Scene(location), location, screen }
+  var game = Game { scene: Scene.despite_contradictions(location).0, location, screen }
   for _ in 0..4 { game.take_step(:add, edit rng) }
   for _ in 0..40 { game.take_step(Step.all[rng.below(Step.all.size)], edit rng) }
   game.draw()

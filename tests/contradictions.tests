@@ -1,0 +1,136 @@
+import random
+import scenery { Character, Door, Location, Outline, Picture, Point, Pose, Scene, Sprite }
+import /src/helpers { at, box, picture_of, points, text_of }
+import ./generated { any_location }
+import ./plain
+
+// It's 20 pixels tall.
+fn wall(name: Str, foot: [(Int, Int)]) -> Outline {
+  baseline = points(foot)
+  Outline {
+    name,
+    corners: baseline + baseline.reversed().map(point => at(point.x, point.y - 20)),
+    baseline,
+  }
+}
+
+fn report(outlines: [Outline], doors: [(Text, Door)] = []) -> Text {
+  painting = Picture.filled(100, 100, 0)
+  _ = Scene(Location {
+    painting,
+    outlines: copy outlines,
+    doors: Map.of_pairs(copy doors),
+  }) catch e {
+    return e.text()
+  }
+
+  ""
+}
+
+const falling = wall("falling", [(0, 30), (40, 50)])
+const rising = wall("rising", [(0, 50), (40, 30)])
+
+test "every unusable baseline is reported by name" {
+  corners = box(0, 0, 1, 1)
+  outlines = [
+    Outline { name: "well", corners, baseline: [] },
+    Outline { name: "hedge", corners, baseline: points([(0, 5), (9, 7), (4, 9)]) },
+  ]
+
+  expect report(outlines) == "well has no baseline; the baseline of hedge doubles back at (4, 9)"
+}
+
+test "a baseline along the top of its wall is reported" {
+  upside_down = Outline { ..rising, baseline: points([(0, 30), (40, 10)]) }
+  expect report([upside_down]) == "all of rising is below its baseline"
+}
+
+test "baselines that cross are reported, with a column on each side" {
+  expect report([falling, rising])
+    == "falling is in front of rising at x = 22, but behind it at x = 1"
+}
+
+test "baselines may cross if their outlines don't overlap" {
+  expect report([falling, Outline { ..rising, corners: box(0, 0, 40, 5) }]) == ""
+}
+
+test "walls may meet at a corner, with outlines that were traced too wide" {
+  west = Outline { ..falling, corners: box(0, 10, 48, 50) }
+  east = Outline {
+    name: "east",
+    corners: box(32, 10, 80, 50),
+    baseline: points([(40, 50), (80, 30)]),
+  }
+
+  expect report([west, east]) == ""
+}
+
+test "a wall may end on the side of another, rounded either way, but not run through it" {
+  expect report([falling, wall("spur", [(1, 51), (21, each(40, 41))])]) == ""
+  expect report([falling, wall("spur", [(1, 51), (25, 39)])]) != ""
+}
+
+test "a door's poses are compared with walls and other doors, but not with each other" {
+  (down, up) = (Pose { outlines: [falling] }, Pose { outlines: [rising] })
+  expect report([], [("gate", Door { shut: down, open: up })]) == ""
+
+  crossed = report([falling, rising])
+  opens_up = Door { shut: Pose {}, open: up }
+  expect report([falling], [("gate", opens_up)]) == crossed
+  expect report([], [("hatch", Door { shut: down, open: Pose {} }), ("gate", opens_up)]) == crossed
+  expect report([], [("gate", Door { shut: Pose {}, open: Pose { outlines: [falling, rising] } })])
+    == crossed
+}
+
+test "an editor can draw a location whose baseline is missing" {
+  outline = Outline { name: "well", corners: box(0, 0, 2, 1), baseline: [] }
+  var (scene, found) =
+    Scene.despite_contradictions(Location { painting: picture_of(["##"]), outlines: [outline] })
+  _ = scene.add(Character {
+    sprite: Sprite(picture_of(["a"]), at(0, 0)),
+    feet: at(0, 0),
+    side: :enemy,
+  })
+
+  scene.draw()
+  expect text_of(scene.picture) == ["a#"] and found == [:no_baseline("well")]
+}
+
+// The first column where the outlines share a pixel, and two rows of ground are behind `near` but
+// not `far`.
+fn first_lead(near: Outline, far: Outline, painting: Picture) -> Int? {
+  for x in 0..painting.width {
+    if not [near.baseline, far.baseline].all(
+      line => line.any(p => p.x <= x) and line.any(p => p.x >= x)
+    ) {
+      continue
+    }
+
+    ground = List.filled_by(painting.height + 40, y => at(x, y - 20))
+    between = ground.count(
+      feet => plain.is_behind(near.baseline, feet) and not plain.is_behind(far.baseline, feet)
+    )
+    if between >= 2
+        and painting.height.any_below(y => plain.covers(near, x, y) and plain.covers(far, x, y)) {
+      return x
+    }
+  }
+
+  none
+}
+
+test "the crossings are those that a search of every pixel finds" (seed: Int) {
+  var rng = random.new(seed)
+  location = Location { ..any_location(edit rng), doors: Map() }
+  var expected = List<scenery.Contradiction>()
+  for i, a in location.outlines {
+    for b in location.outlines[i + 1..] {
+      in_front_at = first_lead(a, b, location.painting) else continue
+      behind_at = first_lead(b, a, location.painting) else continue
+      expected.push(:crossing(a.name, b.name, in_front_at, behind_at))
+    }
+  }
+
+  found = Scene.despite_contradictions(location).1
+  expect found.filter(contradiction => contradiction is not :buried(_)) == expected
+}
