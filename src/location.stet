@@ -28,4 +28,5 @@ pub data Door { shut: Pose, open: Pose, swinging: List<Pose> = [] }
 pub data Pose { patch: Patch? = none, outlines: List<Outline> = [] }
 
 // A picture that's laid on the painting, under all characters, with its top left corner at `at`.
+// Leave it clear wherever painted scenery is in front of the door.
 pub data Patch { picture: Picture, at: Point }

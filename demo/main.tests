@@ -1,0 +1,10 @@
+const orc_skin: u32 = 0xff78_c040
+
+test "the orc isn't seen until the gate opens" {
+  expect play().map(moment => moment.pixels.has(orc_skin)) == [false, true, true, true]
+}
+
+test "a BMP file has its rows from the bottom up" {
+  file = bitmap.encode(Picture { width: 1, height: 2, pixels: [0xff01_0203, 0xff04_0506] })
+  expect file.le32(2) == 62 and file.le32(10) == 54 and file[54..] == [6, 5, 4, 255, 3, 2, 1, 255]
+}
