@@ -28,12 +28,61 @@ pub fn Mask.new(take spans: List<Span>) -> Mask {
 
 // Sets `rest` to the pixels of `spans` that `cover` doesn't have.
 pub fn subtract(spans: [Span], cover: [Span], edit rest: List<Span>) {
+  spec is_tidy = is_ordered(spans) and is_ordered(cover)
+
+  claim if is_tidy {
+    every y: Int, x: Int {
+      has(rest, y, x) == (has(spans, y, x) and not has(cover, y, x))
+    }
+  }
+
+  // So what's left can be cut by the next outline.
+  claim if is_tidy { is_ordered(rest) }
+
   rest.clear()
   var next = 0
-  for span in spans {
+  for done, span in spans {
+    invariant if is_tidy { is_ordered(rest) }
+    invariant if is_tidy and done < spans.size {
+      every piece in rest { piece.precedes(spans[done]) }
+    }
+
+    invariant 0 <= next <= cover.size
+    invariant if is_tidy and done < spans.size {
+      every j in 0..next { cover[j].precedes(spans[done]) }
+    }
+
+    invariant if is_tidy {
+      every y: Int, x: Int {
+        has(rest, y, x) == (has(spans[..done], y, x) and not has(cover, y, x))
+      }
+    }
+
     next = skip_to(span, cover, next)
     var left = span.left
     while next < cover.size and not span.precedes(cover[next]) {
+      invariant 0 <= next <= cover.size
+      invariant if is_tidy { span.left <= left < span.right and is_ordered(rest) }
+      invariant if is_tidy {
+        every piece in rest { piece.precedes(Span { ..span, left }) }
+      }
+
+      invariant if is_tidy {
+        every j in 0..next { cover[j].precedes(Span { ..span, left }) }
+      }
+
+      invariant if is_tidy and next < cover.size {
+        cover[next].y > span.y or (cover[next].y == span.y and cover[next].right > left)
+      }
+
+      invariant if is_tidy {
+        every y: Int, x: Int {
+          has(rest, y, x)
+            == ((has(spans[..done], y, x) or (y == span.y and span.left <= x < left))
+              and not has(cover, y, x))
+        }
+      }
+
       over = cover[next]
       if left < over.left { rest.push(Span { y: span.y, left, right: over.left }) }
       left = over.right
@@ -48,6 +97,12 @@ pub fn subtract(spans: [Span], cover: [Span], edit rest: List<Span>) {
 // Returns the position of the first span of `cover`, from `start` on, that doesn't precede `span`.
 // That's usually a step or two away, but a long fence has hundreds of spans in each row.
 inline fn skip_to(span: Span, cover: [Span], start: Int) -> Int {
+  claim if 0 <= start <= cover.size { start <= result <= cover.size }
+  claim if 0 <= start <= cover.size and is_ordered(cover) {
+    (every j in start..result { cover[j].precedes(span) })
+      and (result == cover.size or not cover[result].precedes(span))
+  }
+
   for at in start..start + 4 {
     if at >= cover.size or not cover[at].precedes(span) { return at }
   }
@@ -59,4 +114,14 @@ inline fn skip_to(span: Span, cover: [Span], start: Int) -> Int {
   }
 
   at + cover[at..min(at + stride, cover.size)].partition_point(over => over.precedes(span))
+}
+
+spec fn is_ordered(spans: [Span]) -> Bool {
+  every i, span in spans {
+    span.left < span.right and every j in 0..i { spans[j].precedes(span) }
+  }
+}
+
+spec fn has(spans: [Span], y: Int, x: Int) -> Bool {
+  spans.any(span => span.y == y and span.left <= x < span.right)
 }
