@@ -47,7 +47,6 @@ pub fn subtract(spans: [Span], cover: [Span], edit rest: List<Span>) {
       every piece in rest { piece.precedes(spans[done]) }
     }
 
-    invariant 0 <= next <= cover.size
     invariant if is_tidy and done < spans.size {
       every j in 0..next { cover[j].precedes(spans[done]) }
     }
@@ -61,7 +60,6 @@ pub fn subtract(spans: [Span], cover: [Span], edit rest: List<Span>) {
     next = skip_to(span, cover, next)
     var left = span.left
     while next < cover.size and not span.precedes(cover[next]) {
-      invariant 0 <= next <= cover.size
       invariant if is_tidy { span.left <= left < span.right and is_ordered(rest) }
       invariant if is_tidy {
         every piece in rest { piece.precedes(Span { ..span, left }) }
