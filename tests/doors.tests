@@ -1,4 +1,6 @@
-import scenery { Character, Door, DoorState, Location, Outline, Patch, Pose, Scene, Sprite }
+import scenery {
+  Character, Door, DoorError, DoorState, Location, Outline, Patch, Pose, Scene, Sprite,
+}
 import /src/helpers { at, box, picture_of, text_of }
 
 fn leaf(width: Int) -> Pose {
@@ -47,4 +49,10 @@ test "an unknown door or pose is refused, and changes nothing" {
   step = each(-1, 2, Int.max_value())
   expect scene.set_door("gate", :swinging(step)) fails :no_such_pose("gate", _)
   expect scene.door("hatch") is none and scene.door("gate") == :shut and scene.draw() == []
+}
+
+test "a refusal names the door" {
+  expect DoorError.no_such_door("hatch").text() == "there's no door named hatch"
+  expect DoorError.no_such_pose("gate", :swinging(2)).text()
+    == "the door gate has no pose swinging(2)"
 }

@@ -1,0 +1,24 @@
+import scenery { Door, Location, Outline, Patch, Picture, Pose, Scene }
+import /src/geometry { max_coordinate }
+import /src/helpers { at, picture_of, points }
+import ./generated { character_of }
+import ./plain { Actor }
+
+const far = max_coordinate
+
+test "the farthest coordinates are drawn exactly" {
+  corners = points([(-far, -far), (far, far), (-far, far)])
+  cliff = Outline { name: "cliff", corners, baseline: points([(-far, far), (far, 1 - far)]) }
+  feet = at(each(-far, 1, far), each(-far, 0, far))
+  patch = Patch { picture: picture_of(["=="]), at: feet }
+  doors = Map.of_pairs([(Text("hatch"), Door { shut: Pose { patch }, open: Pose {} })])
+  location = Location { painting: Picture.filled(4, 4, 0xff00_0000), outlines: [cliff], doors }
+
+  // The first anchor brings the sprite back into view, and the second takes it twice as far away.
+  anchor = each(feet, at(-feet.x, -feet.y))
+  actor = Actor { picture: picture_of(["aaa", "aaa", "aaa"]), anchor, feet, side: :party }
+  var scene = Scene(location)
+  _ = scene.add(character_of(actor))
+  scene.draw()
+  expect scene.picture == plain.render(location, [actor], Map())
+}
