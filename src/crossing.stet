@@ -48,9 +48,17 @@ fn can_stand_together(first: Occluder, second: Occluder) -> Bool {
 
 // The columns in which some pixel is in both masks, from left to right.
 fn shared_columns(first: Mask, second: Mask) -> List<Int> {
-  var only_first = List<Span>(), shared = List<Span>(), columns = List<Int>()
-  subtract(first.spans, second.spans, edit only_first)
-  subtract(first.spans, only_first, edit shared)
+  // Subtraction visits all of its first list but skips through its second, and one long fence may
+  // overlap thousands of small things.
+  (small, large) = if first.spans.size <= second.spans.size {
+    (first.spans[..], second.spans[..])
+  } else {
+    (second.spans[..], first.spans[..])
+  }
+
+  var only_small = List<Span>(), shared = List<Span>(), columns = List<Int>()
+  subtract(small, large, edit only_small)
+  subtract(small, only_small, edit shared)
   shared.sort_by(span => span.left)
 
   var next = 0

@@ -1,6 +1,6 @@
 import scenery { Door, Location, Outline, Patch, Picture, Pose, Scene }
 import /src/geometry { max_coordinate }
-import /src/helpers { at, picture_of, points }
+import /src/helpers { at, box, picture_of, points }
 import ./generated { character_of }
 import ./plain { Actor }
 
@@ -21,4 +21,25 @@ test "the farthest coordinates are drawn exactly" {
   _ = scene.add(character_of(actor))
   scene.draw()
   expect scene.picture == plain.render(location, [actor], Map())
+}
+
+// This would take minutes if each stone were compared with all 200,000 spans of the fence.
+test "a long fence can overlap many small things" {
+  pickets =
+    List.filled_by(500, i => points([(2 * i, 400), (2 * i, 0), (2 * i + 1, 0), (2 * i + 1, 400)]))
+  fence = Outline {
+    name: "fence",
+    corners: pickets.flatten(),
+    baseline: points([(0, 400), (1000, 400)]),
+  }
+
+  stones = List.filled_by(20_000, i => {
+    (x, y) = (i % 250 * 4, i / 250 * 5)
+    Outline { name: "stone", corners: box(x, y, x + 3, y + 3), baseline: [at(x, y + 3)] }
+  })
+
+  expect Scene(Location {
+    painting: Picture.filled(1000, 400, 0),
+    outlines: [fence] + stones,
+  }) succeeds
 }
