@@ -12,3 +12,13 @@
 4. Moving a character or shutting a door gives exactly the picture that a fresh draw would.
 5. Nobody shows through a crack between two outlines that share an edge.
 6. Every contradictory baseline is reported, and walls that just meet at a corner are not.
+
+## Other rules
+- Feet that are exactly on a baseline are in front of it.
+- An outline has the pixels whose centers are inside it, by the even-odd rule. A center on an edge goes to the right of that edge.
+- Characters are drawn in the order of their feet's rows. In a tie, the one that was added later is on top, and moving or replacing a character doesn't change that.
+- A neutral character has no ghost, like an enemy.
+- A ghost has the pixels where x + y is even in the painting, so the stipple doesn't move with the character.
+- A sprite's or a patch's partly clear pixels are blended with what's under them.
+- Baselines only cross if each is at least two rows nearer than the other somewhere, in columns where both were drawn and the outlines share a pixel of the painting.
+- Two poses of one door never contradict each other. Each pose is compared with all other scenery, including every pose of the other doors.

@@ -1,3 +1,63 @@
 # scenery
 
-A package that draws characters into a painted isometric background, behind its pillars, arches and doors. SPEC.md has the brief.
+A Stet package that draws characters into a painted isometric background, behind its pillars, arches and doors. You give it the painting, and an outline for each piece of scenery with a baseline where that meets the ground. An outline hides a character whose feet are behind its baseline. Hidden party members show as stippled ghosts, and hidden enemies leave nothing.
+
+Add it to your project with `stet add FOLDER mods/scenery`.
+
+```stet
+import mods/scenery { Character, Location, Outline, Picture, Point, Scene, Sprite }
+
+fn at(x: Int, y: Int) -> Point { Point { x, y } }
+
+fn main() {
+  // Colors are 0xAARRGGBB. For pixels from a file, use Picture.of(width, height, pixels).
+  painting = Picture.filled(320, 200, 0xff40_6040)
+  corners: List<Point> = [at(100, 20), at(120, 20), at(120, 110), at(100, 110)]
+  pillar = Outline { name: "pillar", corners, baseline: [at(100, 110), at(120, 110)] }
+
+  // This fails with a list of the contradictory baselines, if there are any.
+  var scene = Scene(Location { painting, outlines: [pillar] })
+
+  sprite = Sprite(Picture.filled(16, 40, 0xffff_0000), feet: at(8, 39))
+  orc = scene.add(Character { sprite, feet: at(110, 100), side: :enemy })
+  scene.draw()
+  Console.print(scene.picture.color_at(110, 90).hex(8))  // ff406040: it's behind the pillar.
+
+  scene.move(orc, at(110, 115))
+  scene.draw()
+  Console.print(scene.picture.color_at(110, 90).hex(8))  // ffff0000: now it's in front.
+}
+```
+
+demo/ is a larger start, with an arch, a swinging gate and ghosts. `stet build demo/main.stet -o tmp/demo && tmp/demo` saves it as courtyard.bmp.
+
+| Call | What it does |
+|-|-|
+| `Scene(location)` | Prepares a location, or fails with all of its contradictions. |
+| `Scene.despite_contradictions(location)` | Returns both a scene and the contradictions, for an editor. |
+| `add`, `move`, `replace`, `remove`, `character` | Manage the characters. `replace` changes a sprite or a side. |
+| `set_door(name, state)`, `door(name)` | A door is `:shut`, as it starts, or `:swinging(n)` or `:open`. |
+| `draw()` | Brings `scene.picture` up to date, and returns the rectangles that it drew again. |
+
+## Tracing a location
+- **An outline** is a polygon, with `holes` for openings. Its corners are on the corners of pixels, and may be outside the painting.
+- **A baseline** has one or more points, from left to right or from right to left, and carries on level from its ends. Use one point for a pillar, or for a door that's seen edge on. If you trace one wall in pieces, give each piece the whole wall's baseline.
+- **A door** has a pose for each position, with its own outlines and a patch to lay on the painting. Leave the patch clear where painted scenery is in front of the door.
+
+| Contradiction | What's wrong |
+|-|-|
+| `no_baseline` | The baseline has no points. |
+| `doubles_back` | It turns around or runs straight up, so one column has two heights. |
+| `buried` | No corner of the outline is above its baseline. |
+| `crossing` | Two outlines overlap, and each is in front of the other somewhere in the overlap. If the walls really do cross, split one there, and end both of its baselines at the crossing. |
+
+## Speed
+A draw only works on the 16-pixel tiles that changed. bench/ has a painting of 5120 by 3840, with 3,000 outlines and sprites of 48 by 80. On one core it loads in about 50 ms. A frame takes 0.03 ms when six characters walk, and 7 to 10 ms when a thousand do. A scene keeps two copies of the painting.
+
+## What's proved
+- The test of whether feet are behind a baseline is exact, in the feet's own column and beyond either end. Feet that are nearer than a whole baseline are never behind it, and feet that are beyond all of it always are.
+- Subtracting an outline's spans from a sprite's leaves exactly the pixels that the outline doesn't cover, in order, provided that both lists were in order.
+
+Everything else is only tested: making the spans, finding the outlines near a character, drawing, ghosts, doors and the reports. Random scenes go through random moves and door swings, and each frame is compared with a slow renderer that draws every pixel afresh (tests/plain.tests). Crossings are compared with a search of every pixel.
+
+Coordinates go up to 100,000,000 either way. That, a picture's size and the indexes that aren't proved are checked at run time, and panic if they're wrong. For numbers from a file, `Point.of` and `Picture.of` return none instead.
