@@ -22,3 +22,5 @@
 - A sprite's or a patch's partly clear pixels are blended with what's under them.
 - Baselines only cross if each is at least two rows nearer than the other somewhere, in columns where both were drawn and the outlines share a pixel of the painting.
 - Two poses of one door never contradict each other. Each pose is compared with all other scenery, including every pose of the other doors.
+- An outline that has no pixel in the painting is never reported as `buried`.
+- Outlines that contradict themselves are reported first, and then crossings. Both go in the order of the location's outlines, and then of its doors, each from shut to open.

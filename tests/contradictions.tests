@@ -82,6 +82,61 @@ test "a door's poses are compared with walls and other doors, but not with each 
     == crossed
 }
 
+// A door with `outlines` in one of its four poses, and nothing in the others.
+fn door_with(position: Int, outlines: [Outline]) -> Door {
+  var poses = List.filled(4, Pose {})
+  poses[position].outlines = copy outlines
+  Door { shut: poses[0], swinging: copy poses[1..3], open: poses[3] }
+}
+
+test "a door's outline that contradicts itself is reported, in any pose" {
+  outlines = [
+    Outline { ..rising, name: "latch", baseline: [] },
+    Outline { ..rising, name: "bar", baseline: points([(0, 5), (9, 7), (4, 9)]) },
+    Outline { ..rising, name: "leaf", baseline: points([(0, 30), (40, 10)]) },
+  ]
+
+  expect report([], [("gate", door_with(each(0..4), outlines))])
+    == [
+      "latch has no baseline",
+      "the baseline of bar doubles back at (4, 9)",
+      "all of leaf is below its baseline",
+    ].join("; ")
+}
+
+test "each pose of a door is compared with each pose of another" {
+  (hatch, gate) = (door_with(each(0..4), [falling]), door_with(each(0..4), [rising]))
+  expect report([], [("hatch", hatch), ("gate", gate)])
+    == "falling is in front of rising at x = 22, but behind it at x = 1"
+}
+
+test "an outline with no pixel in the painting isn't buried, though it needs a baseline" {
+  beyond = Outline { name: "shed", corners: box(100, 10, 120, 30), baseline: [at(100, 10)] }
+  hollow = Outline { ..beyond, corners: box(0, 10, 20, 30), holes: [box(0, 10, 20, 30)] }
+  expect report([beyond, hollow]) == ""
+  expect report([Outline { ..beyond, corners: box(99, 10, 120, 30) }])
+    == "all of shed is below its baseline"
+  expect report([Outline { ..beyond, baseline: [] }]) == "shed has no baseline"
+}
+
+test "crossings come last, in the order of the outlines and not of their places" {
+  outlines = [
+    wall("long", [(0, 40), (400, 40)]),
+    wall("east", [(300, 30), (340, 50)]),
+    wall("west", [(0, 30), (40, 50)]),
+    wall("middle", [(150, 30), (190, 50)]),
+    Outline { ..rising, name: "well", baseline: [] },
+  ]
+
+  location = Location { painting: Picture.filled(400, 100, 0), outlines }
+  expect Scene.despite_contradictions(location).1 == [
+    :no_baseline("well"),
+    :crossing("long", "east", 300, 323),
+    :crossing("long", "west", 0, 23),
+    :crossing("long", "middle", 150, 173),
+  ]
+}
+
 test "an editor can draw a location whose baseline is missing" {
   outline = Outline { name: "well", corners: box(0, 0, 2, 1), baseline: [] }
   var (scene, found) =
