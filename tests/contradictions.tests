@@ -1,8 +1,8 @@
 import random
-import scenery { Character, Door, Location, Outline, Picture, Point, Pose, Scene, Sprite }
+import scenery { Character, Contradictions, Door, Location, Outline, Picture, Pose, Scene, Sprite }
 import /src/helpers { at, box, picture_of, points, text_of }
 import ./generated { any_location }
-import ./plain
+import ./plain_reports
 
 // It's 20 pixels tall.
 fn wall(name: Str, foot: [(Int, Int)]) -> Outline {
@@ -151,41 +151,14 @@ test "an editor can draw a location whose baseline is missing" {
   expect text_of(scene.picture) == ["a#"] and found == [:no_baseline("well")]
 }
 
-// The first column where the outlines share a pixel, and two rows of ground are behind `near` but
-// not `far`.
-fn first_lead(near: Outline, far: Outline, painting: Picture) -> Int? {
-  for x in 0..painting.width {
-    if not [near.baseline, far.baseline].all(
-      line => line.any(p => p.x <= x) and line.any(p => p.x >= x)
-    ) {
-      continue
-    }
-
-    ground = List.filled_by(painting.height + 40, y => at(x, y - 20))
-    between = ground.count(
-      feet => plain.is_behind(near.baseline, feet) and not plain.is_behind(far.baseline, feet)
-    )
-    if between >= 2
-        and painting.height.any_below(y => plain.covers(near, x, y) and plain.covers(far, x, y)) {
-      return x
-    }
-  }
-
-  none
-}
-
-test "the crossings are those that a search of every pixel finds" (seed: Int) {
+test "the reports are those that a search of every pixel finds" (seed: Int) {
   var rng = random.new(seed)
-  location = Location { ..any_location(edit rng), doors: Map() }
-  var expected = List<scenery.Contradiction>()
-  for i, a in location.outlines {
-    for b in location.outlines[i + 1..] {
-      in_front_at = first_lead(a, b, location.painting) else continue
-      behind_at = first_lead(b, a, location.painting) else continue
-      expected.push(:crossing(a.name, b.name, in_front_at, behind_at))
-    }
+  location = any_location(edit rng)
+  expected = plain_reports.contradictions(location)
+  expect Scene.despite_contradictions(location).1 == expected
+  if expected.is_empty() {
+    expect Scene(location) succeeds
+  } else {
+    expect Scene(location) fails Contradictions { found } and found == expected
   }
-
-  found = Scene.despite_contradictions(location).1
-  expect found.filter(contradiction => contradiction is not :buried(_)) == expected
 }

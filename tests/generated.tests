@@ -10,13 +10,13 @@ pub fn any_location(edit rng: Rng) -> Location {
   most = if rng.chance(0.1) { 160 } else { 50 }
   painting = any_picture(edit rng, most - rng.below(50), most - rng.below(50), [255])
   var doors = Map<Text, Door>()
-  for i in 0..rng.below(3) {
+  for i in 0..rng.below(4) {
     swinging = List.filled_by(rng.below(3), _ => any_pose(edit rng, painting))
     (shut, open) = (any_pose(edit rng, painting), any_pose(edit rng, painting))
     doors["door {i}"] = Door { shut, open, swinging }
   }
 
-  Location { outlines: any_outlines(edit rng, painting, 5), painting, doors }
+  Location { outlines: any_outlines(edit rng, painting, 6), painting, doors }
 }
 
 // The patch and the outlines are unrelated, so that redrawing one can't hide a failure to redraw
@@ -34,13 +34,34 @@ fn any_pose(edit rng: Rng, painting: Picture) -> Pose {
 
 fn any_outlines(edit rng: Rng, painting: Picture, most: Int) -> List<Outline> {
   List.filled_by(rng.below(most + 1), _ => {
-    var baseline = any_points(edit rng, painting, 1 + rng.below(4)).sorted_by(point => point.x)
-    baseline.dedup_by(point => point.x)
-    if rng.chance(0.5) { baseline.reverse() }
+    baseline = any_baseline(edit rng, painting)
     corners = any_points(edit rng, painting, 3 + rng.below(5))
     holes = List.filled_by(rng.below(3), _ => any_points(edit rng, painting, 3))
     Outline { name: "outline {rng.next()}", corners, baseline, holes }
   })
+}
+
+// About one in eight is missing or doubles back.
+fn any_baseline(edit rng: Rng, painting: Picture) -> List<Point> {
+  var baseline = any_points(edit rng, painting, 1 + rng.below(4)).sorted_by(point => point.x)
+  baseline.dedup_by(point => point.x)
+  if rng.chance(0.5) { baseline.reverse() }
+
+  // A third of them run from side to side, since two such are likely to cross.
+  if baseline.size > 1 and rng.chance(0.3) {
+    baseline = [at(-7, baseline[0].y), at(painting.width + 7, baseline[1].y)]
+  }
+
+  i = rng.below(baseline.size)
+  match rng.below(20) {
+    0 => baseline.clear()
+    1 => baseline.insert(i, at(baseline[i].x, baseline[i].y + 1))
+    2 => baseline.insert(i, any_point(edit rng, painting))
+    3 | 4 => baseline.insert(i, baseline[i])
+    else => {}
+  }
+
+  baseline
 }
 
 pub fn any_actor(edit rng: Rng, painting: Picture) -> Actor {

@@ -18,7 +18,9 @@ pub fn render(location: Location, actors: [Actor], doors: Map<Text, DoorState>) 
     })
   }
 
-  outlines = location.outlines + poses.flat_map(pose => pose.outlines)
+  outlines = (location.outlines + poses.flat_map(pose => pose.outlines)).filter(
+    outline => is_usable(outline.baseline)
+  )
   patches = poses.filter_map(pose => pose.patch)
   var picture = copy location.painting
   back_to_front = actors.sorted_by(actor => actor.feet.y)
@@ -55,6 +57,14 @@ fn pixel(picture: Picture, x: Int, y: Int) -> u32? {
 
 pub fn is_hidden(outlines: [Outline], feet: Point, x: Int, y: Int) -> Bool {
   outlines.any(outline => is_behind(outline.baseline, feet) and covers(outline, x, y))
+}
+
+// Whether there's a point, and every step to a different one goes right or every such step goes
+// left.
+pub fn is_usable(baseline: [Point]) -> Bool {
+  not baseline.is_empty() and [1, -1].any(direction => every i in 1..baseline.size {
+    baseline[i] == baseline[i - 1] or (baseline[i].x - baseline[i - 1].x).sign() == direction
+  })
 }
 
 pub fn is_behind(baseline: [Point], feet: Point) -> Bool {

@@ -1,0 +1,63 @@
+// A slow search for contradictions that's written from the words of README.md and NOTES.md. It
+// looks at every pair of outlines and at every pixel.
+
+import scenery { Contradiction, Location, Outline, Picture }
+import /src/helpers { at }
+import ./plain { covers, is_behind, is_usable }
+
+// An outline, with its door's name and the position of its pose if it has them.
+data Piece { outline: Outline, pose: (Text, Int)? }
+
+pub fn contradictions(location: Location) -> List<Contradiction> {
+  var pieces = location.outlines.map(outline => Piece { outline, pose: none })
+  for name, door in location.doors {
+    for position, pose in [door.shut] + door.swinging + [door.open] {
+      for outline in pose.outlines { pieces.push(Piece { outline, pose: (name, position) }) }
+    }
+  }
+
+  var found = pieces.filter_map(piece => own_fault(piece.outline, location.painting))
+  usable = pieces.filter(piece => is_usable(piece.outline.baseline))
+  for i, a in usable {
+    for b in usable[i + 1..] {
+      if a.pose is some(p) and b.pose is some(q) and p.0 == q.0 and p.1 != q.1 { continue }
+      in_front_at = first_lead(a.outline, b.outline, location.painting) else continue
+      behind_at = first_lead(b.outline, a.outline, location.painting) else continue
+      found.push(:crossing(a.outline.name, b.outline.name, in_front_at, behind_at))
+    }
+  }
+
+  found
+}
+
+fn own_fault(outline: Outline, painting: Picture) -> Contradiction? {
+  if outline.baseline.is_empty() { return :no_baseline(outline.name) }
+  for i, point in outline.baseline {
+    if not is_usable(outline.baseline[..i + 1]) { return :doubles_back(outline.name, point) }
+  }
+
+  if outline.corners.any(corner => is_behind(outline.baseline, corner)) { return none }
+  is_painted = painting.height.any_below(y => painting.width.any_below(x => covers(outline, x, y)))
+  if is_painted { :buried(outline.name) } else { none }
+}
+
+// The first column where the outlines share a pixel, and two rows of ground are behind `near` but
+// not `far`.
+fn first_lead(near: Outline, far: Outline, painting: Picture) -> Int? {
+  for x in 0..painting.width {
+    if not [near.baseline, far.baseline].all(
+      line => line.any(p => p.x <= x) and line.any(p => p.x >= x)
+    ) {
+      continue
+    }
+
+    ground = List.filled_by(painting.height + 40, y => at(x, y - 20))
+    between =
+      ground.count(feet => is_behind(near.baseline, feet) and not is_behind(far.baseline, feet))
+    if between >= 2 and painting.height.any_below(y => covers(near, x, y) and covers(far, x, y)) {
+      return x
+    }
+  }
+
+  none
+}
