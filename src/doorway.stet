@@ -67,7 +67,7 @@ pub fn Doorway.draw(self, damage: Damage, edit frame: Picture) {
 fn ReadyPatch.new(patch: Patch, clip: Rect) -> ReadyPatch {
   sprite = Sprite(patch.picture, Point { x: 0, y: 0 })
   var spans = List<Span>()
-  sprite.add_spans(patch.at, clip, edit spans)
+  sprite.place(patch.at, clip, edit spans)
   ReadyPatch { sprite, at: patch.at, spans }
 }
 

@@ -34,9 +34,8 @@ pub fn Figure.depth(self) -> (Int, Int) { (@character.feet.y, @serial) }
 pub fn Figure.cut(edit self, occluders: Occluders, clip: Rect, edit spare: List<Span>) {
   Character { sprite, feet, side } = @character
   @is_stale = false
-  @visible.clear()
   @ghost.clear()
-  sprite.add_spans(feet, clip, edit @visible)
+  sprite.place(feet, clip, edit @visible)
   var is_cut = false
   occluders.each_in_front(feet, @bounds(), occluder => {
     subtract(@visible, occluder.mask.spans, edit spare)
@@ -45,8 +44,7 @@ pub fn Figure.cut(edit self, occluders: Occluders, clip: Rect, edit spare: List<
   })
 
   if is_cut and side.has_ghost {
-    spare.clear()
-    sprite.add_spans(feet, clip, edit spare)
+    sprite.place(feet, clip, edit spare)
     subtract(spare, @visible, edit @ghost)
   }
 }

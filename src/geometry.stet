@@ -18,7 +18,18 @@ expect Point.of(0, max_coordinate + 1) is none
 // The pixels from `left` up to but not including `right`, and likewise from `top` to `bottom`.
 pub data Rect { left: Int, top: Int, right: Int, bottom: Int }
 
+// All of a picture.
+pub type Bounds = Rect
+  where it.left == 0
+    and it.top == 0
+    and 0 <= it.right <= max_coordinate
+    and 0 <= it.bottom <= max_coordinate
+
 pub const nowhere = Rect { left: 0, top: 0, right: 0, bottom: 0 }
+
+internal spec fn Rect.has(self, x: Int, y: Int) -> Bool {
+  @left <= x < @right and @top <= y < @bottom
+}
 
 pub fn Rect.is_empty(self) -> Bool { @left >= @right or @top >= @bottom }
 
@@ -48,3 +59,10 @@ internal fn Rect.scaled(self, by: Int) -> Rect {
 }
 
 pub fn Rect.overlaps(self, other: Rect) -> Bool { not @intersection(other).is_empty() }
+
+// Cells that are numbered row by row are in reading order, so no two have the same number.
+internal proof fn reading_order(width: Int, x1: Int, y1: Int, x2: Int, y2: Int) {
+  claim if 0 <= x1 < width and 0 <= x2 < width {
+    (y1 * width + x1 <= y2 * width + x2) == (y1 < y2 or (y1 == y2 and x1 <= x2))
+  }
+}

@@ -14,8 +14,17 @@ pub fn Span.precedes(self, other: Span) -> Bool {
 }
 
 pub type Mask { pub readonly spans: List<Span>, pub readonly bounds: Rect }
+  claim is_ordered(@spans)
+  claim every span in @spans {
+    @bounds.left <= span.left
+      and span.right <= @bounds.right
+      and @bounds.top <= span.y < @bounds.bottom
+  }
 
 pub fn Mask.new(take spans: List<Span>) -> Mask {
+  proved require is_ordered(spans)
+  claim result.spans == spans
+
   first = spans.first() else return Mask { spans: [], bounds: nowhere }
   var left = first.left, right = first.right
   for span in spans {
@@ -114,12 +123,12 @@ inline fn skip_to(span: Span, cover: [Span], start: Int) -> Int {
   at + cover[at..min(at + stride, cover.size)].partition_point(over => over.precedes(span))
 }
 
-spec fn is_ordered(spans: [Span]) -> Bool {
+pub spec fn is_ordered(spans: [Span]) -> Bool {
   every i, span in spans {
     span.left < span.right and every j in 0..i { spans[j].precedes(span) }
   }
 }
 
-spec fn has(spans: [Span], y: Int, x: Int) -> Bool {
+pub spec fn has(spans: [Span], y: Int, x: Int) -> Bool {
   spans.any(span => span.y == y and span.left <= x < span.right)
 }

@@ -2,7 +2,7 @@
 
 import ./baseline { Baseline }
 import ./contradiction { Contradiction }
-import ./geometry { Point, Rect }
+import ./geometry { Bounds, Point, Rect }
 import ./grid { Grid }
 import ./location { Outline }
 import ./mask { Mask }
@@ -17,12 +17,12 @@ pub type OccluderId = index of Occluders.all
 
 // Masks are cut off at `clip`, which is the painting's bounds.
 pub type Occluders {
-  pub readonly clip: Rect,
+  pub readonly clip: Bounds,
   pub readonly all: List<Occluder> = [],
   pub readonly grid: Grid,
 }
 
-pub fn Occluders.new(clip: Rect) -> Occluders { Occluders { clip, grid: Grid(clip) } }
+pub fn Occluders.new(clip: Bounds) -> Occluders { Occluders { clip, grid: Grid(clip) } }
 
 // Reports in `found` if the outline contradicts itself. One with no usable baseline is left out.
 pub fn Occluders.add(

@@ -31,6 +31,11 @@ pub fn Picture.color_at(self, x: Int, y: Int) -> Color {
   @pixels[y * @width + x]
 }
 
+// Whether the picture has a pixel at (x, y) that isn't clear.
+internal spec fn Picture.shows(self, x: Int, y: Int) -> Bool {
+  0 <= x < @width and 0 <= y < @height and @pixels[y * @width + x] >> 24 != 0
+}
+
 // Copies an area from another picture of the same size.
 internal fn Picture.restore(edit self, original: Picture, area: Rect) {
   for y in area.top..area.bottom {

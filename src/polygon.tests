@@ -1,4 +1,4 @@
-import ./geometry { max_coordinate }
+import ./geometry { Rect, max_coordinate }
 import ./helpers { at, box, pixels_of, points }
 
 const clip = Rect { left: 0, top: 0, right: 8, bottom: 8 }
