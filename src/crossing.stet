@@ -11,11 +11,7 @@ const slack = 1
 pub fn find_all(occluders: Occluders) -> List<Contradiction> {
   var found = List<Contradiction>()
   for number, first in occluders.all {
-    var later = List<Int>()
-    occluders.grid.each_overlapping(first.mask.bounds, other => if other > number {
-      later.push(other)
-    })
-
+    later = occluders.grid.overlapping(first.mask.bounds).filter(other => other > number)
     for other in later.sorted() {
       if crossing(first, occluders.all[other]) is some(contradiction) { found.push(contradiction) }
     }

@@ -11,13 +11,11 @@ test "a search finds each overlapping rectangle once" (seed: Int) {
   bounds = Rect { left: 0, top: 0, right: 400, bottom: 384 }
   areas = List.filled_by(40, _ => any_rect(edit rng))
   var grid = Grid(bounds)
-  for number, area in areas { grid.add(area, number) }
+  for area in areas { grid.add(area) }
 
   for _ in 0..20 {
     asked = any_rect(edit rng)
-    var found = List<Int>()
-    grid.each_overlapping(asked, number => found.push(number))
-    expect found.sorted()
+    expect grid.overlapping(asked).sorted()
       == List.filled_by(40, i => i).filter(i => areas[i].intersection(bounds).overlaps(asked))
   }
 }

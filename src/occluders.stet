@@ -47,7 +47,7 @@ pub fn Occluders.add(
   }
 
   is_standing = owner is none or owner?.pose == 0
-  @grid.add(mask.bounds, @all.size)
+  @grid.add(mask.bounds)
   @all.push(Occluder { name: outline.name, mask, baseline, owner, is_standing })
   OccluderId.at(@all, @all.size - 1)
 }
@@ -58,8 +58,8 @@ pub fn Occluders.set_standing(edit self, id: OccluderId, is_standing: Bool) {
 
 // Visits each occluder that comes near `area` and is in front of someone who stands at `feet`.
 pub fn Occluders.each_in_front(self, feet: Point, area: Rect, visit: fn(Occluder)) {
-  @grid.each_overlapping(area, number => {
+  for number in @grid.overlapping(area) {
     occluder = @all[number]
     if occluder.is_standing and occluder.baseline.is_in_front_of(feet) { visit(occluder) }
-  })
+  }
 }
