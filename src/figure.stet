@@ -1,7 +1,7 @@
 // A character, and how the scenery cuts it.
 
 import ./geometry { Point, Rect }
-import ./mask { Span, subtract }
+import ./mask { Span, has, is_ordered, subtract }
 import ./occluders { Occluders }
 import ./picture { Picture }
 import ./sprite { Fill, Sprite }
@@ -30,21 +30,43 @@ pub fn Figure.bounds(self) -> Rect { @character.sprite.bounds_at(@character.feet
 // Sorts from back to front. A tie mustn't depend on who moved last, or figures would flicker.
 pub fn Figure.depth(self) -> (Int, Int) { (@character.feet.y, @serial) }
 
+// Whether the character has this pixel, and the scenery doesn't hide it.
+internal spec fn Character.is_seen(self, occluders: Occluders, x: Int, y: Int) -> Bool {
+  @covers(occluders.clip, x, y) and not occluders.hides(@feet, x, y)
+}
+
+// Whether the character is in the party and has this pixel, and the scenery hides it.
+internal spec fn Character.is_ghost(self, occluders: Occluders, x: Int, y: Int) -> Bool {
+  @side is :party and @covers(occluders.clip, x, y) and occluders.hides(@feet, x, y)
+}
+
+spec fn Character.covers(self, clip: Rect, x: Int, y: Int) -> Bool {
+  clip.has(x, y) and @sprite.covers(@feet, x, y)
+}
+
+// Whether the spans are right for this scenery.
+pub spec fn Figure.is_cut_by(self, occluders: Occluders) -> Bool {
+  is_ordered(@visible)
+    and is_ordered(@ghost)
+    and (every y: Int, x: Int { has(@visible, y, x) == @character.is_seen(occluders, x, y) })
+    and (every y: Int, x: Int { has(@ghost, y, x) == @character.is_ghost(occluders, x, y) })
+}
+
 // Works out which spans are in view, and which are a ghost. `spare` only saves allocating a list.
-pub fn Figure.cut(edit self, occluders: Occluders, clip: Rect, edit spare: List<Span>) {
+pub fn Figure.cut(edit self, occluders: Occluders, edit spare: List<Span>) {
+  claim @is_cut_by(occluders) and not @is_stale
+  claim identical(@character, old @character) and @serial == old @serial
+
+  // Whatever the scenery is, it can't give an enemy away.
+  claim if @character.side is :enemy { @ghost.is_empty() }
+
   Character { sprite, feet, side } = @character
   @is_stale = false
   @ghost.clear()
-  sprite.place(feet, clip, edit @visible)
-  var is_cut = false
-  occluders.each_in_front(feet, @bounds(), occluder => {
-    subtract(@visible, occluder.mask.spans, edit spare)
-    swap(edit @visible, edit spare)
-    is_cut = true
-  })
-
+  sprite.place(feet, occluders.clip, edit @visible)
+  is_cut = occluders.cut(feet, @bounds(), edit @visible, edit spare)
   if is_cut and side.has_ghost {
-    sprite.place(feet, clip, edit spare)
+    sprite.place(feet, occluders.clip, edit spare)
     subtract(spare, @visible, edit @ghost)
   }
 }

@@ -37,57 +37,44 @@ pub fn Mask.new(take spans: List<Span>) -> Mask {
 
 // Sets `rest` to the pixels of `spans` that `cover` doesn't have.
 pub fn subtract(spans: [Span], cover: [Span], edit rest: List<Span>) {
-  spec is_tidy = is_ordered(spans) and is_ordered(cover)
-
-  claim if is_tidy {
-    every y: Int, x: Int {
-      has(rest, y, x) == (has(spans, y, x) and not has(cover, y, x))
-    }
+  proved require is_ordered(spans) and is_ordered(cover)
+  claim every y: Int, x: Int {
+    has(rest, y, x) == (has(spans, y, x) and not has(cover, y, x))
   }
 
   // So what's left can be cut by the next outline.
-  claim if is_tidy { is_ordered(rest) }
+  claim is_ordered(rest)
 
   rest.clear()
   var next = 0
   for done, span in spans {
-    invariant if is_tidy { is_ordered(rest) }
-    invariant if is_tidy and done < spans.size {
+    invariant is_ordered(rest)
+    invariant if done < spans.size {
       every piece in rest { piece.precedes(spans[done]) }
     }
 
-    invariant if is_tidy and done < spans.size {
+    invariant if done < spans.size {
       every j in 0..next { cover[j].precedes(spans[done]) }
     }
 
-    invariant if is_tidy {
-      every y: Int, x: Int {
-        has(rest, y, x) == (has(spans[..done], y, x) and not has(cover, y, x))
-      }
+    invariant every y: Int, x: Int {
+      has(rest, y, x) == (has(spans[..done], y, x) and not has(cover, y, x))
     }
 
     next = skip_to(span, cover, next)
     var left = span.left
     while next < cover.size and not span.precedes(cover[next]) {
-      invariant if is_tidy { span.left <= left < span.right and is_ordered(rest) }
-      invariant if is_tidy {
-        every piece in rest { piece.precedes(Span { ..span, left }) }
-      }
-
-      invariant if is_tidy {
-        every j in 0..next { cover[j].precedes(Span { ..span, left }) }
-      }
-
-      invariant if is_tidy and next < cover.size {
+      invariant span.left <= left < span.right and is_ordered(rest)
+      invariant every piece in rest { piece.precedes(Span { ..span, left }) }
+      invariant every j in 0..next { cover[j].precedes(Span { ..span, left }) }
+      invariant if next < cover.size {
         cover[next].y > span.y or (cover[next].y == span.y and cover[next].right > left)
       }
 
-      invariant if is_tidy {
-        every y: Int, x: Int {
-          has(rest, y, x)
-            == ((has(spans[..done], y, x) or (y == span.y and span.left <= x < left))
-              and not has(cover, y, x))
-        }
+      invariant every y: Int, x: Int {
+        has(rest, y, x)
+          == ((has(spans[..done], y, x) or (y == span.y and span.left <= x < left))
+            and not has(cover, y, x))
       }
 
       over = cover[next]

@@ -5,7 +5,7 @@ import ./contradiction { Contradiction }
 import ./geometry { Bounds, Point, Rect }
 import ./grid { Grid }
 import ./location { Outline }
-import ./mask { Mask }
+import ./mask { Mask, Span, has, is_ordered, subtract }
 import ./polygon
 
 pub data Occluder { name: Text, mask: Mask, baseline: Baseline, owner: Owner?, is_standing: Bool }
@@ -21,6 +21,8 @@ pub type Occluders {
   pub readonly all: List<Occluder> = [],
   pub readonly grid: Grid,
 }
+  claim @grid.bounds == @clip and @grid.areas.size == @all.size
+  claim every number, occluder in @all { @grid.areas[number] == occluder.mask.bounds }
 
 pub fn Occluders.new(clip: Bounds) -> Occluders { Occluders { clip, grid: Grid(clip) } }
 
@@ -56,10 +58,52 @@ pub fn Occluders.set_standing(edit self, id: OccluderId, is_standing: Bool) {
   @all[id].is_standing = is_standing
 }
 
-// Visits each occluder that comes near `area` and is in front of someone who stands at `feet`.
-pub fn Occluders.each_in_front(self, feet: Point, area: Rect, visit: fn(Occluder)) {
-  for number in @grid.overlapping(area) {
-    occluder = @all[number]
-    if occluder.is_standing and occluder.baseline.is_in_front_of(feet) { visit(occluder) }
+// Whether some outline hides the pixel (x, y) of someone who stands at `feet`.
+pub spec fn Occluders.hides(self, feet: Point, x: Int, y: Int) -> Bool {
+  @all.any(occluder => occluder.hides(feet, x, y))
+}
+
+pub spec fn Occluder.hides(self, feet: Point, x: Int, y: Int) -> Bool {
+  @is_standing and @baseline.is_in_front_of(feet) and has(@mask.spans, y, x)
+}
+
+// Takes the pixels that are hidden from someone at `feet` out of `spans`, which lie within `area`.
+// It returns false if no outline was in the way. `spare` only saves allocating a list.
+pub fn Occluders.cut(
+  self,
+  feet: Point,
+  area: Rect,
+  edit spans: List<Span>,
+  edit spare: List<Span>,
+) -> Bool {
+  proved require is_ordered(spans)
+  proved require every y: Int, x: Int {
+    if has(spans, y, x) { area.has(x, y) and @clip.has(x, y) }
   }
+
+  claim is_ordered(spans)
+  claim every y: Int, x: Int {
+    has(spans, y, x) == (has(old spans, y, x) and not @hides(feet, x, y))
+  }
+
+  claim result or spans == old spans
+
+  near = @grid.overlapping(area)
+  var is_cut = false
+  for done, number in near {
+    invariant is_ordered(spans) and (is_cut or spans == old spans)
+    invariant every y: Int, x: Int {
+      has(spans, y, x)
+        == (has(old spans, y, x) and not near[..done].any(n => @all[n].hides(feet, x, y)))
+    }
+
+    occluder = @all[number]
+    if occluder.is_standing and occluder.baseline.is_in_front_of(feet) {
+      subtract(spans, occluder.mask.spans, edit spare)
+      swap(edit spans, edit spare)
+      is_cut = true
+    }
+  }
+
+  is_cut
 }

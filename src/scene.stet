@@ -138,7 +138,7 @@ fn erase(edit figure: Figure, edit damage: Damage) {
 pub fn Scene.draw(edit self) -> ignorable List<Rect> {
   whole = @painting.bounds()
   @figures.each((_, edit figure) => if figure.is_stale {
-    figure.cut(@occluders, whole, edit @spare)
+    figure.cut(@occluders, edit @spare)
     @damage.add(figure.bounds())
   })
 
