@@ -19,6 +19,35 @@ pub data ReadyPose { patch: ReadyPatch?, occluders: List<OccluderId> }
 
 pub type ReadyPatch { sprite: Sprite, at: Point, spans: List<Span> }
 
+// Whether the outlines that stand are the fixed ones, and those of the pose that each door is in.
+pub spec fn agree(doorways: Map<Text, Doorway>, occluders: Occluders) -> Bool {
+  (every name, doorway in doorways { doorway.owns(name, occluders) })
+    and every number, occluder in occluders.all {
+      match occluder.owner {
+        none => occluder.is_standing
+        some(owner) => doorways.get(owner.door) is some(doorway)
+          and doorway.lists(owner.pose, number)
+          and occluder.is_standing == (owner.pose == doorway.current)
+      }
+    }
+}
+
+// Whether each pose lists only outlines of its own.
+spec fn Doorway.owns(self, name: Str, occluders: Occluders) -> Bool {
+  @poses.size >= 2 and every position, pose in @poses {
+    every id in pose.occluders {
+      Int(id) < occluders.all.size
+        and occluders.all[id].owner is some(owner)
+        and owner.door == name
+        and owner.pose == position
+    }
+  }
+}
+
+spec fn Doorway.lists(self, position: Int, number: Int) -> Bool {
+  0 <= position < @poses.size and @poses[position].occluders.any(id => Int(id) == number)
+}
+
 // Adds the outlines of all the poses to `occluders`. The door starts shut.
 pub fn Doorway.new(
   name: Str,
@@ -26,6 +55,15 @@ pub fn Doorway.new(
   edit occluders: Occluders,
   edit found: List<Contradiction>,
 ) -> Doorway {
+  claim result.current == 0 and result.owns(name, occluders)
+  claim occluders.clip == old occluders.clip and (old occluders.all).is_prefix_of(occluders.all)
+  claim every number in old occluders.all.size..occluders.all.size {
+    occluders.all[number].owner is some(owner)
+      and owner.door == name
+      and result.lists(owner.pose, number)
+      and occluders.all[number].is_standing == (owner.pose == 0)
+  }
+
   var poses = List<ReadyPose>()
   for position, pose in [door.shut] + door.swinging + [door.open] {
     owner = Owner { door: name, pose: position }

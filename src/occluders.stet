@@ -33,6 +33,14 @@ pub fn Occluders.add(
   take owner: Owner?,
   edit found: List<Contradiction>,
 ) -> OccluderId? {
+  claim @clip == old @clip and (old @all).is_prefix_of(@all)
+  claim @all.size == old @all.size + Int(result is not none)
+  claim if result is some(id) {
+    Int(id) == old @all.size
+      and @all[id].owner == owner
+      and @all[id].is_standing == (owner is none or owner?.pose == 0)
+  }
+
   baseline = Baseline(outline.baseline) catch flaw {
     found.push(match flaw {
       :missing => :no_baseline(outline.name)
@@ -55,7 +63,25 @@ pub fn Occluders.add(
 }
 
 pub fn Occluders.set_standing(edit self, id: OccluderId, is_standing: Bool) {
+  claim @is_after(old self, [id], is_standing)
+  claim every feet: Point, x: Int, y: Int {
+    @all[id].mask.bounds.has(x, y) or @hides(feet, x, y) == (old self).hides(feet, x, y)
+  }
+
   @all[id].is_standing = is_standing
+}
+
+// Whether this is `before`, except that the outlines in `ids` have been put up or taken down.
+pub spec fn Occluders.is_after(
+  self,
+  before: Occluders,
+  ids: [OccluderId],
+  is_standing: Bool,
+) -> Bool {
+  @clip == before.clip and @all.size == before.all.size and every number, was in before.all {
+    @all[number]
+      == if ids.any(id => Int(id) == number) { Occluder { ..was, is_standing } } else { was }
+  }
 }
 
 // Whether some outline hides the pixel (x, y) of someone who stands at `feet`.

@@ -7,12 +7,12 @@ import idmap { Id, IdMap }
 import ./contradiction { Contradiction, Contradictions }
 import ./crossing
 import ./damage { Damage }
-import ./doorway { DoorState, Doorway }
+import ./doorway { DoorState, Doorway, agree }
 import ./geometry { Point, Rect }
 import ./figure { Character, Figure }
 import ./location { Location }
 import ./mask { Span }
-import ./occluders { Occluders }
+import ./occluders { OccluderId, Occluders }
 import ./picture { Picture }
 import ./sprite { Fill }
 
@@ -27,6 +27,9 @@ pub type Scene {
   added: Int = 0,
   spare: List<Span> = [],
 }
+  claim are_cut(@figures.values, @occluders)
+  claim @occluders.clip == @painting.bounds()
+  claim agree(@doorways, @occluders)
 
 // Use it only with the scene that it came from.
 pub type CharacterId { id: Id<Figure> }
@@ -65,6 +68,9 @@ pub fn Scene.despite_contradictions(take location: Location) -> (Scene, List<Con
   var occluders = Occluders(whole), doorways = Map<Text, Doorway>(), found = List<Contradiction>()
   for outline in location.outlines { _ = occluders.add(outline, none, edit found) }
   for name, door in location.doors {
+    invariant agree(doorways, occluders) and occluders.clip == whole
+    invariant every other, _ in doorways { not _rest.has(other) }
+
     doorways[name] = Doorway(name, door, edit occluders, edit found)
   }
 
@@ -107,23 +113,57 @@ pub fn Scene.remove(edit self, who: CharacterId) fails NoSuchCharacter {
 pub fn Scene.door(self, name: Str) -> DoorState? { (try @doorways.get(name)).state() }
 
 pub fn Scene.set_door(edit self, name: Str, state: DoorState) fails DoorError {
+  claim if succeeds { @door(name) == state } else { identical(self, old self) }
+
   edit doorway = @doorways.get(name) else fail :no_such_door(name)
   next = doorway.find(state) else fail :no_such_pose(name, state)
   if next == doorway.current { return }
 
   for position in [doorway.current, next] {
-    pose = doorway.poses[position]
-    if pose.patch is some(patch) { @damage.add(patch.bounds()) }
-    for id in pose.occluders {
-      @occluders.set_standing(id, position == next)
-      area = @occluders.all[id].mask.bounds
-      @figures.each((_, edit figure) => if figure.bounds().overlaps(area) {
-        erase(edit figure, edit @damage)
-      })
-    }
+    if doorway.poses[position].patch is some(patch) { @damage.add(patch.bounds()) }
   }
 
+  set_standing(
+    doorway.poses[doorway.current].occluders,
+    false,
+    edit @occluders,
+    edit @figures,
+    edit @damage,
+  )
+  set_standing(doorway.poses[next].occluders, true, edit @occluders, edit @figures, edit @damage)
   doorway.current = next
+}
+
+// Puts outlines up or takes them down, and erases whoever is near them.
+fn set_standing(
+  ids: [OccluderId],
+  is_standing: Bool,
+  edit occluders: Occluders,
+  edit figures: IdMap<Figure>,
+  edit damage: Damage,
+) {
+  proved require are_cut(figures.values, occluders)
+  claim are_cut(figures.values, occluders)
+  claim occluders.is_after(old occluders, ids, is_standing)
+
+  for done, id in ids {
+    invariant are_cut(figures.values, occluders)
+    invariant occluders.is_after(old occluders, ids[..done], is_standing)
+
+    area = occluders.all[id].mask.bounds
+    figures.each((_, edit figure) => if figure.bounds().overlaps(area) {
+      erase(edit figure, edit damage)
+    })
+
+    prove are_cut(figures.values, occluders)
+    prove every figure in figures.values { figure.is_stale or not figure.bounds().overlaps(area) }
+    occluders.set_standing(id, is_standing)
+  }
+}
+
+// Whether each figure's spans are right for the scenery, or else are marked to be worked out again.
+spec fn are_cut(figures: [Figure], occluders: Occluders) -> Bool {
+  every figure in figures { figure.is_stale or figure.is_cut_by(occluders) }
 }
 
 // This has to come before a change to the character. A stale figure has been erased already, or was
@@ -136,6 +176,8 @@ fn erase(edit figure: Figure, edit damage: Damage) {
 // Brings `picture` up to date. It returns the areas that it drew, which don't overlap, so that a
 // game can send just those to the screen. The first call draws all of the picture.
 pub fn Scene.draw(edit self) -> ignorable List<Rect> {
+  claim every figure in @figures.values { figure.is_cut_by(@occluders) }
+
   whole = @painting.bounds()
   @figures.each((_, edit figure) => if figure.is_stale {
     figure.cut(@occluders, edit @spare)
