@@ -1,70 +1,123 @@
 // The parts of a picture that have to be drawn again, as one bit for each tile.
 
 import bitset { BitSet }
-import ./geometry { Rect, nowhere }
+import ./geometry { Bounds, Rect }
 
 // A row of a tile is as long as a cache line.
 const tile_size = 16
 
-pub type Damage { bounds: Rect, columns: Int, tiles: BitSet = BitSet() }
+// Each row of tiles has the set of its damaged columns.
+pub type Damage { pub readonly bounds: Bounds, rows: List<BitSet> }
 
-// `bounds` is the whole picture, whose top left corner is at zero.
-pub fn Damage.new(bounds: Rect) -> Damage {
-  Damage { bounds, columns: bounds.right.ceil_div(tile_size) }
+// Whether this pixel is in the picture, and has to be drawn again.
+pub spec fn Damage.has(self, x: Int, y: Int) -> Bool {
+  @bounds.has(x, y) and y / tile_size < @rows.size and @rows[y / tile_size].has(x / tile_size)
+}
+
+pub fn Damage.new(bounds: Bounds) -> Damage {
+  claim result.bounds == bounds
+
+  Damage { bounds, rows: List.filled(bounds.cells(tile_size).bottom, BitSet()) }
 }
 
 pub fn Damage.add(edit self, area: Rect) {
+  claim @bounds == old @bounds
+  claim every x: Int, y: Int {
+    if (old self).has(x, y) or (area.has(x, y) and @bounds.has(x, y)) { @has(x, y) }
+  }
+
   tiles = area.intersection(@bounds).cells(tile_size)
   for row in tiles.top..tiles.bottom {
-    _ = @tiles.add_range(row * @columns + tiles.left, row * @columns + tiles.right)
+    invariant @rows.size == old @rows.size and (row == tiles.top or row <= @rows.size)
+    invariant every r, columns in @rows {
+      every c: Int {
+        columns.has(c) == ((old @rows)[r].has(c) or (tiles.has(c, r) and r < row))
+      }
+    }
+
+    edit columns = @rows[row]
+    spec before = columns
+    for column in tiles.left..tiles.right {
+      invariant every c: Int {
+        columns.has(c) == (before.has(c) or tiles.left <= c < column)
+      }
+
+      columns.add(column)
+    }
   }
 }
 
-pub fn Damage.clear(edit self) { @tiles.clear() }
+pub fn Damage.clear(edit self) {
+  claim @bounds == old @bounds
+  claim every x: Int, y: Int { not @has(x, y) }
+
+  for edit columns in @rows { columns.clear() }
+}
 
 pub fn Damage.touches(self, area: Rect) -> Bool {
+  claim result or every x: Int, y: Int { not (area.has(x, y) and @has(x, y)) }
+
   tiles = area.intersection(@bounds).cells(tile_size)
   for row in tiles.top..tiles.bottom {
-    if @tiles.count_in(row * @columns + tiles.left, row * @columns + tiles.right) > 0 {
-      return true
-    }
+    if @rows[row].first_from(tiles.left) is some(column) and column < tiles.right { return true }
   }
 
   false
 }
 
-// Visits rectangles that don't overlap, and that together are the damaged part of `area`. If that's
-// all of it, as for a figure that has moved, there's just one.
-pub fn Damage.each_part(self, area: Rect, visit: fn(Rect)) {
+// Returns rectangles that don't overlap, and that together are the damaged part of `area`. If
+// that's all of it, as for a figure that has moved, there's just one.
+pub fn Damage.parts(self, area: Rect) -> List<Rect> {
+  claim every x: Int, y: Int { parts_at(result, x, y) == Int(area.has(x, y) and @has(x, y)) }
+
   clip = area.intersection(@bounds)
-  var part = nowhere
-  @each_run(clip.cells(tile_size), tiles => {
-    run = tiles.scaled(tile_size).intersection(clip)
-    if (run.left, run.top, run.right) == (part.left, part.bottom, part.right) {
-      part.bottom = run.bottom
-    } else {
-      if not part.is_empty() { visit(part) }
-      part = copy run
-    }
-  })
-
-  if not part.is_empty() { visit(part) }
-}
-
-// Visits each run of damaged tiles in each row of `tiles`.
-fn Damage.each_run(self, tiles: Rect, visit: fn(Rect)) {
+  tiles = clip.cells(tile_size)
+  var parts = List<Rect>()
   for row in tiles.top..tiles.bottom {
-    start = row * @columns
-    var run = Rect { left: 0, top: row, right: 0, bottom: row + 1 }
-    @tiles.each_in(start + tiles.left, start + tiles.right, tile => {
-      if tile - start != run.right {
-        if not run.is_empty() { visit(run) }
-        run.left = tile - start
+    invariant every x: Int, y: Int {
+      parts_at(parts, x, y) == Int(clip.has(x, y) and @has(x, y) and y < row * tile_size)
+    }
+
+    columns = @rows[row]
+    var right = tiles.left
+    while columns.first_from(right) is some(left) and left < tiles.right {
+      invariant every x: Int, y: Int {
+        parts_at(parts, x, y) == Int(
+          clip.has(x, y)
+            and @has(x, y)
+            and (y < row * tile_size or (y < (row + 1) * tile_size and x < right * tile_size))
+        )
       }
 
-      run.right = tile - start + 1
-    })
+      right = left + 1
+      while right < tiles.right and columns.has(right) {
+        invariant every column in left..right { columns.has(column) }
 
-    if not run.is_empty() { visit(run) }
+        right += 1
+      }
+
+      run = Rect { left, top: row, right, bottom: row + 1 }
+      add_part(edit parts, run.scaled(tile_size).intersection(clip))
+    }
+  }
+
+  parts
+}
+
+// Makes the last part taller, if this one is just below it.
+fn add_part(edit parts: List<Rect>, part: Rect) {
+  claim every x: Int, y: Int {
+    parts_at(parts, x, y) == parts_at(old parts, x, y) + Int(part.has(x, y))
+  }
+
+  if parts.last() is some(last)
+      and (last.left, last.bottom, last.right) == (part.left, part.top, part.right)
+      and last.top <= part.top <= part.bottom {
+    parts[parts.size - 1].bottom = part.bottom
+  } else {
+    parts.push(part)
   }
 }
+
+// How many of the parts have this pixel.
+pub spec fn parts_at(parts: [Rect], x: Int, y: Int) -> Int { parts.count(part => part.has(x, y)) }

@@ -11,9 +11,9 @@ fn square(x: Int, y: Int, size: Int) -> Rect {
 
 test "the parts have each pixel of a damaged tile once" (added: List<Area>, asked: Area) {
   bounds = Rect { left: 0, top: 0, right: 100, bottom: 70 }
-  var damage = Damage(bounds), parts = List<Rect>()
+  var damage = Damage(bounds)
   for area in added { damage.add(rect(area)) }
-  damage.each_part(rect(asked), part => parts.push(part))
+  parts = damage.parts(rect(asked))
   expect damage.touches(rect(asked)) == not parts.is_empty()
   expect parts.all(part => part.intersection(bounds) == part)
 

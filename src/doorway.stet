@@ -96,10 +96,9 @@ pub fn Doorway.find(self, state: DoorState) -> Int? {
 
 pub fn Doorway.draw(self, damage: Damage, edit frame: Picture) {
   patch = @poses[@current].patch else return
-  damage.each_part(
-    patch.bounds(),
-    part => patch.sprite.draw(patch.at, patch.spans, part, :solid, edit frame),
-  )
+  for part in damage.parts(patch.bounds()) {
+    patch.sprite.draw(patch.at, patch.spans, part, :solid, edit frame)
+  }
 }
 
 fn ReadyPatch.new(patch: Patch, clip: Rect) -> ReadyPatch {

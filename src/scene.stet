@@ -184,12 +184,8 @@ pub fn Scene.draw(edit self) -> ignorable List<Rect> {
     @damage.add(figure.bounds())
   })
 
-  var drawn = List<Rect>()
-  @damage.each_part(whole, part => {
-    @picture.restore(@painting, part)
-    drawn.push(part)
-  })
-
+  drawn = @damage.parts(whole)
+  for part in drawn { @picture.restore(@painting, part) }
   for _, doorway in @doorways { doorway.draw(@damage, edit @picture) }
   @draw_figures()
   @damage.clear()
@@ -208,7 +204,7 @@ fn Scene.draw_figures(edit self) {
   // ghost, even if a slanting wall has put their feet higher in the picture.
   for fill in [Fill.stipple, :solid] {
     for figure in touched {
-      @damage.each_part(figure.bounds(), part => figure.draw(fill, part, edit @picture))
+      for part in @damage.parts(figure.bounds()) { figure.draw(fill, part, edit @picture) }
     }
   }
 }
