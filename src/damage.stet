@@ -68,12 +68,14 @@ pub fn Damage.touches(self, area: Rect) -> Bool {
 // Returns rectangles that don't overlap, and that together are the damaged part of `area`. If
 // that's all of it, as for a figure that has moved, there's just one.
 pub fn Damage.parts(self, area: Rect) -> List<Rect> {
+  claim every part in result { part.is_part_of(@bounds) }
   claim every x: Int, y: Int { parts_at(result, x, y) == Int(area.has(x, y) and @has(x, y)) }
 
   clip = area.intersection(@bounds)
   tiles = clip.cells(tile_size)
   var parts = List<Rect>()
   for row in tiles.top..tiles.bottom {
+    invariant every part in parts { part.is_part_of(@bounds) }
     invariant every x: Int, y: Int {
       parts_at(parts, x, y) == Int(clip.has(x, y) and @has(x, y) and y < row * tile_size)
     }
@@ -81,6 +83,8 @@ pub fn Damage.parts(self, area: Rect) -> List<Rect> {
     columns = @rows[row]
     var right = tiles.left
     while columns.first_from(right) is some(left) and left < tiles.right {
+      invariant right >= tiles.left
+      invariant every part in parts { part.is_part_of(@bounds) }
       invariant every x: Int, y: Int {
         parts_at(parts, x, y) == Int(
           clip.has(x, y)
@@ -96,27 +100,18 @@ pub fn Damage.parts(self, area: Rect) -> List<Rect> {
         right += 1
       }
 
-      run = Rect { left, top: row, right, bottom: row + 1 }
-      add_part(edit parts, run.scaled(tile_size).intersection(clip))
+      run = Rect { left, top: row, right, bottom: row + 1 }.scaled(tile_size).intersection(clip)
+      prove run.is_part_of(@bounds)
+      if parts.last() is some(last)
+          and (last.left, last.bottom, last.right) == (run.left, run.top, run.right) {
+        parts[parts.size - 1].bottom = run.bottom
+      } else {
+        parts.push(run)
+      }
     }
   }
 
   parts
-}
-
-// Makes the last part taller, if this one is just below it.
-fn add_part(edit parts: List<Rect>, part: Rect) {
-  claim every x: Int, y: Int {
-    parts_at(parts, x, y) == parts_at(old parts, x, y) + Int(part.has(x, y))
-  }
-
-  if parts.last() is some(last)
-      and (last.left, last.bottom, last.right) == (part.left, part.top, part.right)
-      and last.top <= part.top <= part.bottom {
-    parts[parts.size - 1].bottom = part.bottom
-  } else {
-    parts.push(part)
-  }
 }
 
 // How many of the parts have this pixel.

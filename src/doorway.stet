@@ -4,9 +4,9 @@ import ./contradiction { Contradiction }
 import ./damage { Damage }
 import ./geometry { Point, Rect }
 import ./location { Door, Patch }
-import ./mask { Span }
+import ./mask { Span, has, is_ordered }
 import ./occluders { Owner, Occluders, OccluderId }
-import ./picture { Picture }
+import ./picture { Color, Picture }
 import ./sprite { Sprite }
 
 // The number is a position in the door's `swinging` poses.
@@ -55,7 +55,7 @@ pub fn Doorway.new(
   edit occluders: Occluders,
   edit found: List<Contradiction>,
 ) -> Doorway {
-  claim result.current == 0 and result.owns(name, occluders)
+  claim result.current == 0 and result.owns(name, occluders) and result.fits(occluders.clip)
   claim occluders.clip == old occluders.clip and (old occluders.all).is_prefix_of(occluders.all)
   claim every number in old occluders.all.size..occluders.all.size {
     occluders.all[number].owner is some(owner)
@@ -95,13 +95,42 @@ pub fn Doorway.find(self, state: DoorState) -> Int? {
 }
 
 pub fn Doorway.draw(self, damage: Damage, edit frame: Picture) {
+  proved require @fits(frame.bounds()) and damage.bounds == frame.bounds()
+  claim frame.bounds() == old frame.bounds()
+  claim every x: Int, y: Int {
+    frame.at(x, y)
+      == if damage.has(x, y) { @paint(x, y, (old frame).at(x, y)) } else { (old frame).at(x, y) }
+  }
+
   patch = @poses[@current].patch else return
-  for part in damage.parts(patch.bounds()) {
-    patch.sprite.draw(patch.at, patch.spans, part, :solid, edit frame)
+  patch.sprite.redraw(patch.at, patch.spans, damage, :solid, edit frame)
+}
+
+// What the door's patch turns `under` into at (x, y).
+pub spec fn Doorway.paint(self, x: Int, y: Int, under: Color) -> Color {
+  if @poses.get(@current)?.patch is some(patch) and patch.sprite.covers(patch.at, x, y) {
+    patch.sprite.paint(patch.at, :solid, x, y, under)
+  } else {
+    under
+  }
+}
+
+// Whether each patch's spans are its pixels inside `clip`.
+pub spec fn Doorway.fits(self, clip: Rect) -> Bool {
+  every pose in @poses {
+    if pose.patch is some(patch) { patch.fits(clip) }
+  }
+}
+
+spec fn ReadyPatch.fits(self, clip: Rect) -> Bool {
+  is_ordered(@spans) and every y: Int, x: Int {
+    has(@spans, y, x) == (clip.has(x, y) and @sprite.covers(@at, x, y))
   }
 }
 
 fn ReadyPatch.new(patch: Patch, clip: Rect) -> ReadyPatch {
+  claim result.fits(clip)
+
   sprite = Sprite(patch.picture, Point { x: 0, y: 0 })
   var spans = List<Span>()
   sprite.place(patch.at, clip, edit spans)

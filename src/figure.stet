@@ -1,9 +1,10 @@
 // A character, and how the scenery cuts it.
 
+import ./damage { Damage }
 import ./geometry { Point, Rect }
 import ./mask { Span, has, is_ordered, subtract }
 import ./occluders { Occluders }
-import ./picture { Picture }
+import ./picture { Color, Picture }
 import ./sprite { Fill, Sprite }
 
 // Where scenery hides a character, it shows as a stippled ghost or not at all.
@@ -72,7 +73,47 @@ pub fn Figure.cut(edit self, occluders: Occluders, edit spare: List<Span>) {
 }
 
 // Draws the ghost if `fill` is a stipple, and otherwise the part that's in view.
-pub fn Figure.draw(self, fill: Fill, clip: Rect, edit frame: Picture) {
+pub fn Figure.draw(
+  self,
+  fill: Fill,
+  occluders: ProofOnly<Occluders>,
+  damage: Damage,
+  edit frame: Picture,
+) {
+  proved require @is_cut_by(occluders) and occluders.clip == frame.bounds()
+  claim frame.bounds() == old frame.bounds()
+  claim every x: Int, y: Int {
+    frame.at(x, y)
+      == if damage.has(x, y) {
+        @character.paint(occluders, fill, x, y, (old frame).at(x, y))
+      } else {
+        (old frame).at(x, y)
+      }
+  }
+
+  // A hidden enemy leaves no pixels at all.
+  claim every x: Int, y: Int {
+    if @character.side is :enemy and occluders.hides(@character.feet, x, y) {
+      frame.at(x, y) == (old frame).at(x, y)
+    }
+  }
+
   spans = if fill is :stipple { @ghost[..] } else { @visible[..] }
-  @character.sprite.draw(@character.feet, spans, clip, fill, edit frame)
+  @character.sprite.redraw(@character.feet, spans, damage, fill, edit frame)
+}
+
+// What the character's ghost, or else the part that's in view, turns `under` into at (x, y).
+internal spec fn Character.paint(
+  self,
+  occluders: Occluders,
+  fill: Fill,
+  x: Int,
+  y: Int,
+  under: Color,
+) -> Color {
+  if @shows(occluders, fill, x, y) { @sprite.paint(@feet, fill, x, y, under) } else { under }
+}
+
+internal spec fn Character.shows(self, occluders: Occluders, fill: Fill, x: Int, y: Int) -> Bool {
+  if fill is :stipple { @is_ghost(occluders, x, y) } else { @is_seen(occluders, x, y) }
 }

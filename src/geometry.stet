@@ -31,6 +31,11 @@ internal spec fn Rect.has(self, x: Int, y: Int) -> Bool {
   @left <= x < @right and @top <= y < @bottom
 }
 
+// Whether this has a pixel, and none that's outside `whole`.
+internal spec fn Rect.is_part_of(self, whole: Rect) -> Bool {
+  whole.left <= @left < @right <= whole.right and whole.top <= @top < @bottom <= whole.bottom
+}
+
 pub fn Rect.is_empty(self) -> Bool { @left >= @right or @top >= @bottom }
 
 pub fn Rect.intersection(self, other: Rect) -> Rect {

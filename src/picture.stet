@@ -1,6 +1,6 @@
 // Pictures in memory.
 
-import ./geometry { Rect, max_coordinate }
+import ./geometry { Rect, max_coordinate, reading_order }
 
 // A color is 0xAARRGGBB. An alpha of 0 is clear and 255 is opaque, and it isn't premultiplied.
 pub type Color = u32
@@ -31,29 +31,113 @@ pub fn Picture.color_at(self, x: Int, y: Int) -> Color {
   @pixels[y * @width + x]
 }
 
-// Whether the picture has a pixel at (x, y) that isn't clear.
-internal spec fn Picture.shows(self, x: Int, y: Int) -> Bool {
-  0 <= x < @width and 0 <= y < @height and @pixels[y * @width + x] >> 24 != 0
+// Like `color_at`, but what's outside the picture is clear.
+internal spec fn Picture.at(self, x: Int, y: Int) -> Color {
+  if 0 <= x < @width and 0 <= y < @height { @pixels[y * @width + x] } else { 0 }
 }
+
+// Whether the picture has a pixel at (x, y) that isn't clear.
+internal spec fn Picture.shows(self, x: Int, y: Int) -> Bool { @at(x, y) >> 24 != 0 }
 
 // Copies an area from another picture of the same size.
 internal fn Picture.restore(edit self, original: Picture, area: Rect) {
-  for y in area.top..area.bottom {
-    (start, end) = (y * @width + area.left, y * @width + area.right)
-    @pixels[start..end].copy_from(original.pixels[start..end])
+  proved require @bounds() == original.bounds()
+  proved require area.is_part_of(@bounds())
+  claim @bounds() == old @bounds()
+  claim every x: Int, y: Int {
+    @at(x, y) == if area.has(x, y) { original.at(x, y) } else { (old self).at(x, y) }
+  }
+
+  for row in area.top..area.bottom {
+    invariant every x: Int, y: Int {
+      @at(x, y) == if area.has(x, y) and y < row { original.at(x, y) } else { (old self).at(x, y) }
+    }
+
+    size = area.right - area.left
+    @lay(area.left, row, original.run(area.left, row, size), :replace)
+  }
+}
+
+// Returns `size` pixels of row `y`, from `left` on.
+internal inline fn Picture.run(self, left: Int, y: Int, size: Int) -> [Color] {
+  proved require 0 <= left and left + size <= @width and 0 <= y < @height
+  claim result.size == size
+  claim every i, color in result { color == @at(left + i, y) }
+
+  @pixels[y * @width + left..][..size]
+}
+
+// A stipple blends every other pixel, like one color of a chessboard that's fixed to the picture.
+pub type Brush = replace | blend | stipple
+
+// Paints `colors` along row `row`, from `left` on.
+internal inline fn Picture.lay(edit self, left: Int, row: Int, colors: [Color], brush: Brush) {
+  proved require 0 <= left and left + colors.size <= @width and 0 <= row < @height
+  claim @bounds() == old @bounds()
+  claim every x: Int, y: Int {
+    @at(x, y)
+      == if y == row and left <= x < left + colors.size {
+        brush.paint(x, y, colors[x - left], (old self).at(x, y))
+      } else {
+        (old self).at(x, y)
+      }
+  }
+
+  brush.apply(left, row, colors, edit @pixels[row * @width + left..][..colors.size])
+}
+
+// `target` starts at (left, y) in its picture.
+inline fn Brush.apply(self, left: Int, y: Int, colors: [Color], edit target: [Color]) {
+  require target.size == colors.size
+  proved require left >= 0 and y >= 0
+  claim every i, color in colors { target[i] == @paint(left + i, y, color, (old target)[i]) }
+
+  match self {
+    :replace => target.copy_from(colors)
+    :blend => for i in 0..colors.size { target[i] = blend(colors[i], target[i]) }
+    :stipple => for i in (left + y) % 2..colors.size by 2 {
+      invariant (left + i + y) % 2 == 0
+      invariant every j, color in colors {
+        target[j]
+          == if j < i { @paint(left + j, y, color, (old target)[j]) } else { (old target)[j] }
+      }
+
+      prove (left + i + 1 + y) % 2 == 1
+      target[i] = blend(colors[i], target[i])
+    }
+  }
+}
+
+internal spec fn Brush.paint(self, x: Int, y: Int, over: Color, under: Color) -> Color {
+  match self {
+    :replace => over
+    :blend => blend(over, under)
+    :stipple => if (x + y) % 2 == 0 { blend(over, under) } else { under }
   }
 }
 
 // Lays `over` on `under`, and rounds each channel to the nearest. It works on two channels at once.
 pub fn blend(over: Color, under: Color) -> Color {
+  claim if over >> 24 == 255 { result == over }
+
   alpha = over >> 24
   red_blue = mix(over, under, alpha)
   alpha_green = mix((over | 0xff00_0000) >> 8, under >> 8, alpha)
+  prove if alpha == 255 {
+    red_blue == over & 0x00ff_00ff and alpha_green == ((over | 0xff00_0000) >> 8) & 0x00ff_00ff
+  }
+
+  prove if alpha == 255 {
+    ((((over | 0xff00_0000) >> 8) & 0x00ff_00ff) << 8) | (over & 0x00ff_00ff) == over
+  } by bits
+
   (alpha_green << 8) | red_blue
 }
 
 // Mixes bytes 0 and 2. Adding a 256th of a sum before the shift makes that a division by 255.
 inline fn mix(over: u32, under: u32, alpha: u32) -> u32 {
+  claim if alpha == 255 { result == over & 0x00ff_00ff }
+
   pair: u32 = 0x00ff_00ff
   sums = (over & pair) * alpha + (under & pair) * (255 - alpha) + 0x0080_0080
   ((sums + ((sums >> 8) & pair)) >> 8) & pair

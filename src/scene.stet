@@ -29,6 +29,9 @@ pub type Scene {
 }
   claim are_cut(@figures.values, @occluders)
   claim @occluders.clip == @painting.bounds()
+    and @damage.bounds == @painting.bounds()
+    and @picture.bounds() == @painting.bounds()
+  claim every _, doorway in @doorways { doorway.fits(@painting.bounds()) }
   claim agree(@doorways, @occluders)
 
 // Use it only with the scene that it came from.
@@ -70,6 +73,7 @@ pub fn Scene.despite_contradictions(take location: Location) -> (Scene, List<Con
   for name, door in location.doors {
     invariant agree(doorways, occluders) and occluders.clip == whole
     invariant every other, _ in doorways { not _rest.has(other) }
+    invariant every _, doorway in doorways { doorway.fits(whole) }
 
     doorways[name] = Doorway(name, door, edit occluders, edit found)
   }
@@ -144,6 +148,7 @@ fn set_standing(
 ) {
   proved require are_cut(figures.values, occluders)
   claim are_cut(figures.values, occluders)
+  claim damage.bounds == old damage.bounds
   claim occluders.is_after(old occluders, ids, is_standing)
 
   for done, id in ids {
@@ -193,6 +198,8 @@ pub fn Scene.draw(edit self) -> ignorable List<Rect> {
 }
 
 fn Scene.draw_figures(edit self) {
+  proved require every figure in @figures.values { not figure.is_stale }
+
   var touched = List<read Figure>()
   for figure in @figures.values {
     if @damage.touches(figure.bounds()) { touched.push(figure) }
@@ -204,7 +211,7 @@ fn Scene.draw_figures(edit self) {
   // ghost, even if a slanting wall has put their feet higher in the picture.
   for fill in [Fill.stipple, :solid] {
     for figure in touched {
-      for part in @damage.parts(figure.bounds()) { figure.draw(fill, part, edit @picture) }
+      figure.draw(fill, proof_only(@occluders), @damage, edit @picture)
     }
   }
 }

@@ -1,8 +1,9 @@
 // Pictures with clear parts, and the loops that copy their spans into a frame.
 
+import ./damage { Damage, parts_at }
 import ./geometry { Point, Rect }
 import ./mask { Mask, Span, has, is_ordered }
-import ./picture { Picture, blend }
+import ./picture { Brush, Color, Picture, blend }
 
 // One pose of a character. A copy shares the pixels, so it's cheap to give one to a whole crowd.
 pub type Sprite { art: Frozen<Art> }
@@ -10,6 +11,7 @@ pub type Sprite { art: Frozen<Art> }
 type Art { picture: Picture, feet: Point, shape: Mask, is_translucent: Bool }
   // The shape is the pixels that aren't clear.
   claim every y: Int, x: Int { has(@shape.spans, y, x) == @picture.shows(x, y) }
+  claim @is_translucent or every color in @picture.pixels { color >> 24 == 0 or color >> 24 == 255 }
 
 // `feet` is the pixel of the picture that the character stands on. It may lie outside the picture,
 // as it does for something that flies.
@@ -87,7 +89,7 @@ fn Sprite.offset(self, feet: Point) -> (Int, Int) { (feet.x - @art.feet.x, feet.
 // A stipple is every other pixel, like one color of a chessboard that's fixed to the frame.
 pub type Fill = solid | stipple
 
-// Draws what `spans` have inside `clip`. They have to be part of what `place` gave for `feet`.
+// Draws what `spans` have inside `clip`.
 internal simd fn Sprite.draw(
   self,
   feet: Point,
@@ -96,22 +98,97 @@ internal simd fn Sprite.draw(
   fill: Fill,
   edit frame: Picture,
 ) {
+  proved require @can_draw(feet, spans, frame.bounds())
+  claim frame.bounds() == old frame.bounds()
+  claim every x: Int, y: Int {
+    frame.at(x, y)
+      == if clip.has(x, y) and has(spans, y, x) {
+        @paint(feet, fill, x, y, (old frame).at(x, y))
+      } else {
+        (old frame).at(x, y)
+      }
+  }
+
   (dx, dy) = @offset(feet)
-  picture = @art.picture
-  for span in spans[spans.partition_point(span => span.y < clip.top)..] {
+  brush: Brush = match fill {
+    :solid => if @art.is_translucent { :blend } else { :replace }
+    :stipple => :stipple
+  }
+
+  for at in spans.partition_point(span => span.y < clip.top)..spans.size {
+    invariant frame.bounds() == old frame.bounds()
+    invariant every x: Int, y: Int {
+      frame.at(x, y)
+        == if clip.has(x, y) and has(spans[..at], y, x) {
+          @paint(feet, fill, x, y, (old frame).at(x, y))
+        } else {
+          (old frame).at(x, y)
+        }
+    }
+
+    span = spans[at]
     if span.y >= clip.bottom { break }
     left = max(Int(span.left), clip.left)
     size = min(Int(span.right), clip.right) - left
     if size <= 0 { continue }
 
-    source = picture.pixels[(span.y - dy) * picture.width + left - dx..][..size]
-    edit target = frame.pixels[span.y * frame.width + left..][..size]
-    match fill {
-      :solid if @art.is_translucent => for i in 0..size { target[i] = blend(source[i], target[i]) }
-      :solid => target.copy_from(source)
-      :stipple => for i in (left + span.y) % 2..size by 2 {
-        target[i] = blend(source[i], target[i])
-      }
-    }
+    prove has(spans, span.y, left) and has(spans, span.y, left + size - 1)
+    frame.lay(left, span.y, @art.picture.run(left - dx, span.y - dy, size), brush)
   }
+}
+
+// Draws what `spans` have in the damaged tiles.
+internal fn Sprite.redraw(
+  self,
+  feet: Point,
+  spans: [Span],
+  damage: Damage,
+  fill: Fill,
+  edit frame: Picture,
+) {
+  proved require @can_draw(feet, spans, frame.bounds())
+  claim frame.bounds() == old frame.bounds()
+  claim every x: Int, y: Int {
+    frame.at(x, y)
+      == if damage.has(x, y) and has(spans, y, x) {
+        @paint(feet, fill, x, y, (old frame).at(x, y))
+      } else {
+        (old frame).at(x, y)
+      }
+  }
+
+  parts = damage.parts(@bounds_at(feet))
+  for done, part in parts {
+    invariant frame.bounds() == old frame.bounds()
+    invariant every x: Int, y: Int {
+      frame.at(x, y)
+        == if parts_at(parts[..done], x, y) > 0 and has(spans, y, x) {
+          @paint(feet, fill, x, y, (old frame).at(x, y))
+        } else {
+          (old frame).at(x, y)
+        }
+    }
+
+    @draw(feet, spans, part, fill, edit frame)
+  }
+}
+
+// Whether the spans are in order, and are part of what `place` gives.
+internal spec fn Sprite.can_draw(self, feet: Point, spans: [Span], clip: Rect) -> Bool {
+  is_ordered(spans) and every y: Int, x: Int {
+    if has(spans, y, x) { clip.has(x, y) and @covers(feet, x, y) }
+  }
+}
+
+// What the sprite turns `under` into at (x, y), when it stands at `feet`.
+internal spec fn Sprite.paint(
+  self,
+  feet: Point,
+  fill: Fill,
+  x: Int,
+  y: Int,
+  under: Color,
+) -> Color {
+  if fill is :stipple and (x + y) % 2 != 0 { return under }
+  blend(@art.picture.at(x - feet.x + @art.feet.x, y - feet.y + @art.feet.y), under)
 }
