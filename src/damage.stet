@@ -14,6 +14,19 @@ pub spec fn Damage.has(self, x: Int, y: Int) -> Bool {
   @bounds.has(x, y) and y / tile_size < @rows.size and @rows[y / tile_size].has(x / tile_size)
 }
 
+pub spec fn Damage.includes(self, other: Damage) -> Bool {
+  @bounds == other.bounds and every x: Int, y: Int {
+    if other.has(x, y) { @has(x, y) }
+  }
+}
+
+// Whether this has all of `area` that's in the picture.
+pub spec fn Damage.covers(self, area: Rect) -> Bool {
+  every x: Int, y: Int {
+    if area.has(x, y) and @bounds.has(x, y) { @has(x, y) }
+  }
+}
+
 pub fn Damage.new(bounds: Bounds) -> Damage {
   claim result.bounds == bounds
 
@@ -21,10 +34,7 @@ pub fn Damage.new(bounds: Bounds) -> Damage {
 }
 
 pub fn Damage.add(edit self, area: Rect) {
-  claim @bounds == old @bounds
-  claim every x: Int, y: Int {
-    if (old self).has(x, y) or (area.has(x, y) and @bounds.has(x, y)) { @has(x, y) }
-  }
+  claim @includes(old self) and @covers(area)
 
   tiles = area.intersection(@bounds).cells(tile_size)
   for row in tiles.top..tiles.bottom {

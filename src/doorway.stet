@@ -13,7 +13,7 @@ import ./sprite { Sprite }
 pub type DoorState = shut | swinging(Int) | open
 
 // The poses run from shut to open.
-pub data Doorway { poses: List<ReadyPose>, current: Int = 0 }
+pub data Doorway { poses: List<ReadyPose>, current: Size = 0 }
 
 pub data ReadyPose { patch: ReadyPatch?, occluders: List<OccluderId> }
 
@@ -86,7 +86,7 @@ pub fn Doorway.state(self) -> DoorState {
 }
 
 // Returns the position in `poses`, or none if the door has no such pose.
-pub fn Doorway.find(self, state: DoorState) -> Int? {
+pub fn Doorway.find(self, state: DoorState) -> Size? {
   match state {
     :shut => 0
     :swinging(step) => if 0 <= step < @poses.size - 2 { step + 1 } else { none }

@@ -26,7 +26,11 @@ pub data Figure {
   is_stale: Bool = true,
 }
 
-pub fn Figure.bounds(self) -> Rect { @character.sprite.bounds_at(@character.feet) }
+pub fn Figure.bounds(self) -> Rect {
+  claim never panics
+
+  @character.sprite.bounds_at(@character.feet)
+}
 
 // Sorts from back to front. A tie mustn't depend on who moved last, or figures would flicker.
 pub fn Figure.depth(self) -> (Int, Int) { (@character.feet.y, @serial) }

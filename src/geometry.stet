@@ -47,8 +47,12 @@ pub fn Rect.intersection(self, other: Rect) -> Rect {
   }
 }
 
+type CellSize = Int where it > 0
+
 // The columns and rows that this touches, in a grid of squares that are `size` pixels wide.
-internal fn Rect.cells(self, size: Int) -> Rect {
+internal fn Rect.cells(self, size: CellSize) -> Rect {
+  claim never panics
+
   if @is_empty() { return nowhere }
 
   Rect {

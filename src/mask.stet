@@ -15,6 +15,9 @@ pub fn Span.precedes(self, other: Span) -> Bool {
 
 pub type Mask { pub readonly spans: List<Span>, pub readonly bounds: Rect }
   claim is_ordered(@spans)
+  claim [@bounds.left, @bounds.top, @bounds.right, @bounds.bottom].all(
+    edge => -(1 << 31) <= edge <= 1 << 31
+  )
   claim every span in @spans {
     @bounds.left <= span.left
       and span.right <= @bounds.right

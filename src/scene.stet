@@ -15,6 +15,7 @@ import ./mask { Span }
 import ./occluders { OccluderId, Occluders }
 import ./picture { Picture }
 import ./sprite { Fill }
+import ./view { View, are_doors_marked, are_figures_marked }
 
 pub type Scene {
   // As of the last call of `draw`.
@@ -26,7 +27,13 @@ pub type Scene {
   figures: IdMap<Figure> = IdMap(),
   added: Int = 0,
   spare: List<Span> = [],
+  // What the last call of `draw` showed.
+  drawn: ProofOnly<View>,
 }
+  // Every change since then has marked the tiles that it affects.
+  claim are_figures_marked(@drawn.figures, @figures.values, @damage)
+  claim are_doors_marked(@drawn.doorways, @doorways.values(), @damage)
+  claim are_cut(@drawn.figures, @drawn.occluders) and @drawn.occluders.clip == @occluders.clip
   claim are_cut(@figures.values, @occluders)
   claim @occluders.clip == @painting.bounds()
     and @damage.bounds == @painting.bounds()
@@ -83,7 +90,8 @@ pub fn Scene.despite_contradictions(take location: Location) -> (Scene, List<Con
   picture = copy location.painting
   var damage = Damage(whole)
   damage.add(whole)
-  (Scene { picture, painting: take location.painting, occluders, doorways, damage }, found)
+  drawn: ProofOnly<View> = proof_only(View { doorways: doorways.values(), occluders, figures: [] })
+  (Scene { picture, painting: take location.painting, occluders, doorways, damage, drawn }, found)
 }
 
 pub fn Scene.add(edit self, take character: Character) -> CharacterId {
@@ -148,12 +156,13 @@ fn set_standing(
 ) {
   proved require are_cut(figures.values, occluders)
   claim are_cut(figures.values, occluders)
-  claim damage.bounds == old damage.bounds
+  claim are_erased(old figures.values, figures.values, damage) and damage.includes(old damage)
   claim occluders.is_after(old occluders, ids, is_standing)
 
   for done, id in ids {
     invariant are_cut(figures.values, occluders)
     invariant occluders.is_after(old occluders, ids[..done], is_standing)
+    invariant are_erased(old figures.values, figures.values, damage) and damage.includes(old damage)
 
     area = occluders.all[id].mask.bounds
     figures.each((_, edit figure) => if figure.bounds().overlaps(area) {
@@ -171,9 +180,20 @@ spec fn are_cut(figures: [Figure], occluders: Occluders) -> Bool {
   every figure in figures { figure.is_stale or figure.is_cut_by(occluders) }
 }
 
+// Whether each figure is as it was, or has been erased.
+spec fn are_erased(before: [Figure], now: [Figure], damage: Damage) -> Bool {
+  now.size == before.size and every i, was in before {
+    now[i] == was or (now[i] == Figure { ..was, is_stale: true } and damage.covers(was.bounds()))
+  }
+}
+
 // This has to come before a change to the character. A stale figure has been erased already, or was
 // never drawn.
 fn erase(edit figure: Figure, edit damage: Damage) {
+  claim figure == Figure { ..old figure, is_stale: true }
+  claim damage.includes(old damage)
+    and ((old figure).is_stale or damage.covers((old figure).bounds()))
+
   if not figure.is_stale { damage.add(figure.bounds()) }
   figure.is_stale = true
 }
@@ -194,6 +214,9 @@ pub fn Scene.draw(edit self) -> ignorable List<Rect> {
   for _, doorway in @doorways { doorway.draw(@damage, edit @picture) }
   @draw_figures()
   @damage.clear()
+  @drawn = proof_only(
+    View { doorways: @doorways.values(), occluders: @occluders, figures: @figures.values }
+  )
   drawn
 }
 

@@ -74,6 +74,7 @@ internal fn Sprite.place(self, feet: Point, clip: Rect, edit out: List<Span>) {
 }
 
 internal fn Sprite.bounds_at(self, feet: Point) -> Rect {
+  claim never panics
   claim every y: Int, x: Int {
     if @covers(feet, x, y) { result.has(x, y) }
   }
