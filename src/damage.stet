@@ -27,6 +27,10 @@ pub spec fn Damage.covers(self, area: Rect) -> Bool {
   }
 }
 
+pub spec fn Damage.misses(self, area: Rect) -> Bool {
+  every x: Int, y: Int { not (area.has(x, y) and @has(x, y)) }
+}
+
 pub fn Damage.new(bounds: Bounds) -> Damage {
   claim result.bounds == bounds
 
@@ -65,7 +69,7 @@ pub fn Damage.clear(edit self) {
 }
 
 pub fn Damage.touches(self, area: Rect) -> Bool {
-  claim result or every x: Int, y: Int { not (area.has(x, y) and @has(x, y)) }
+  claim result or @misses(area)
 
   tiles = area.intersection(@bounds).cells(tile_size)
   for row in tiles.top..tiles.bottom {

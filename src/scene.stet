@@ -6,7 +6,7 @@
 import idmap { Id, IdMap }
 import ./contradiction { Contradiction, Contradictions }
 import ./crossing
-import ./damage { Damage }
+import ./damage { Damage, parts_at }
 import ./doorway { DoorState, Doorway, agree }
 import ./geometry { Point, Rect }
 import ./figure { Character, Figure }
@@ -14,8 +14,8 @@ import ./location { Location }
 import ./mask { Span }
 import ./occluders { OccluderId, Occluders }
 import ./picture { Picture }
-import ./sprite { Fill }
-import ./view { View, are_doors_marked, are_figures_marked }
+import ./repaint { repaint }
+import ./view { View, are_distinct, are_doors_marked, are_figures_marked, unmarked_is_same }
 
 pub type Scene {
   // As of the last call of `draw`.
@@ -30,6 +30,13 @@ pub type Scene {
   // What the last call of `draw` showed.
   drawn: ProofOnly<View>,
 }
+  claim every x: Int, y: Int {
+    if @picture.bounds().has(x, y) and not @damage.has(x, y) {
+      @picture.at(x, y) == @drawn.color(x, y)
+    }
+  }
+  claim @drawn.painting == @painting and are_distinct(@drawn.figures)
+  claim are_distinct(@figures.values) and every figure in @figures.values { figure.serial < @added }
   // Every change since then has marked the tiles that it affects.
   claim are_figures_marked(@drawn.figures, @figures.values, @damage)
   claim are_doors_marked(@drawn.doorways, @doorways.values(), @damage)
@@ -90,7 +97,9 @@ pub fn Scene.despite_contradictions(take location: Location) -> (Scene, List<Con
   picture = copy location.painting
   var damage = Damage(whole)
   damage.add(whole)
-  drawn: ProofOnly<View> = proof_only(View { doorways: doorways.values(), occluders, figures: [] })
+  drawn: ProofOnly<View> = proof_only(
+    View { painting: location.painting, doorways: doorways.values(), occluders, figures: [] }
+  )
   (Scene { picture, painting: take location.painting, occluders, doorways, damage, drawn }, found)
 }
 
@@ -201,40 +210,53 @@ fn erase(edit figure: Figure, edit damage: Damage) {
 // Brings `picture` up to date. It returns the areas that it drew, which don't overlap, so that a
 // game can send just those to the screen. The first call draws all of the picture.
 pub fn Scene.draw(edit self) -> ignorable List<Rect> {
-  claim every figure in @figures.values { figure.is_cut_by(@occluders) }
+  // Whatever came before, it's exactly the picture that a fresh draw would give.
+  claim every x: Int, y: Int {
+    if @picture.bounds().has(x, y) { @picture.at(x, y) == @view().color(x, y) }
+  }
 
-  whole = @painting.bounds()
+  // A game that copies just those areas to the screen misses nothing.
+  claim every x: Int, y: Int {
+    parts_at(result, x, y) == 1
+      or (parts_at(result, x, y) == 0 and @picture.at(x, y) == (old @picture).at(x, y))
+  }
+
+  @cut_stale_figures()
+  prove every x: Int, y: Int {
+    if @picture.bounds().has(x, y) and not @damage.has(x, y) {
+      @picture.at(x, y) == @view().color(x, y)
+    }
+  } by {
+    unmarked_is_same(@drawn, @view(), @damage, x, y)
+  }
+
+  drawn =
+    repaint(@painting, @doorways, @figures.values, proof_only(@view()), @damage, edit @picture)
+  spec now = @view()
+  prove every x: Int, y: Int {
+    if @picture.bounds().has(x, y) { @picture.at(x, y) == now.color(x, y) }
+  }
+
+  @damage.clear()
+  @drawn = proof_only(now)
+  drawn
+}
+
+spec fn Scene.view(self) -> View {
+  View {
+    painting: @painting,
+    doorways: @doorways.values(),
+    occluders: @occluders,
+    figures: @figures.values,
+  }
+}
+
+fn Scene.cut_stale_figures(edit self) {
+  claim every figure in @figures.values { not figure.is_stale }
+  claim @picture == old @picture
+
   @figures.each((_, edit figure) => if figure.is_stale {
     figure.cut(@occluders, edit @spare)
     @damage.add(figure.bounds())
   })
-
-  drawn = @damage.parts(whole)
-  for part in drawn { @picture.restore(@painting, part) }
-  for _, doorway in @doorways { doorway.draw(@damage, edit @picture) }
-  @draw_figures()
-  @damage.clear()
-  @drawn = proof_only(
-    View { doorways: @doorways.values(), occluders: @occluders, figures: @figures.values }
-  )
-  drawn
-}
-
-fn Scene.draw_figures(edit self) {
-  proved require every figure in @figures.values { not figure.is_stale }
-
-  var touched = List<read Figure>()
-  for figure in @figures.values {
-    if @damage.touches(figure.bounds()) { touched.push(figure) }
-  }
-
-  touched.sort_by(figure => figure.depth())
-
-  // Ghosts go first. Whoever is in view on the same pixel is in front of the scenery that hides the
-  // ghost, even if a slanting wall has put their feet higher in the picture.
-  for fill in [Fill.stipple, :solid] {
-    for figure in touched {
-      figure.draw(fill, proof_only(@occluders), @damage, edit @picture)
-    }
-  }
 }

@@ -1,12 +1,73 @@
 // For proofs: what there is to see in a scene, and what has to be marked when that changes.
 
+part proofs/view
+
 import ./damage { Damage }
 import ./doorway { Doorway }
 import ./figure { Figure }
 import ./occluders { Occluders }
-import ./picture { Color }
+import ./picture { Color, Picture }
+import ./sprite { Fill }
 
-pub spec data View { doorways: [Doorway], occluders: Occluders, figures: [Figure] }
+pub spec data View {
+  painting: Picture,
+  doorways: [Doorway],
+  occluders: Occluders,
+  figures: [Figure],
+}
+
+// The color that a fresh draw gives a pixel. Over the painting come the doors' patches, then the
+// ghosts, and then whoever is in view. It doesn't depend on any spans that a figure has kept.
+pub spec fn View.color(self, x: Int, y: Int) -> Color {
+  ground = with_doors(@doorways, x, y, @painting.at(x, y))
+  haunted = with_figures(@figures, @occluders, :stipple, x, y, ground)
+  with_figures(@figures, @occluders, :solid, x, y, haunted)
+}
+
+pub spec fn with_doors(doorways: [Doorway], x: Int, y: Int, under: Color) -> Color {
+  last = doorways.last() else return under
+  last.paint(x, y, with_doors(doorways[..doorways.size - 1], x, y, under))
+}
+
+// The nearest figure goes on top of all the others.
+pub spec fn with_figures(
+  figures: [Figure],
+  occluders: Occluders,
+  fill: Fill,
+  x: Int,
+  y: Int,
+  under: Color,
+) -> Color {
+  decreases figures.size
+
+  if figures.size == 0 { return under }
+  top = nearest(figures)
+  rest = with_figures(figures.without(top), occluders, fill, x, y, under)
+  figures[top].character.paint(occluders, fill, x, y, rest)
+}
+
+spec fn nearest(figures: [Figure]) -> Int {
+  require figures.size > 0
+  claim 0 <= result < figures.size
+  claim every figure in figures { not is_nearer(figure, figures[result]) }
+
+  last = figures.size - 1
+  if last == 0 { return 0 }
+  best = nearest(figures[..last])
+  if is_nearer(figures[last], figures[best]) { last } else { best }
+}
+
+// In a tie, the one that was added later counts as nearer.
+pub spec fn is_nearer(a: Figure, b: Figure) -> Bool {
+  a.character.feet.y > b.character.feet.y
+    or (a.character.feet.y == b.character.feet.y and a.serial > b.serial)
+}
+
+pub spec fn are_distinct(figures: [Figure]) -> Bool {
+  every i in 0..figures.size {
+    every j in 0..i { figures[j].serial != figures[i].serial }
+  }
+}
 
 // Whether each figure that was drawn is untouched or else erased, and any other is due to be drawn.
 pub spec fn are_figures_marked(drawn: [Figure], now: [Figure], damage: Damage) -> Bool {

@@ -1,0 +1,112 @@
+part of view
+
+// Whether each figure of `a` that shows at a pixel is also in `b`, and shows there too.
+pub spec fn shows_too(
+  a: [Figure],
+  in_a: Occluders,
+  b: [Figure],
+  in_b: Occluders,
+  fill: Fill,
+  x: Int,
+  y: Int,
+) -> Bool {
+  every figure in a {
+    if figure.character.shows(in_a, fill, x, y) {
+      b.has(figure) and figure.character.shows(in_b, fill, x, y)
+    }
+  }
+}
+
+// A pixel only depends on which figures show there, and not on the others or on the list's order.
+pub proof fn same_figures(
+  a: [Figure],
+  in_a: Occluders,
+  b: [Figure],
+  in_b: Occluders,
+  fill: Fill,
+  x: Int,
+  y: Int,
+  under: Color,
+) {
+  require are_distinct(a), are_distinct(b)
+  require shows_too(a, in_a, b, in_b, fill, x, y), shows_too(b, in_b, a, in_a, fill, x, y)
+  claim with_figures(a, in_a, fill, x, y, under) == with_figures(b, in_b, fill, x, y, under)
+  decreases a.size + b.size
+
+  if a.size > 0 and not a[nearest(a)].character.shows(in_a, fill, x, y) {
+    others_stay(a, nearest(a))
+    same_figures(a.without(nearest(a)), in_a, b, in_b, fill, x, y, under)
+  } else if b.size > 0 and not b[nearest(b)].character.shows(in_b, fill, x, y) {
+    others_stay(b, nearest(b))
+    same_figures(a, in_a, b.without(nearest(b)), in_b, fill, x, y, under)
+  } else if a.size > 0 and b.size > 0 {
+    prove b.has(a[nearest(a)]) and a.has(b[nearest(b)])
+    prove a[nearest(a)] == b[nearest(b)]
+    others_stay(a, nearest(a))
+    others_stay(b, nearest(b))
+    same_figures(a.without(nearest(a)), in_a, b.without(nearest(b)), in_b, fill, x, y, under)
+  }
+}
+
+proof fn others_stay(figures: [Figure], at: Int) {
+  require are_distinct(figures), 0 <= at < figures.size
+  claim are_distinct(figures.without(at))
+  claim every figure in figures.without(at) { figures.has(figure) and figure != figures[at] }
+  claim every figure in figures { figure == figures[at] or figures.without(at).has(figure) }
+}
+
+pub proof fn same_doors(a: [Doorway], b: [Doorway], x: Int, y: Int, under: Color) {
+  require a.size == b.size
+  require every i in 0..a.size {
+    every color: Color { a[i].paint(x, y, color) == b[i].paint(x, y, color) }
+  }
+
+  claim with_doors(a, x, y, under) == with_doors(b, x, y, under)
+
+  if a.size > 0 { same_doors(a[..a.size - 1], b[..b.size - 1], x, y, under) }
+}
+
+// A pixel that no change has marked should look as it did.
+pub proof fn unmarked_is_same(drawn: View, now: View, damage: Damage, x: Int, y: Int) {
+  require damage.bounds.has(x, y), not damage.has(x, y)
+  require drawn.painting == now.painting,
+    drawn.occluders.clip == damage.bounds,
+    now.occluders.clip == damage.bounds
+  require are_doors_marked(drawn.doorways, now.doorways, damage)
+  require are_figures_marked(drawn.figures, now.figures, damage)
+  require are_distinct(drawn.figures), are_distinct(now.figures)
+  require every figure in drawn.figures { figure.is_cut_by(drawn.occluders) }
+  require every figure in now.figures { not figure.is_stale and figure.is_cut_by(now.occluders) }
+  claim drawn.color(x, y) == now.color(x, y)
+
+  ground = with_doors(now.doorways, x, y, now.painting.at(x, y))
+  haunted = with_figures(now.figures, now.occluders, :stipple, x, y, ground)
+  same_doors(drawn.doorways, now.doorways, x, y, now.painting.at(x, y))
+  same_figures(drawn.figures, drawn.occluders, now.figures, now.occluders, :stipple, x, y, ground)
+  same_figures(drawn.figures, drawn.occluders, now.figures, now.occluders, :solid, x, y, haunted)
+}
+
+// Figures that are drawn from back to front end up with the nearest on top.
+pub proof fn one_more(
+  figures: [Figure],
+  done: Int,
+  occluders: Occluders,
+  fill: Fill,
+  x: Int,
+  y: Int,
+  under: Color,
+) {
+  require 0 <= done < figures.size
+  require every i in 0..done { is_nearer(figures[done], figures[i]) }
+  claim with_figures(figures[..done + 1], occluders, fill, x, y, under)
+    == figures[done].character.paint(
+      occluders,
+      fill,
+      x,
+      y,
+      with_figures(figures[..done], occluders, fill, x, y, under),
+    )
+
+  prove nearest(figures[..done + 1]) == done
+  prove figures[..done + 1].without(done) == figures[..done]
+}
