@@ -85,6 +85,10 @@ pub fn Doorway.state(self) -> DoorState {
   }
 }
 
+pub spec fn Doorway.has_pose(self, state: DoorState) -> Bool {
+  if state is :swinging(step) { 0 <= step < @poses.size - 2 } else { true }
+}
+
 // Returns the position in `poses`, or none if the door has no such pose.
 pub fn Doorway.find(self, state: DoorState) -> Size? {
   match state {

@@ -104,6 +104,14 @@ pub fn Scene.despite_contradictions(take location: Location) -> (Scene, List<Con
 }
 
 pub fn Scene.add(edit self, take character: Character) -> CharacterId {
+  claim (old self).character(result) is none and @character(result) == character
+  claim @only_changed(old self, result)
+
+  // It's on top in a tie.
+  claim every figure in old @figures.values {
+    @serial(result) is some(serial) and serial > figure.serial
+  }
+
   @added += 1
   CharacterId { id: @figures.add(Figure { character, serial: @added - 1 }) }
 }
@@ -113,6 +121,15 @@ pub fn Scene.character(self, who: CharacterId) -> read Character? {
 }
 
 pub fn Scene.move(edit self, who: CharacterId, feet: Point) fails NoSuchCharacter {
+  claim fails == ((old self).character(who) is none)
+  claim if (old self).character(who) is some(was) {
+    @character(who) == Character { ..was, feet }
+  } else {
+    @character(who) is none
+  }
+
+  claim @only_changed(old self, who) and @serial(who) == (old self).serial(who)
+
   edit figure = @figures.get(who.id) else fail NoSuchCharacter {}
   if figure.character.feet == feet { return }
   erase(edit figure, edit @damage)
@@ -121,12 +138,19 @@ pub fn Scene.move(edit self, who: CharacterId, feet: Point) fails NoSuchCharacte
 
 // Changes anything about a character, such as its sprite for the next step of a walk.
 pub fn Scene.replace(edit self, who: CharacterId, take character: Character) fails NoSuchCharacter {
+  claim fails == ((old self).character(who) is none)
+  claim if succeeds { @character(who) == character } else { @character(who) is none }
+  claim @only_changed(old self, who) and @serial(who) == (old self).serial(who)
+
   edit figure = @figures.get(who.id) else fail NoSuchCharacter {}
   erase(edit figure, edit @damage)
   figure.character = character
 }
 
 pub fn Scene.remove(edit self, who: CharacterId) fails NoSuchCharacter {
+  claim fails == ((old self).character(who) is none)
+  claim @character(who) is none and @only_changed(old self, who)
+
   var figure = @figures.remove(who.id) else fail NoSuchCharacter {}
   erase(edit figure, edit @damage)
 }
@@ -134,7 +158,10 @@ pub fn Scene.remove(edit self, who: CharacterId) fails NoSuchCharacter {
 pub fn Scene.door(self, name: Str) -> DoorState? { (try @doorways.get(name)).state() }
 
 pub fn Scene.set_door(edit self, name: Str, state: DoorState) fails DoorError {
+  claim succeeds == ((old @doorways).get(name) is some(doorway) and doorway.has_pose(state))
   claim if succeeds { @door(name) == state } else { identical(self, old self) }
+  claim every other: Text { other == name or @door(other) == (old self).door(other) }
+  claim every who: CharacterId { @is_unchanged(old self, who) }
 
   edit doorway = @doorways.get(name) else fail :no_such_door(name)
   next = doorway.find(state) else fail :no_such_pose(name, state)
@@ -167,10 +194,12 @@ fn set_standing(
   claim are_cut(figures.values, occluders)
   claim are_erased(old figures.values, figures.values, damage) and damage.includes(old damage)
   claim occluders.is_after(old occluders, ids, is_standing)
+  claim every id: Id<Figure> { is_same(figures.get(id), (old figures).get(id)) }
 
   for done, id in ids {
     invariant are_cut(figures.values, occluders)
     invariant occluders.is_after(old occluders, ids[..done], is_standing)
+    invariant every other: Id<Figure> { is_same(figures.get(other), (old figures).get(other)) }
     invariant are_erased(old figures.values, figures.values, damage) and damage.includes(old damage)
 
     area = occluders.all[id].mask.bounds
@@ -221,6 +250,8 @@ pub fn Scene.draw(edit self) -> ignorable List<Rect> {
       or (parts_at(result, x, y) == 0 and @picture.at(x, y) == (old @picture).at(x, y))
   }
 
+  claim @has_same_scenery(old self) and every who: CharacterId { @is_unchanged(old self, who) }
+
   @cut_stale_figures()
   prove every x: Int, y: Int {
     if @picture.bounds().has(x, y) and not @damage.has(x, y) {
@@ -251,9 +282,31 @@ spec fn Scene.view(self) -> View {
   }
 }
 
+spec fn Scene.serial(self, who: CharacterId) -> Int? { @figures.get(who.id)?.serial }
+
+spec fn Scene.only_changed(self, before: Scene, who: CharacterId) -> Bool {
+  @has_same_scenery(before)
+    and every other: CharacterId { other == who or @is_unchanged(before, other) }
+}
+
+spec fn Scene.has_same_scenery(self, before: Scene) -> Bool {
+  @painting == before.painting
+    and @occluders == before.occluders
+    and identical(@doorways, before.doorways)
+}
+
+spec fn Scene.is_unchanged(self, before: Scene, who: CharacterId) -> Bool {
+  is_same(@figures.get(who.id), before.figures.get(who.id))
+}
+
+spec fn is_same(a: Figure?, b: Figure?) -> Bool {
+  a?.character == b?.character and a?.serial == b?.serial
+}
+
 fn Scene.cut_stale_figures(edit self) {
   claim every figure in @figures.values { not figure.is_stale }
   claim @picture == old @picture
+  claim @has_same_scenery(old self) and every who: CharacterId { @is_unchanged(old self, who) }
 
   @figures.each((_, edit figure) => if figure.is_stale {
     figure.cut(@occluders, edit @spare)
