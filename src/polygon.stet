@@ -4,14 +4,23 @@
 // it, by the even-odd rule. A center that's exactly on an edge goes to the right of that edge, so
 // polygons that share an edge have no gap between them and no overlap.
 
+part proofs/polygon
+
 import ./geometry { Bounds, Point, reading_order }
-import ./mask { Mask, Span, is_ordered, subtract }
+import ./mask { Mask, Span, has, is_ordered, subtract }
 
 // Returns the pixels within `clip` that are inside `corners`, and not inside any of the holes.
 pub fn fill(corners: [Point], holes: [List<Point>], clip: Bounds) -> Mask {
+  claim every y: Int, x: Int {
+    has(result.spans, y, x) == (clip.has(x, y) and covers(corners, holes, x, y))
+  }
+
   var spans = spans_inside(corners, clip)
-  for hole in holes {
+  for done, hole in holes {
     invariant is_ordered(spans)
+    invariant every y: Int, x: Int {
+      has(spans, y, x) == (clip.has(x, y) and covers(corners, holes[..done], x, y))
+    }
 
     var rest = List<Span>()
     subtract(spans, spans_inside(hole, clip), edit rest)
@@ -21,50 +30,193 @@ pub fn fill(corners: [Point], holes: [List<Point>], clip: Bounds) -> Mask {
   Mask(spans)
 }
 
+pub spec fn covers(corners: [Point], holes: [List<Point>], x: Int, y: Int) -> Bool {
+  encloses(corners, x, y) and not holes.any(hole => encloses(hole, x, y))
+}
+
+// Whether a ray that goes left from the pixel's center meets an odd number of edges.
+spec fn encloses(corners: [Point], x: Int, y: Int) -> Bool {
+  corners.size > 0 and is_met_oddly(corners + [corners[0]], x, y)
+}
+
+spec fn is_met_oddly(path: [Point], x: Int, y: Int) -> Bool {
+  last = path.size - 1
+  last > 0 and is_met_oddly(path[..last], x, y) != is_met(path[last - 1], path[last], x, y)
+}
+
+spec fn is_met(a: Point, b: Point, x: Int, y: Int) -> Bool {
+  (a.y <= y < b.y and is_right_of(a, b, x, y)) or (b.y <= y < a.y and is_right_of(b, a, x, y))
+}
+
+// Whether the pixel's center is on the line or to its right. The distances are in half pixels.
+spec fn is_right_of(upper: Point, lower: Point, x: Int, y: Int) -> Bool {
+  (2 * (x - upper.x) + 1) * (lower.y - upper.y) >= (2 * (y - upper.y) + 1) * (lower.x - upper.x)
+}
+
+// If a polygon is cut in two along an edge, each of its pixels is in exactly one of the halves.
+// They start at opposite ends of that edge, and each ends where the other starts.
+pub proof fn no_crack(first: [Point], second: [Point], x: Int, y: Int) {
+  require first.size > 0, second.size > 0
+  require first[first.size - 1] == second[0], second[second.size - 1] == first[0]
+  claim encloses(first + second, x, y) == (encloses(first, x, y) != encloses(second, x, y))
+
+  joined(first, second, x, y)
+  joined(first + second, [first[0]], x, y)
+  joined(first, [first[0]], x, y)
+  joined(second, [second[0]], x, y)
+}
+
 // An edge meets the middle of row `y`, and `x` is the first pixel that's to the right of it.
 data Crossing { y: i32, x: i32 }
 
+spec fn in_row(crossings: [Crossing], y: Int) -> Int {
+  crossings.count(crossing => crossing.y == y)
+}
+
+spec fn left_of(crossings: [Crossing], x: Int, y: Int) -> Int {
+  crossings.count(crossing => crossing.y == y and crossing.x <= x)
+}
+
+spec fn are_within(crossings: [Crossing], clip: Bounds) -> Bool {
+  every crossing in crossings {
+    0 <= crossing.x <= clip.right and 0 <= crossing.y < clip.bottom
+  }
+}
+
+spec fn is_sorted(crossings: [Crossing]) -> Bool {
+  every i, a in crossings {
+    every b in crossings[i..] { a.y < b.y or (a.y == b.y and a.x <= b.x) }
+  }
+}
+
 fn spans_inside(corners: [Point], clip: Bounds) -> List<Span> {
   claim is_ordered(result)
-
-  var crossings = List<Crossing>()
-  for i, a in corners {
-    invariant every crossing in crossings { 0 <= crossing.x <= clip.right }
-
-    b = corners[(i + 1) % corners.size]
-    (upper, lower) = if a.y < b.y { (a, b) } else { (b, a) }
-    for y in max(upper.y, clip.top)..min(lower.y, clip.bottom) {
-      invariant every crossing in crossings { 0 <= crossing.x <= clip.right }
-
-      x = first_right_of(upper, lower, y).clamp(clip.left, clip.right)
-      crossings.push(Crossing { y: i32(y), x: i32(x) })
-    }
+  claim every y: Int, x: Int {
+    has(result, y, x) == (clip.has(x, y) and encloses(corners, x, y))
   }
 
-  // A closed path crosses each row an even number of times, so sorted crossings pair up.
+  var crossings = crossings_of(corners, clip)
+  spec unsorted = crossings
   crossings.sort_by_int(crossing => Int(crossing.y) * (clip.right + 1) + crossing.x)
-  prove every crossing in crossings { 0 <= crossing.x <= clip.right }
+  prove are_within(crossings, clip)
+
   prove every i, a in crossings {
     every j in i..crossings.size {
       a.y < crossings[j].y or (a.y == crossings[j].y and a.x <= crossings[j].x)
     }
   } by {
-    prove Int(a.y) * (clip.right + 1) + a.x
-      <= Int(crossings[j].y) * (clip.right + 1) + crossings[j].x
     reading_order(clip.right + 1, a.x, a.y, crossings[j].x, crossings[j].y)
   }
 
-  var spans = List<Span>()
-  for i in 0..crossings.size by 2 {
-    invariant is_ordered(spans)
-    invariant every span in spans {
-      every j in i..crossings.size {
-        span.y < crossings[j].y or (span.y == crossings[j].y and span.right <= crossings[j].x)
+  prove every y: Int { in_row(crossings, y) == in_row(unsorted, y) }
+  prove every y: Int, x: Int { left_of(crossings, x, y) == left_of(unsorted, x, y) }
+  prove every y: Int, x: Int {
+    if x >= clip.right { left_of(crossings, x, y) == in_row(crossings, y) }
+  }
+
+  prove every y: Int, x: Int {
+    if x < 0 or y < 0 or y >= clip.bottom { left_of(crossings, x, y) == 0 }
+  }
+
+  pair_up(crossings)
+}
+
+// Returns where the edges meet the rows of `clip`. A closed path meets each an even number of
+// times.
+fn crossings_of(corners: [Point], clip: Bounds) -> List<Crossing> {
+  claim are_within(result, clip)
+
+  claim every y: Int { in_row(result, y) % 2 == 0 }
+  claim every y: Int, x: Int {
+    if clip.has(x, y) { (left_of(result, x, y) % 2 == 1) == encloses(corners, x, y) }
+  }
+
+  var crossings = List<Crossing>()
+  start = corners.first() else return crossings
+  spec ring = corners + [start]
+  for i, a in corners {
+    invariant are_within(crossings, clip)
+
+    invariant every y: Int {
+      (in_row(crossings, y) % 2 == 1)
+        == (0 <= y < clip.bottom and (start.y <= y) != (ring[i].y <= y))
+    }
+
+    invariant every y: Int, x: Int {
+      if clip.has(x, y) {
+        (left_of(crossings, x, y) % 2 == 1) == is_met_oddly(ring[..i + 1], x, y)
       }
     }
 
+    b = corners.get(i + 1) else start
+    prove ring[i] == a and ring[i + 1] == b and ring[..i + 2][..i + 1] == ring[..i + 1]
+    (upper, lower) = if a.y < b.y { (a, b) } else { (b, a) }
+    add_edge(upper, lower, clip, edit crossings)
+  }
+
+  crossings
+}
+
+fn add_edge(upper: Point, lower: Point, clip: Bounds, edit crossings: List<Crossing>) {
+  proved require upper.y <= lower.y
+  proved require are_within(crossings, clip)
+
+  claim are_within(crossings, clip)
+
+  claim every y: Int {
+    in_row(crossings, y)
+      == in_row(old crossings, y) + Int(0 <= y < clip.bottom and upper.y <= y < lower.y)
+  }
+
+  claim every y: Int, x: Int {
+    if clip.has(x, y) {
+      left_of(crossings, x, y) == left_of(old crossings, x, y) + Int(is_met(upper, lower, x, y))
+    }
+  }
+
+  for row in max(upper.y, clip.top)..min(lower.y, clip.bottom) {
+    invariant are_within(crossings, clip)
+
+    invariant every y: Int {
+      in_row(crossings, y) == in_row(old crossings, y) + Int(0 <= y < row and upper.y <= y)
+    }
+
+    invariant every y: Int, x: Int {
+      if clip.has(x, y) {
+        left_of(crossings, x, y)
+          == left_of(old crossings, x, y) + Int(y < row and is_met(upper, lower, x, y))
+      }
+    }
+
+    column = first_right_of(upper, lower, row).clamp(clip.left, clip.right)
+    crossings.push(Crossing { y: i32(row), x: i32(column) })
+  }
+}
+
+// Returns the spans from the first crossing to the second, from the third to the fourth, and so on.
+fn pair_up(crossings: [Crossing]) -> List<Span> {
+  proved require is_sorted(crossings)
+  proved require every y: Int { in_row(crossings, y) % 2 == 0 }
+  claim is_ordered(result)
+  claim every y: Int, x: Int { has(result, y, x) == (left_of(crossings, x, y) % 2 == 1) }
+
+  var spans = List<Span>(), i = 0
+  while i + 1 < crossings.size {
+    invariant 0 <= i <= crossings.size and is_ordered(spans)
+    invariant every span in spans {
+      every later in crossings[i..] {
+        span.y < later.y or (span.y == later.y and span.right <= later.x)
+      }
+    }
+
+    invariant every y: Int { in_row(crossings[i..], y) % 2 == 0 }
+    invariant every y: Int, x: Int { has(spans, y, x) == (left_of(crossings[..i], x, y) % 2 == 1) }
+
     span = Span { y: crossings[i].y, left: crossings[i].x, right: crossings[i + 1].x }
+    prove in_row(crossings[i + 1..], span.y) > 0
+    prove crossings[i + 1].y == span.y
     if span.left < span.right { spans.push(span) }
+    i += 2
   }
 
   spans
@@ -72,6 +224,8 @@ fn spans_inside(corners: [Point], clip: Bounds) -> List<Span> {
 
 // The first pixel of row y whose center is on the edge or to its right. The sum is in half pixels.
 fn first_right_of(upper: Point, lower: Point, y: Int) -> Int {
+  claim every x: Int { (x >= result) == is_right_of(upper, lower, x, y) }
+
   height = lower.y - upper.y
   upper.x + ((lower.x - upper.x) * (2 * (y - upper.y) + 1) - height).ceil_div(2 * height)
 }
