@@ -3,9 +3,9 @@
 import ./geometry { Coordinate, Point }
 
 // The points run from left to right, so the line has one height in each column.
-pub type Baseline { points: List<Point> }
-  where points.size > 0 and every i in 0..points.size {
-    every j in 0..i { points[j].x < points[i].x }
+pub type Baseline { pub readonly points: List<Point> } where points.size > 0
+  claim every i in 0..@points.size {
+    every j in 0..i { @points[j].x < @points[i].x }
   }
 
 // Why some points aren't a baseline. `doubles_back` has the first point that turns around, or is
@@ -14,18 +14,38 @@ pub type Flaw = missing | doubles_back(Point)
 
 // Takes the points in either direction. A point may be repeated, as a double click would do.
 pub fn Baseline.new(drawn: [Point]) -> Baseline fails Flaw {
+  spec line = drawn.deduped()
+
+  claim succeeds == is_usable(drawn)
+  claim if succeeds { result.points == line or result.points == line.reversed() }
+  claim (fails :missing) == drawn.is_empty()
+
   var points = copy drawn
   points.dedup()
   if points.is_empty() { fail :missing }
 
   is_rightward = points.size == 1 or points[0].x < points[1].x
   for i in 1..points.size {
+    invariant every k in 0..i {
+      every j in 0..k {
+        if is_rightward { points[j].x < points[k].x } else { points[j].x > points[k].x }
+      }
+    }
+
     step = points[i].x - points[i - 1].x
     if step == 0 or (step > 0) != is_rightward { fail :doubles_back(points[i]) }
   }
 
   if not is_rightward { points.reverse() }
   Baseline { points }
+}
+
+// Whether there's a point, and the others each go further right or each go further left.
+pub spec fn is_usable(drawn: [Point]) -> Bool {
+  line = drawn.deduped()
+  drawn.size > 0
+    and ((every i in 1..line.size { line[i - 1].x < line[i].x })
+      or (every i in 1..line.size { line[i - 1].x > line[i].x }))
 }
 
 // Whether someone who stands at `feet` is behind the line. On the line counts as in front.

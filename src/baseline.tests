@@ -37,3 +37,8 @@ test "the longest baseline is still exact" {
   expect line.is_in_front_of(at(far - 1, 1 - far))
   expect not line.is_in_front_of(at(far - 1, 2 - far))
 }
+
+test "a baseline may have very many points" {
+  line = Baseline(List.filled_by(300_000, i => at(i, i % 7)))
+  expect line.front_row(299_999) == 299_999 % 7
+}

@@ -1,6 +1,6 @@
 // A location's outlines, made ready for the question "what stands in front of this character?"
 
-import ./baseline { Baseline }
+import ./baseline { Baseline, is_usable }
 import ./contradiction { Contradiction }
 import ./geometry { Bounds, Point, Rect }
 import ./grid { Grid }
@@ -41,6 +41,29 @@ pub fn Occluders.add(
       and @all[id].is_standing == (owner is none or owner?.pose == 0)
   }
 
+  claim (result is not none) == is_usable(outline.baseline)
+  claim if result is some(id) { @all[id].is_made_from(outline, @clip) }
+
+  // It's reported if and only if it contradicts itself, whoever owns it.
+  claim if outline.baseline.is_empty() {
+    found == old found + [Contradiction.no_baseline(outline.name)]
+  }
+
+  claim if result is none and not outline.baseline.is_empty() {
+    any at: Point {
+      found == old found + [Contradiction.doubles_back(outline.name, at)]
+    }
+  }
+
+  claim if result is some(id) {
+    found
+      == if @all[id].buries(outline.corners) {
+        old found + [Contradiction.buried(outline.name)]
+      } else {
+        old found
+      }
+  }
+
   baseline = Baseline(outline.baseline) catch flaw {
     found.push(match flaw {
       :missing => :no_baseline(outline.name)
@@ -60,6 +83,21 @@ pub fn Occluders.add(
   @grid.add(mask.bounds)
   @all.push(Occluder { name: outline.name, mask, baseline, owner, is_standing })
   OccluderId.at(@all, @all.size - 1)
+}
+
+spec fn Occluder.is_made_from(self, outline: Outline, clip: Bounds) -> Bool {
+  line = outline.baseline.deduped()
+  @name == outline.name
+    and (@baseline.points == line or @baseline.points == line.reversed())
+    and every y: Int, x: Int {
+      has(@mask.spans, y, x)
+        == (clip.has(x, y) and polygon.covers(outline.corners, outline.holes, x, y))
+    }
+}
+
+// Whether it has a pixel, though none of the corners is above its baseline.
+spec fn Occluder.buries(self, corners: [Point]) -> Bool {
+  @mask.spans.size > 0 and every corner in corners { not @baseline.is_in_front_of(corner) }
 }
 
 pub fn Occluders.set_standing(edit self, id: OccluderId, is_standing: Bool) {
