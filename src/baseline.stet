@@ -72,7 +72,11 @@ pub fn Baseline.is_in_front_of(self, feet: Point) -> Bool {
 }
 
 // Whether column x is between the line's ends.
-pub fn Baseline.reaches(self, x: Int) -> Bool { @points[0].x <= x <= @points[@points.size - 1].x }
+pub fn Baseline.reaches(self, x: Int) -> Bool {
+  claim result == (@points.any(point => point.x <= x) and @points.any(point => point.x >= x))
+
+  @points[0].x <= x <= @points[@points.size - 1].x
+}
 
 // Returns the first row of column x that isn't behind the line.
 pub fn Baseline.front_row(self, x: Coordinate) -> Int {

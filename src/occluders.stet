@@ -23,6 +23,11 @@ pub type Occluders {
 }
   claim @grid.bounds == @clip and @grid.areas.size == @all.size
   claim every number, occluder in @all { @grid.areas[number] == occluder.mask.bounds }
+  claim every occluder in @all {
+    every y: Int, x: Int {
+      if has(occluder.mask.spans, y, x) { @clip.has(x, y) }
+    }
+  }
 
 pub fn Occluders.new(clip: Bounds) -> Occluders { Occluders { clip, grid: Grid(clip) } }
 
