@@ -27,6 +27,7 @@ pub fn Picture.bounds(self) -> Rect { Rect { left: 0, top: 0, right: @width, bot
 
 pub fn Picture.color_at(self, x: Int, y: Int) -> Color {
   require 0 <= x < @width, 0 <= y < @height
+  claim result == @at(x, y)
 
   @pixels[y * @width + x]
 }

@@ -16,6 +16,8 @@ type Art { picture: Picture, feet: Point, shape: Mask, is_translucent: Bool }
 // `feet` is the pixel of the picture that the character stands on. It may lie outside the picture,
 // as it does for something that flies.
 pub fn Sprite.new(take picture: Picture, feet: Point) -> Sprite {
+  claim result.art.picture == picture and result.art.feet == feet
+
   var spans = List<Span>()
   for y in 0..picture.height {
     invariant is_ordered(spans) and every span in spans { span.y < y }
@@ -42,7 +44,11 @@ pub fn Sprite.new(take picture: Picture, feet: Point) -> Sprite {
 
 // Whether the sprite has a pixel at (x, y) that isn't clear, when it stands at `feet`.
 internal spec fn Sprite.covers(self, feet: Point, x: Int, y: Int) -> Bool {
-  @art.picture.shows(x - feet.x + @art.feet.x, y - feet.y + @art.feet.y)
+  @color(feet, x, y) >> 24 != 0
+}
+
+internal spec fn Sprite.color(self, feet: Point, x: Int, y: Int) -> Color {
+  @art.picture.at(x - feet.x + @art.feet.x, y - feet.y + @art.feet.y)
 }
 
 // Sets `out` to the spans that the sprite has inside `clip`, when it stands at `feet`.
@@ -191,5 +197,5 @@ internal spec fn Sprite.paint(
   under: Color,
 ) -> Color {
   if fill is :stipple and (x + y) % 2 != 0 { return under }
-  blend(@art.picture.at(x - feet.x + @art.feet.x, y - feet.y + @art.feet.y), under)
+  blend(@color(feet, x, y), under)
 }

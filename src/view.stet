@@ -1,6 +1,6 @@
 // For proofs: what there is to see in a scene, and what has to be marked when that changes.
 
-part proofs/view
+part proofs/promises, proofs/view
 
 import ./damage { Damage }
 import ./doorway { Doorway }
@@ -19,9 +19,12 @@ pub spec data View {
 // The color that a fresh draw gives a pixel. Over the painting come the doors' patches, then the
 // ghosts, and then whoever is in view. It doesn't depend on any spans that a figure has kept.
 pub spec fn View.color(self, x: Int, y: Int) -> Color {
-  ground = with_doors(@doorways, x, y, @painting.at(x, y))
-  haunted = with_figures(@figures, @occluders, :stipple, x, y, ground)
+  haunted = with_figures(@figures, @occluders, :stipple, x, y, @ground(x, y))
   with_figures(@figures, @occluders, :solid, x, y, haunted)
+}
+
+spec fn View.ground(self, x: Int, y: Int) -> Color {
+  with_doors(@doorways, x, y, @painting.at(x, y))
 }
 
 pub spec fn with_doors(doorways: [Doorway], x: Int, y: Int, under: Color) -> Color {

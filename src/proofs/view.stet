@@ -110,3 +110,47 @@ pub proof fn one_more(
   prove nearest(figures[..done + 1]) == done
   prove figures[..done + 1].without(done) == figures[..done]
 }
+
+proof fn same_color(view: View, figures: [Figure], x: Int, y: Int) {
+  require are_distinct(view.figures), are_distinct(figures)
+  require every fill: Fill {
+    shows_too(view.figures, view.occluders, figures, view.occluders, fill, x, y)
+      and shows_too(figures, view.occluders, view.figures, view.occluders, fill, x, y)
+  }
+
+  claim view.color(x, y) == View { ..view, figures }.color(x, y)
+
+  haunted = with_figures(figures, view.occluders, :stipple, x, y, view.ground(x, y))
+  same_figures(
+    view.figures,
+    view.occluders,
+    figures,
+    view.occluders,
+    :stipple,
+    x,
+    y,
+    view.ground(x, y),
+  )
+  same_figures(view.figures, view.occluders, figures, view.occluders, :solid, x, y, haunted)
+}
+
+// Nothing shows through an opaque pixel.
+proof fn covers_all(
+  figures: [Figure],
+  occluders: Occluders,
+  seen: Figure,
+  x: Int,
+  y: Int,
+  under: Color,
+) {
+  require figures.has(seen), seen.character.is_seen(occluders, x, y)
+  require seen.character.sprite.color(seen.character.feet, x, y) >> 24 == 255
+  claim with_figures(figures, occluders, :solid, x, y, under)
+    == with_figures(figures, occluders, :solid, x, y, 0)
+  decreases figures.size
+
+  top = nearest(figures)
+  if figures[top] != seen {
+    covers_all(figures.without(top), occluders, seen, x, y, under)
+  }
+}

@@ -1,0 +1,43 @@
+// What a player is promised. `Scene.draw` is proved to give `View.color`, and these check that
+// definition against the harm that must never happen.
+
+part of view
+
+// Where an enemy is hidden, the picture is the same as if it weren't in the scene.
+pub proof fn hidden_enemy_leaves_nothing(view: View, at: Int, x: Int, y: Int) {
+  require are_distinct(view.figures), 0 <= at < view.figures.size
+  require view.figures[at].character.side is not :party
+  require view.occluders.hides(view.figures[at].character.feet, x, y)
+  claim view.color(x, y) == View { ..view, figures: view.figures.without(at) }.color(x, y)
+
+  others_stay(view.figures, at)
+  same_color(view, view.figures.without(at), x, y)
+}
+
+// Where someone solid is in plain view, the picture is the same as if no ghost were drawn.
+pub proof fn ghost_covers_nobody(view: View, seen: Figure, x: Int, y: Int) {
+  require view.figures.has(seen), seen.character.is_seen(view.occluders, x, y)
+  require seen.character.sprite.color(seen.character.feet, x, y) >> 24 == 255
+  claim view.color(x, y) == with_figures(view.figures, view.occluders, :solid, x, y, 0)
+
+  haunted = with_figures(view.figures, view.occluders, :stipple, x, y, view.ground(x, y))
+  covers_all(view.figures, view.occluders, seen, x, y, haunted)
+}
+
+// With nobody else at a pixel, a solid character shows there unless the scenery hides it, and a
+// hidden party member shows on every other pixel.
+pub proof fn lone_figure_shows(view: View, figure: Figure, x: Int, y: Int) {
+  require are_distinct(view.figures), view.figures.has(figure), view.occluders.clip.has(x, y)
+  require every other in view.figures {
+    other == figure or not other.character.sprite.covers(other.character.feet, x, y)
+  }
+
+  require figure.character.sprite.color(figure.character.feet, x, y) >> 24 == 255
+
+  spec who = figure.character
+  spec shows = not view.occluders.hides(who.feet, x, y) or (who.side is :party and (x + y) % 2 == 0)
+
+  claim view.color(x, y) == if shows { who.sprite.color(who.feet, x, y) } else { view.ground(x, y) }
+
+  same_color(view, [figure], x, y)
+}
