@@ -26,12 +26,6 @@ pub fn Baseline.new(drawn: [Point]) -> Baseline fails Flaw {
 
   is_rightward = points.size == 1 or points[0].x < points[1].x
   for i in 1..points.size {
-    invariant every k in 0..i {
-      every j in 0..k {
-        if is_rightward { points[j].x < points[k].x } else { points[j].x > points[k].x }
-      }
-    }
-
     step = points[i].x - points[i - 1].x
     if step == 0 or (step > 0) != is_rightward { fail :doubles_back(points[i]) }
   }

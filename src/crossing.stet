@@ -37,7 +37,6 @@ pub fn find_all(occluders: Occluders) -> List<Contradiction> {
       }
 
       invariant every j in in_order[..done] { is_reported(first, all[j], found) }
-      invariant every report in found { is_true(report, all) }
 
       if crossing(first, occluders.all[other]) is some(contradiction) { found.push(contradiction) }
     }
@@ -102,9 +101,6 @@ fn shared_columns(first: Mask, second: Mask) -> List<Int> {
   var only_small = List<Span>(), shared = List<Span>(), columns = List<Int>()
   subtract(small, large, edit only_small)
   subtract(small, only_small, edit shared)
-  prove every y: Int, x: Int {
-    has(shared, y, x) == (has(first.spans, y, x) and has(second.spans, y, x))
-  }
 
   shared.sort_by(span => span.left)
   prove every y: Int, x: Int {

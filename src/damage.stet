@@ -42,7 +42,6 @@ pub fn Damage.add(edit self, area: Rect) {
 
   tiles = area.intersection(@bounds).cells(tile_size)
   for row in tiles.top..tiles.bottom {
-    invariant @rows.size == old @rows.size and (row == tiles.top or row <= @rows.size)
     invariant every r, columns in @rows {
       every c: Int {
         columns.has(c) == ((old @rows)[r].has(c) or (tiles.has(c, r) and r < row))
@@ -98,7 +97,6 @@ pub fn Damage.parts(self, area: Rect) -> List<Rect> {
     var right = tiles.left
     while columns.first_from(right) is some(left) and left < tiles.right {
       invariant right >= tiles.left
-      invariant every part in parts { part.is_part_of(@bounds) }
       invariant every x: Int, y: Int {
         parts_at(parts, x, y) == Int(
           clip.has(x, y)
@@ -115,7 +113,6 @@ pub fn Damage.parts(self, area: Rect) -> List<Rect> {
       }
 
       run = Rect { left, top: row, right, bottom: row + 1 }.scaled(tile_size).intersection(clip)
-      prove run.is_part_of(@bounds)
       if parts.last() is some(last)
           and (last.left, last.bottom, last.right) == (run.left, run.top, run.right) {
         parts[parts.size - 1].bottom = run.bottom

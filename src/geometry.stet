@@ -68,10 +68,3 @@ internal fn Rect.scaled(self, by: Int) -> Rect {
 }
 
 pub fn Rect.overlaps(self, other: Rect) -> Bool { not @intersection(other).is_empty() }
-
-// Cells that are numbered row by row are in reading order, so no two have the same number.
-internal proof fn reading_order(width: Int, x1: Int, y1: Int, x2: Int, y2: Int) {
-  claim if 0 <= x1 < width and 0 <= x2 < width {
-    (y1 * width + x1 <= y2 * width + x2) == (y1 < y2 or (y1 == y2 and x1 <= x2))
-  }
-}

@@ -42,27 +42,11 @@ pub fn Grid.add(edit self, area: Rect) {
 
   cells = area.intersection(@bounds).cells(cell_size)
   for row in cells.top..cells.bottom {
-    invariant every at: Int, number: Int {
-      if lists(old @cells, at, number) { lists(@cells, at, number) }
-    }
-
     invariant every r in cells.top..row {
       every c in cells.left..cells.right { lists(@cells, r * @columns + c, @areas.size) }
     }
 
-    for column in cells.left..cells.right {
-      invariant every at: Int, number: Int {
-        if lists(old @cells, at, number) { lists(@cells, at, number) }
-      }
-
-      invariant every r in cells.top..row {
-        every c in cells.left..cells.right { lists(@cells, r * @columns + c, @areas.size) }
-      }
-
-      invariant every c in cells.left..column { lists(@cells, row * @columns + c, @areas.size) }
-
-      @cells[row * @columns + column].push(@areas.size)
-    }
+    for column in cells.left..cells.right { @cells[row * @columns + column].push(@areas.size) }
   }
 
   @areas.push(area)
@@ -79,17 +63,12 @@ pub fn Grid.overlapping(self, area: Rect) -> List<Int> {
   cells = clip.cells(cell_size)
   var found = List<Int>()
   for row in cells.top..cells.bottom {
-    invariant has_those_before(found, @areas, clip, cells.left, row)
-
     for column in cells.left..cells.right {
-      invariant has_those_before(found, @areas, clip, column, row)
-
       cell = @cells[row * @columns + column]
       prove every number, other in @areas {
         if begins_in(other.intersection(clip), column, row) { cell.has(number) }
       } by {
         prove other.intersection(@bounds).cells(cell_size).has(column, row)
-        prove lists(@cells, row * @columns + column, number)
       }
 
       for done, number in cell {

@@ -51,7 +51,6 @@ pub fn subtract(spans: [Span], cover: [Span], edit rest: List<Span>) {
   rest.clear()
   var next = 0
   for done, span in spans {
-    invariant is_ordered(rest)
     invariant if done < spans.size {
       every piece in rest { piece.precedes(spans[done]) }
     }
@@ -60,6 +59,7 @@ pub fn subtract(spans: [Span], cover: [Span], edit rest: List<Span>) {
       every j in 0..next { cover[j].precedes(spans[done]) }
     }
 
+    // `rest` is the answer for the spans that are done.
     invariant every y: Int, x: Int {
       has(rest, y, x) == (has(spans[..done], y, x) and not has(cover, y, x))
     }

@@ -160,7 +160,6 @@ pub fn Occluders.cut(
   near = @grid.overlapping(area)
   var is_cut = false
   for done, number in near {
-    invariant is_ordered(spans) and (is_cut or spans == old spans)
     invariant every y: Int, x: Int {
       has(spans, y, x)
         == (has(old spans, y, x) and not near[..done].any(n => @all[n].hides(feet, x, y)))

@@ -1,6 +1,6 @@
 // Pictures in memory.
 
-import ./geometry { Rect, max_coordinate, reading_order }
+import ./geometry { Rect, max_coordinate }
 
 // A color is 0xAARRGGBB. An alpha of 0 is clear and 255 is opaque, and it isn't premultiplied.
 pub type Color = u32
@@ -98,12 +98,7 @@ inline fn Brush.apply(self, left: Int, y: Int, colors: [Color], edit target: [Co
     :blend => for i in 0..colors.size { target[i] = blend(colors[i], target[i]) }
     :stipple => for i in (left + y) % 2..colors.size by 2 {
       invariant (left + i + y) % 2 == 0
-      invariant every j, color in colors {
-        target[j]
-          == if j < i { @paint(left + j, y, color, (old target)[j]) } else { (old target)[j] }
-      }
 
-      prove (left + i + 1 + y) % 2 == 1
       target[i] = blend(colors[i], target[i])
     }
   }
@@ -124,10 +119,6 @@ pub fn blend(over: Color, under: Color) -> Color {
   alpha = over >> 24
   red_blue = mix(over, under, alpha)
   alpha_green = mix((over | 0xff00_0000) >> 8, under >> 8, alpha)
-  prove if alpha == 255 {
-    red_blue == over & 0x00ff_00ff and alpha_green == ((over | 0xff00_0000) >> 8) & 0x00ff_00ff
-  }
-
   prove if alpha == 255 {
     ((((over | 0xff00_0000) >> 8) & 0x00ff_00ff) << 8) | (over & 0x00ff_00ff) == over
   } by bits

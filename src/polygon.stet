@@ -6,7 +6,7 @@
 
 part proofs/polygon
 
-import ./geometry { Bounds, Point, reading_order }
+import ./geometry { Bounds, Point }
 import ./mask { Mask, Span, has, is_ordered, subtract }
 
 // Returns the pixels within `clip` that are inside `corners`, and not inside any of the holes.
@@ -17,7 +17,6 @@ pub fn fill(corners: [Point], holes: [List<Point>], clip: Bounds) -> Mask {
 
   var spans = spans_inside(corners, clip)
   for done, hole in holes {
-    invariant is_ordered(spans)
     invariant every y: Int, x: Int {
       has(spans, y, x) == (clip.has(x, y) and covers(corners, holes[..done], x, y))
     }
@@ -61,9 +60,6 @@ pub proof fn no_crack(first: [Point], second: [Point], x: Int, y: Int) {
   claim encloses(first + second, x, y) == (encloses(first, x, y) != encloses(second, x, y))
 
   joined(first, second, x, y)
-  joined(first + second, [first[0]], x, y)
-  joined(first, [first[0]], x, y)
-  joined(second, [second[0]], x, y)
 }
 
 // An edge meets the middle of row `y`, and `x` is the first pixel that's to the right of it.
@@ -96,28 +92,7 @@ fn spans_inside(corners: [Point], clip: Bounds) -> List<Span> {
   }
 
   var crossings = crossings_of(corners, clip)
-  spec unsorted = crossings
   crossings.sort_by_int(crossing => Int(crossing.y) * (clip.right + 1) + crossing.x)
-  prove are_within(crossings, clip)
-
-  prove every i, a in crossings {
-    every j in i..crossings.size {
-      a.y < crossings[j].y or (a.y == crossings[j].y and a.x <= crossings[j].x)
-    }
-  } by {
-    reading_order(clip.right + 1, a.x, a.y, crossings[j].x, crossings[j].y)
-  }
-
-  prove every y: Int { in_row(crossings, y) == in_row(unsorted, y) }
-  prove every y: Int, x: Int { left_of(crossings, x, y) == left_of(unsorted, x, y) }
-  prove every y: Int, x: Int {
-    if x >= clip.right { left_of(crossings, x, y) == in_row(crossings, y) }
-  }
-
-  prove every y: Int, x: Int {
-    if x < 0 or y < 0 or y >= clip.bottom { left_of(crossings, x, y) == 0 }
-  }
-
   pair_up(crossings)
 }
 
@@ -135,8 +110,6 @@ fn crossings_of(corners: [Point], clip: Bounds) -> List<Crossing> {
   start = corners.first() else return crossings
   spec ring = corners + [start]
   for i, a in corners {
-    invariant are_within(crossings, clip)
-
     invariant every y: Int {
       (in_row(crossings, y) % 2 == 1)
         == (0 <= y < clip.bottom and (start.y <= y) != (ring[i].y <= y))
@@ -149,7 +122,6 @@ fn crossings_of(corners: [Point], clip: Bounds) -> List<Crossing> {
     }
 
     b = corners.get(i + 1) else start
-    prove ring[i] == a and ring[i + 1] == b and ring[..i + 2][..i + 1] == ring[..i + 1]
     (upper, lower) = if a.y < b.y { (a, b) } else { (b, a) }
     add_edge(upper, lower, clip, edit crossings)
   }
@@ -214,7 +186,6 @@ fn pair_up(crossings: [Crossing]) -> List<Span> {
 
     span = Span { y: crossings[i].y, left: crossings[i].x, right: crossings[i + 1].x }
     prove in_row(crossings[i + 1..], span.y) > 0
-    prove crossings[i + 1].y == span.y
     if span.left < span.right { spans.push(span) }
     i += 2
   }

@@ -53,7 +53,6 @@ fn restore(painting: Picture, damage: Damage, edit frame: Picture) -> List<Rect>
 
   parts = damage.parts(damage.bounds)
   for done, part in parts {
-    invariant frame.bounds() == old frame.bounds()
     invariant every x: Int, y: Int {
       frame.at(x, y)
         == if parts_at(parts[..done], x, y) > 0 { painting.at(x, y) } else { (old frame).at(x, y) }

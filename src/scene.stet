@@ -13,7 +13,7 @@ import ./figure { Character, Figure }
 import ./location { Location }
 import ./mask { Span }
 import ./occluders { OccluderId, Occluders }
-import ./picture { Picture }
+import ./picture { Color, Picture }
 import ./repaint { repaint }
 import ./view { View, are_distinct, are_doors_marked, are_figures_marked, unmarked_is_same }
 
@@ -30,23 +30,24 @@ pub type Scene {
   // What the last call of `draw` showed.
   drawn: ProofOnly<View>,
 }
+  // Outside the damaged tiles, that's still in the picture.
   claim every x: Int, y: Int {
     if @picture.bounds().has(x, y) and not @damage.has(x, y) {
       @picture.at(x, y) == @drawn.color(x, y)
     }
   }
-  claim @drawn.painting == @painting and are_distinct(@drawn.figures)
-  claim are_distinct(@figures.values) and every figure in @figures.values { figure.serial < @added }
+  claim @drawn.painting == @painting and @drawn.occluders.clip == @occluders.clip
+  claim are_distinct(@drawn.figures) and are_cut(@drawn.figures, @drawn.occluders)
   // Every change since then has marked the tiles that it affects.
   claim are_figures_marked(@drawn.figures, @figures.values, @damage)
   claim are_doors_marked(@drawn.doorways, @doorways.values(), @damage)
-  claim are_cut(@drawn.figures, @drawn.occluders) and @drawn.occluders.clip == @occluders.clip
-  claim are_cut(@figures.values, @occluders)
+  // What's kept about the figures and the doors is up to date.
+  claim are_cut(@figures.values, @occluders) and agree(@doorways, @occluders)
+  claim every _, doorway in @doorways { doorway.fits(@painting.bounds()) }
+  claim are_distinct(@figures.values) and every figure in @figures.values { figure.serial < @added }
   claim @occluders.clip == @painting.bounds()
     and @damage.bounds == @painting.bounds()
     and @picture.bounds() == @painting.bounds()
-  claim every _, doorway in @doorways { doorway.fits(@painting.bounds()) }
-  claim agree(@doorways, @occluders)
 
 // Use it only with the scene that it came from.
 pub type CharacterId { id: Id<Figure> }
@@ -171,6 +172,14 @@ pub fn Scene.set_door(edit self, name: Str, state: DoorState) fails DoorError {
     if doorway.poses[position].patch is some(patch) { @damage.add(patch.bounds()) }
   }
 
+  // Outside those patches, the door looks the same in both poses.
+  prove every x: Int, y: Int, under: Color {
+    if @damage.bounds.has(x, y) and not @damage.has(x, y) {
+      doorway.paint(x, y, under) == under
+        and Doorway { ..doorway, current: next }.paint(x, y, under) == under
+    }
+  }
+
   set_standing(
     doorway.poses[doorway.current].occluders,
     false,
@@ -263,6 +272,8 @@ pub fn Scene.draw(edit self) -> ignorable List<Rect> {
 
   drawn =
     repaint(@painting, @doorways, @figures.values, proof_only(@view()), @damage, edit @picture)
+
+  // The damaged pixels are now right too.
   spec now = @view()
   prove every x: Int, y: Int {
     if @picture.bounds().has(x, y) { @picture.at(x, y) == now.color(x, y) }

@@ -20,9 +20,6 @@ pub fn Sprite.new(take picture: Picture, feet: Point) -> Sprite {
 
   var spans = List<Span>()
   for y in 0..picture.height {
-    invariant is_ordered(spans) and every span in spans { span.y < y }
-    invariant every v: Int, u: Int { has(spans, v, u) == (v < y and picture.shows(u, v)) }
-
     row = picture.pixels.chunk(y, picture.width)
     var x = 0
     while row[x..].find_where(color => color >> 24 != 0) is some(gap) {
@@ -59,7 +56,6 @@ internal fn Sprite.place(self, feet: Point, clip: Rect, edit out: List<Span>) {
   out.clear()
   (dx, dy) = @offset(feet)
   for done, span in @art.shape.spans {
-    invariant is_ordered(out)
     invariant every piece in out {
       every later in @art.shape.spans[done..] {
         piece.y < later.y + dy or (piece.y == later.y + dy and piece.right <= later.left + dx)
@@ -166,7 +162,6 @@ internal fn Sprite.redraw(
 
   parts = damage.parts(@bounds_at(feet))
   for done, part in parts {
-    invariant frame.bounds() == old frame.bounds()
     invariant every x: Int, y: Int {
       frame.at(x, y)
         == if parts_at(parts[..done], x, y) > 0 and has(spans, y, x) {

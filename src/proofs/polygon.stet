@@ -6,7 +6,5 @@ proof fn joined(a: [Point], b: [Point], x: Int, y: Int) {
   claim is_met_oddly(a + b, x, y)
     == ((is_met_oddly(a, x, y) != is_met(a[a.size - 1], b[0], x, y)) != is_met_oddly(b, x, y))
 
-  prove (a + b)[..a.size + b.size - 1] == a + b[..b.size - 1]
-
   if b.size > 1 { joined(a, b[..b.size - 1], x, y) }
 }

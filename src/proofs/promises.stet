@@ -10,7 +10,6 @@ pub proof fn hidden_enemy_leaves_nothing(view: View, at: Int, x: Int, y: Int) {
   require view.occluders.hides(view.figures[at].character.feet, x, y)
   claim view.color(x, y) == View { ..view, figures: view.figures.without(at) }.color(x, y)
 
-  others_stay(view.figures, at)
   same_color(view, view.figures.without(at), x, y)
 }
 

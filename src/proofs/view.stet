@@ -34,13 +34,10 @@ pub proof fn same_figures(
   decreases a.size + b.size
 
   if a.size > 0 and not a[nearest(a)].character.shows(in_a, fill, x, y) {
-    others_stay(a, nearest(a))
     same_figures(a.without(nearest(a)), in_a, b, in_b, fill, x, y, under)
   } else if b.size > 0 and not b[nearest(b)].character.shows(in_b, fill, x, y) {
-    others_stay(b, nearest(b))
     same_figures(a, in_a, b.without(nearest(b)), in_b, fill, x, y, under)
   } else if a.size > 0 and b.size > 0 {
-    prove b.has(a[nearest(a)]) and a.has(b[nearest(b)])
     prove a[nearest(a)] == b[nearest(b)]
     others_stay(a, nearest(a))
     others_stay(b, nearest(b))
@@ -53,17 +50,6 @@ proof fn others_stay(figures: [Figure], at: Int) {
   claim are_distinct(figures.without(at))
   claim every figure in figures.without(at) { figures.has(figure) and figure != figures[at] }
   claim every figure in figures { figure == figures[at] or figures.without(at).has(figure) }
-}
-
-pub proof fn same_doors(a: [Doorway], b: [Doorway], x: Int, y: Int, under: Color) {
-  require a.size == b.size
-  require every i in 0..a.size {
-    every color: Color { a[i].paint(x, y, color) == b[i].paint(x, y, color) }
-  }
-
-  claim with_doors(a, x, y, under) == with_doors(b, x, y, under)
-
-  if a.size > 0 { same_doors(a[..a.size - 1], b[..b.size - 1], x, y, under) }
 }
 
 // A pixel that no change has marked should look as it did.
@@ -81,7 +67,6 @@ pub proof fn unmarked_is_same(drawn: View, now: View, damage: Damage, x: Int, y:
 
   ground = with_doors(now.doorways, x, y, now.painting.at(x, y))
   haunted = with_figures(now.figures, now.occluders, :stipple, x, y, ground)
-  same_doors(drawn.doorways, now.doorways, x, y, now.painting.at(x, y))
   same_figures(drawn.figures, drawn.occluders, now.figures, now.occluders, :stipple, x, y, ground)
   same_figures(drawn.figures, drawn.occluders, now.figures, now.occluders, :solid, x, y, haunted)
 }
@@ -106,9 +91,6 @@ pub proof fn one_more(
       y,
       with_figures(figures[..done], occluders, fill, x, y, under),
     )
-
-  prove nearest(figures[..done + 1]) == done
-  prove figures[..done + 1].without(done) == figures[..done]
 }
 
 proof fn same_color(view: View, figures: [Figure], x: Int, y: Int) {
