@@ -12,7 +12,7 @@ import ./geometry { Point, Rect }
 import ./figure { Character, Figure }
 import ./location { Location }
 import ./mask { Span }
-import ./occluders { OccluderId, Occluders }
+import ./occluders { Occluder, OccluderId, Occluders }
 import ./picture { Color, Picture }
 import ./repaint { repaint }
 import ./view { View, are_distinct, are_doors_marked, are_figures_marked, unmarked_is_same }
@@ -162,7 +162,7 @@ pub fn Scene.set_door(edit self, name: Str, state: DoorState) fails DoorError {
   claim succeeds == ((old @doorways).get(name) is some(doorway) and doorway.has_pose(state))
   claim if succeeds { @door(name) == state } else { identical(self, old self) }
   claim every other: Text { other == name or @door(other) == (old self).door(other) }
-  claim every who: CharacterId { @is_unchanged(old self, who) }
+  claim @has_same_tracing(old self) and every who: CharacterId { @is_unchanged(old self, who) }
 
   edit doorway = @doorways.get(name) else fail :no_such_door(name)
   next = doorway.find(state) else fail :no_such_pose(name, state)
@@ -304,6 +304,17 @@ spec fn Scene.has_same_scenery(self, before: Scene) -> Bool {
   @painting == before.painting
     and @occluders == before.occluders
     and identical(@doorways, before.doorways)
+}
+
+// Whether the scenery is the same, apart from which poses the doors are in.
+spec fn Scene.has_same_tracing(self, before: Scene) -> Bool {
+  @painting == before.painting
+    and @doorways.keys() == before.doorways.keys()
+    and (every name, was in before.doorways { @doorways.get(name)?.poses == was.poses })
+    and @occluders.all.size == before.occluders.all.size
+    and every number, was in before.occluders.all {
+      @occluders.all[number] == Occluder { ..was, is_standing: @occluders.all[number].is_standing }
+    }
 }
 
 spec fn Scene.is_unchanged(self, before: Scene, who: CharacterId) -> Bool {
