@@ -55,9 +55,23 @@ demo/ is a larger start, with an arch, a swinging gate and ghosts. `stet build d
 A draw only works on the 16-pixel tiles that changed. bench/ has a painting of 5120 by 3840, with 3,000 outlines and sprites of 48 by 80. On one core it loads in about 50 ms. A frame takes 0.03 ms when six characters walk, and 7 to 10 ms when a thousand do. A scene keeps two copies of the painting.
 
 ## What's proved
-- The test of whether feet are behind a baseline is exact, in the feet's own column and beyond either end. Feet that are nearer than a whole baseline are never behind it, and feet that are beyond all of it always are.
-- Subtracting an outline's spans from a sprite's leaves exactly the pixels that the outline doesn't cover, in order, provided that both lists were in order.
+These hold for any scene, after any calls in any order, provided that the calls return.
 
-Everything else is only tested: making the spans, finding the outlines near a character, drawing, ghosts, doors and the reports. Random scenes go through random moves and door swings, and each frame is compared with a slow renderer that draws every pixel afresh (tests/plain.tests). Crossings are compared with a search of every pixel.
+- **A draw gives the picture that a fresh draw would.** Each pixel is the painting, then the doors' patches, then the ghosts, and then the characters in view, from back to front. The areas that `draw` returns don't overlap, and include every pixel that changed. `View.color` in src/view.stet is the definition.
+- **Scenery hides just what it should.** A character loses exactly those of its pixels that are in a standing outline whose baseline its feet are behind. The outlines that stand are the fixed ones, and those of the pose that each door is in. The test of the feet is exact, in their own column and beyond either end.
+- **A hidden enemy leaves nothing.** Where it's hidden, the picture is the same as if it weren't in the scene. So it is for a neutral character.
+- **A hidden party member is a stippled ghost,** and no ghost changes a pixel where someone opaque is in view.
+- **Each call does what it's asked.** `add`, `move`, `replace`, `remove` and `set_door` change that one character or door, and fail only if it or the pose doesn't exist.
+- **An outline has just the pixels whose centers are inside it** and outside its holes. If a polygon is cut in two along an edge, each of its pixels is in one half or the other, so there's no crack.
+- **The checks for contradictions are exact.** An outline that's checked is reported if and only if its baseline is missing or doubles back, or it's buried. Of the outlines with usable baselines, every pair that crosses is reported, and no other pair is.
+
+## What's only tested
+- **Loading a location.** The proofs cover each outline that's handed to them. That `Scene(location)` hands over the painting and every outline and patch, each with the right door and pose, and passes on every report, is only tested.
+- **The details of the reports:** their order and wording, that none is repeated, which point `doubles_back` names, and that `crossing` names the first columns.
+- **Blending.** The proofs use the code's own `blend`, and only know that an opaque pixel replaces what's under it. Tests compare it with plain arithmetic at every alpha.
+- **That a draw does little work,** and that no call panics or runs forever.
+- **That a seam of several edges has no crack.**
+
+Random scenes go through random moves and door swings, and each frame is compared with a slow renderer that draws every pixel afresh (tests/plain.tests). Their reports are compared with a search of every pair of outlines and every pixel (tests/plain_reports.tests). Those scenes have doors, and baselines that are missing or double back.
 
 Coordinates go up to 100,000,000 either way. That, a picture's size and the indexes that aren't proved are checked at run time, and panic if they're wrong. For numbers from a file, `Point.of` and `Picture.of` return none instead.
