@@ -28,14 +28,19 @@ pub fn text_of(picture: Picture) -> List<Text> {
     .map(row => row.map(color => u8.wrap(color)).into_text_lossy())
 }
 
+// Each color counts by how much of it is seen: `over` by its alpha, and `under` by its own alpha in
+// the part that `over` leaves.
 pub fn plain_blend(over: Color, under: Color) -> Color {
-  alpha = Int(over >> 24)
-  var mixed = 0
-  for shift in [0, 8, 16, 24] {
-    top = if shift == 24 { 255 } else { Int(over >> shift) % 256 }
-    bottom = Int(under >> shift) % 256
-    mixed += ((top * alpha + bottom * (255 - alpha) + 127) / 255) << shift
+  (top, bottom) = (over.be_bytes(), under.be_bytes())
+  if top[0] == 0 { return under }
+
+  seen_over = F64(top[0]) * 255.0
+  seen_under = F64(bottom[0]) * F64(255 - top[0])
+  seen = seen_over + seen_under
+  var mixed = (seen / 255.0).round()
+  for i in 1..4 {
+    mixed = mixed * 256.0 + ((F64(top[i]) * seen_over + F64(bottom[i]) * seen_under) / seen).round()
   }
 
-  u32(mixed)
+  u32(mixed.to_int() else panic("it has four bytes"))
 }

@@ -116,6 +116,10 @@ internal spec fn Brush.paint(self, x: Int, y: Int, over: Color, under: Color) ->
 pub fn blend(over: Color, under: Color) -> Color {
   claim if over >> 24 == 255 { result == over }
 
+  // The color that a clear pixel happens to hold never shows.
+  claim if over >> 24 == 0 { result == under }
+  claim if over >> 24 != 0 and under >> 24 == 0 { result == over }
+
   alpha = over >> 24
   red_blue = mix(over, under, alpha)
   alpha_green = mix((over | 0xff00_0000) >> 8, under >> 8, alpha)

@@ -19,3 +19,15 @@ test "blending is exact for every alpha" {
     }
   }
 }
+
+// Each side rounds more than once, so a channel may be two levels out.
+test "two layers look the same on a backdrop, whichever is blended first" (
+  over: Color,
+  under: Color,
+  rgb: Color,
+) {
+  backdrop = rgb | 0xff00_0000
+  together = blend(blend(over, under), backdrop).be_bytes()
+  in_turn = blend(over, blend(under, backdrop)).be_bytes()
+  for i in 0..4 { expect (Int(together[i]) - in_turn[i]).abs() <= 2 }
+}

@@ -8,7 +8,8 @@ import ./plain { Actor }
 pub fn any_location(edit rng: Rng) -> Location {
   // Some are large enough to have several cells in the index of outlines.
   most = if rng.chance(0.1) { 160 } else { 50 }
-  painting = any_picture(edit rng, most - rng.below(50), most - rng.below(50), [255])
+  alphas: List<u8> = if rng.chance(0.7) { [255] } else { [0, 1, 140, 255, 255] }
+  painting = any_picture(edit rng, most - rng.below(50), most - rng.below(50), alphas)
   var doors = Map<Text, Door>()
   for i in 0..rng.below(4) {
     swinging = List.filled_by(rng.below(3), _ => any_pose(edit rng, painting))
