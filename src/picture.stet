@@ -95,6 +95,10 @@ inline fn Brush.apply(self, left: Int, y: Int, colors: [Color], edit target: [Co
 
   match self {
     :replace => target.copy_from(colors)
+    // This gives the same colors as the next arm, but can be done on many pixels at once.
+    :blend if target.count(color => color >> 24 != 255) == 0 => for i in 0..colors.size {
+      target[i] = blend_on_opaque(colors[i], target[i])
+    }
     :blend => for i in 0..colors.size { target[i] = blend(colors[i], target[i]) }
     :stipple => for i in (left + y) % 2..colors.size by 2 {
       invariant (left + i + y) % 2 == 0
@@ -112,13 +116,39 @@ internal spec fn Brush.paint(self, x: Int, y: Int, over: Color, under: Color) ->
   }
 }
 
-// Lays `over` on `under`, and rounds each channel to the nearest. It works on two channels at once.
+// Lays `over` on `under`, and rounds each channel to the nearest.
 pub fn blend(over: Color, under: Color) -> Color {
   claim if over >> 24 == 255 { result == over }
 
   // The color that a clear pixel happens to hold never shows.
   claim if over >> 24 == 0 { result == under }
   claim if over >> 24 != 0 and under >> 24 == 0 { result == over }
+
+  if under >> 24 == 255 { blend_on_opaque(over, under) } else { blend_on_translucent(over, under) }
+}
+
+// Each color counts by how much of it is seen.
+fn blend_on_translucent(over: Color, under: Color) -> Color {
+  alpha = over >> 24
+  if alpha == 0 { return under }
+  if alpha == 255 or under >> 24 == 0 { return over }
+
+  seen_over = alpha * 255
+  seen_under = (under >> 24) * (255 - alpha)
+  seen = seen_over + seen_under
+  var mixed = (seen + 127) / 255
+  for shift in [16, 8, 0] {
+    sum = ((over >> shift) & 255) * seen_over + ((under >> shift) & 255) * seen_under
+    mixed = (mixed << 8) | ((sum + seen / 2) / seen)
+  }
+
+  mixed
+}
+
+// The usual case needs no division, and works on two channels at once.
+inline fn blend_on_opaque(over: Color, under: Color) -> Color {
+  claim if over >> 24 == 255 { result == over }
+  claim if over >> 24 == 0 { result == under }
 
   alpha = over >> 24
   red_blue = mix(over, under, alpha)
@@ -127,12 +157,15 @@ pub fn blend(over: Color, under: Color) -> Color {
     ((((over | 0xff00_0000) >> 8) & 0x00ff_00ff) << 8) | (over & 0x00ff_00ff) == over
   } by bits
 
+  prove (((under >> 8) & 0x00ff_00ff) << 8) | (under & 0x00ff_00ff) == under by bits
+
   (alpha_green << 8) | red_blue
 }
 
 // Mixes bytes 0 and 2. Adding a 256th of a sum before the shift makes that a division by 255.
 inline fn mix(over: u32, under: u32, alpha: u32) -> u32 {
   claim if alpha == 255 { result == over & 0x00ff_00ff }
+  claim if alpha == 0 { result == under & 0x00ff_00ff }
 
   pair: u32 = 0x00ff_00ff
   sums = (over & pair) * alpha + (under & pair) * (255 - alpha) + 0x0080_0080
