@@ -45,11 +45,10 @@ test "a baseline along the top of its wall is reported" {
   expect report([upside_down]) == "all of rising is below its baseline"
 }
 
-// NOTES.md asks whether the first of these should be reported.
-test "only an outline's corners decide whether it's buried" {
+test "an outline may rise above its baseline between its corners" {
   foot = points([(0, 10), (10, 20), (20, 10)])
   bowl = Outline { name: "bowl", corners: foot, baseline: foot }
-  expect report([bowl]) == "all of bowl is below its baseline"
+  expect report([bowl]) == ""
   expect report([Outline { ..bowl, corners: foot + [at(10, 10)] }]) == ""
 }
 
