@@ -2,7 +2,7 @@
 
 import ./baseline { Baseline, is_usable }
 import ./contradiction { Contradiction }
-import ./geometry { Bounds, Point, Rect }
+import ./geometry { Bounds, Coordinate, Point, Rect, max_coordinate }
 import ./grid { Grid }
 import ./location { Outline }
 import ./mask { Mask, Span, has, is_ordered, subtract }
@@ -69,6 +69,9 @@ pub fn Occluders.add(
       }
   }
 
+  // Wherever its corners are, an outline with a pixel that's clear above its baseline is accepted.
+  claim if result is some(id) and @all[id].has_pixel_above() { found == old found }
+
   baseline = Baseline(outline.baseline) catch flaw {
     found.push(match flaw {
       :missing => :no_baseline(outline.name)
@@ -103,6 +106,16 @@ spec fn Occluder.is_made_from(self, outline: Outline, clip: Bounds) -> Bool {
 // Whether it has a pixel, though none of the corners is above its baseline.
 spec fn Occluder.buries(self, corners: [Point]) -> Bool {
   @mask.spans.size > 0 and every corner in corners { not @baseline.is_in_front_of(corner) }
+}
+
+// Whether both lower corners of some pixel are above the baseline, and so all of that pixel is.
+spec fn Occluder.has_pixel_above(self) -> Bool {
+  any x: Coordinate, y: Int {
+    has(@mask.spans, y, x)
+      and x < max_coordinate
+      and y + 1 < @baseline.front_row(x)
+      and y + 1 < @baseline.front_row(x + 1)
+  }
 }
 
 pub fn Occluders.set_standing(edit self, id: OccluderId, is_standing: Bool) {

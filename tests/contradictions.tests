@@ -45,6 +45,14 @@ test "a baseline along the top of its wall is reported" {
   expect report([upside_down]) == "all of rising is below its baseline"
 }
 
+test "a baseline along a top that bends, or with a rounded point, is reported" {
+  corner = wall("corner", [(0, 30), (20, each(25, 40, 90)), (40, 30)])
+  top = corner.baseline.map(point => at(point.x, point.y - 20))
+  expect report([Outline { ..corner, baseline: top }]) == "all of corner is below its baseline"
+  expect report([Outline { ..rising, baseline: points([(0, 30), (21, 20), (40, 10)]) }])
+    == "all of rising is below its baseline"
+}
+
 test "an outline may rise above its baseline between its corners" {
   foot = points([(0, 10), (10, 20), (20, 10)])
   bowl = Outline { name: "bowl", corners: foot, baseline: foot }

@@ -36,7 +36,10 @@ fn any_pose(edit rng: Rng, painting: Picture) -> Pose {
 fn any_outlines(edit rng: Rng, painting: Picture, most: Int) -> List<Outline> {
   List.filled_by(rng.below(most + 1), _ => {
     baseline = any_baseline(edit rng, painting)
-    corners = any_points(edit rng, painting, 3 + rng.below(5))
+    var corners = any_points(edit rng, painting, 3 + rng.below(5))
+
+    // Some have no corner above the baseline, so that only their edges can rise above it.
+    if baseline.size > 2 and rng.chance(0.3) { corners = baseline }
     holes = List.filled_by(rng.below(3), _ => any_points(edit rng, painting, 3))
     Outline { name: "outline {rng.next()}", corners, baseline, holes }
   })

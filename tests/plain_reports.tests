@@ -2,7 +2,7 @@
 // looks at every pair of outlines and at every pixel.
 
 import scenery { Contradiction, Location, Outline, Picture }
-import /src/helpers { at }
+import /src/helpers { at, box }
 import ./plain { covers, is_behind, is_usable }
 
 // An outline, with its door's name and the position of its pose if it has them.
@@ -37,7 +37,15 @@ fn own_fault(outline: Outline, painting: Picture) -> Contradiction? {
   }
 
   if outline.corners.any(corner => is_behind(outline.baseline, corner)) { return none }
-  is_painted = painting.height.any_below(y => painting.width.any_below(x => covers(outline, x, y)))
+  var is_painted = false
+  for y in 0..painting.height {
+    for x in 0..painting.width {
+      if not covers(outline, x, y) { continue }
+      if box(x, y, x + 1, y + 1).all(corner => is_behind(outline.baseline, corner)) { return none }
+      is_painted = true
+    }
+  }
+
   if is_painted { :buried(outline.name) } else { none }
 }
 
