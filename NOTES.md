@@ -3,8 +3,7 @@
 ## Open questions
 - **What is a "hidden" character?** It's taken pixel by pixel, and to mean hidden by scenery. The part of an enemy that sticks out from behind a pillar is drawn, and only the covered part of a party member is a ghost. A game with stealth or fog of war takes the character out of the scene.
 - **Where is a baseline, for feet that are beyond its ends?** It carries on level from each end. If it just stopped, a character behind a pillar and a little to one side would have an arm drawn over it.
-- **Which baselines are contradictory?** One that is missing or gives two heights for one column, one that has no corner of its outline above it, and two that cross where their outlines overlap.
-- **Should `buried` look at more than corners?** A bowl shape whose corners all lie on a V-shaped baseline is reported, though its pixels are above the baseline, so the message is wrong for it. A corner in the middle of its top edge ends the report.
+- **Which baselines are contradictory?** One that is missing or gives two heights for one column, one that has no corner or whole pixel of its outline above it, and two that cross where their outlines overlap.
 
 ## Rules that must always hold
 1. Scenery hides a character when the character's feet are behind its baseline at that position, and only then.

@@ -48,7 +48,7 @@ demo/ is a larger start, with an arch, a swinging gate and ghosts. `stet build d
 |-|-|
 | `no_baseline` | The baseline has no points. |
 | `doubles_back` | It turns around or runs straight up, so one column has two heights. |
-| `buried` | No corner of the outline is above its baseline. |
+| `buried` | No corner of the outline is above its baseline, and no whole pixel of it either. |
 | `crossing` | Two outlines overlap, and each is in front of the other somewhere in the overlap. If the walls really do cross, split one there, and end both of its baselines at the crossing. |
 
 ## Speed

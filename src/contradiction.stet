@@ -6,7 +6,7 @@ pub type Contradiction =
   | no_baseline(outline: Text)
   // The baseline turns around or runs straight up at this point, so a column has two heights.
   | doubles_back(outline: Text, at: Point)
-  // No corner of the outline rises above the baseline, as when that was traced along a wall's top.
+  // The outline doesn't rise above the baseline, as when that was traced along a wall's top.
   | buried(outline: Text)
   // The outlines overlap, and the first is in front of the second in one column and behind it in
   // another. If two walls really do cross, split one of them there.

@@ -2,7 +2,7 @@
 
 import ./baseline { Baseline, is_usable }
 import ./contradiction { Contradiction }
-import ./geometry { Bounds, Coordinate, Point, Rect, max_coordinate }
+import ./geometry { Bounds, Point, Rect, max_coordinate }
 import ./grid { Grid }
 import ./location { Outline }
 import ./mask { Mask, Span, has, is_ordered, subtract }
@@ -69,8 +69,10 @@ pub fn Occluders.add(
       }
   }
 
-  // Wherever its corners are, an outline with a pixel that's clear above its baseline is accepted.
-  claim if result is some(id) and @all[id].has_pixel_above() { found == old found }
+  // Wherever its corners are, an outline with a whole pixel above its baseline is accepted.
+  claim if result is some(id) and has_pixel_above(@all[id].mask.spans, @all[id].baseline) {
+    found == old found
+  }
 
   baseline = Baseline(outline.baseline) catch flaw {
     found.push(match flaw {
@@ -83,7 +85,8 @@ pub fn Occluders.add(
 
   mask = polygon.fill(outline.corners, outline.holes, @clip)
   if not mask.spans.is_empty()
-      and not outline.corners.any(corner => baseline.is_in_front_of(corner)) {
+      and not outline.corners.any(corner => baseline.is_in_front_of(corner))
+      and not rises_above(mask.spans, baseline) {
     found.push(:buried(outline.name))
   }
 
@@ -91,6 +94,26 @@ pub fn Occluders.add(
   @grid.add(mask.bounds)
   @all.push(Occluder { name: outline.name, mask, baseline, owner, is_standing })
   OccluderId.at(@all, @all.size - 1)
+}
+
+// Only a whole pixel counts, so that a baseline along a wall's top isn't excused by its rounding.
+fn rises_above(spans: [Span], baseline: Baseline) -> Bool {
+  claim result == has_pixel_above(spans, baseline)
+
+  for done, span in spans {
+    invariant not has_pixel_above(spans[..done], baseline)
+
+    for x in Int(span.left)..span.right {
+      invariant every left in Int(span.left)..x { not is_above(left, span.y, baseline) }
+
+      if span.y + 1 < min(baseline.front_row(x), baseline.front_row(x + 1)) {
+        prove has(spans, span.y, x) and is_above(x, span.y, baseline)
+        return true
+      }
+    }
+  }
+
+  false
 }
 
 spec fn Occluder.is_made_from(self, outline: Outline, clip: Bounds) -> Bool {
@@ -103,19 +126,22 @@ spec fn Occluder.is_made_from(self, outline: Outline, clip: Bounds) -> Bool {
     }
 }
 
-// Whether it has a pixel, though none of the corners is above its baseline.
+// Whether it has a pixel, though no corner and no whole pixel is above its baseline.
 spec fn Occluder.buries(self, corners: [Point]) -> Bool {
-  @mask.spans.size > 0 and every corner in corners { not @baseline.is_in_front_of(corner) }
+  @mask.spans.size > 0
+    and not has_pixel_above(@mask.spans, @baseline)
+    and every corner in corners { not @baseline.is_in_front_of(corner) }
 }
 
-// Whether both lower corners of some pixel are above the baseline, and so all of that pixel is.
-spec fn Occluder.has_pixel_above(self) -> Bool {
-  any x: Coordinate, y: Int {
-    has(@mask.spans, y, x)
-      and x < max_coordinate
-      and y + 1 < @baseline.front_row(x)
-      and y + 1 < @baseline.front_row(x + 1)
-  }
+spec fn has_pixel_above(spans: [Span], baseline: Baseline) -> Bool {
+  any y: Int, x: Int { has(spans, y, x) and is_above(x, y, baseline) }
+}
+
+// Whether both of the pixel's lower corners are above the baseline, and so all of it is.
+spec fn is_above(x: Int, y: Int, baseline: Baseline) -> Bool {
+  -max_coordinate <= x < max_coordinate
+    and y + 1 < baseline.front_row(x)
+    and y + 1 < baseline.front_row(x + 1)
 }
 
 pub fn Occluders.set_standing(edit self, id: OccluderId, is_standing: Bool) {
