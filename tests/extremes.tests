@@ -1,6 +1,6 @@
 import scenery { Door, Location, Outline, Patch, Picture, Pose, Scene }
 import /src/geometry { max_coordinate }
-import /src/helpers { at, box, picture_of, points }
+import /src/helpers { at, box, picture_of, points, text_of }
 import ./generated { character_of }
 import ./plain { Actor }
 
@@ -42,4 +42,20 @@ test "a long fence can overlap many small things" {
     painting: Picture.filled(1000, 400, 0),
     outlines: [fence] + stones,
   }) succeeds
+}
+
+// This would take minutes if each hole were cut out of all that the earlier ones had left.
+test "a lattice can have very many holes" {
+  holes = List.filled_by(90_000, i => {
+    (x, y) = (i % 300 * 3, i / 300 * 3)
+    box(x + 1, y + 1, x + 3, y + 3)
+  })
+
+  lattice = Outline { name: "lattice", corners: box(0, 0, 900, 900), baseline: [at(0, 900)], holes }
+  var scene =
+    Scene(Location { painting: Picture.filled(900, 900, 0xff00_0023), outlines: [lattice] })
+  orc = Actor { picture: picture_of(["oooo"]), anchor: at(0, 0), feet: at(896, 899), side: :enemy }
+  _ = scene.add(character_of(orc))
+  scene.draw()
+  expect text_of(scene.picture)[899].ends_with("##o#oo")
 }
