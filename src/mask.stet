@@ -38,6 +38,33 @@ pub fn Mask.new(take spans: List<Span>) -> Mask {
   Mask { spans, bounds }
 }
 
+// Returns the pixels of spans that may overlap, and may be in any order.
+pub fn union(take spans: List<Span>) -> List<Span> {
+  claim is_ordered(result)
+  claim every y: Int, x: Int { has(result, y, x) == has(old spans, y, x) }
+
+  spans.sort_by(span => (span.y, span.left))
+  var merged = List<Span>()
+  for done, span in spans {
+    invariant is_ordered(merged)
+    invariant every y: Int, x: Int { has(merged, y, x) == has(spans[..done], y, x) }
+    invariant every piece in merged {
+      every later in spans[done..] {
+        piece.y < later.y or (piece.y == later.y and piece.left <= later.left)
+      }
+    }
+
+    if span.left >= span.right { continue }
+    if merged.last() is some(last) and not last.precedes(span) {
+      merged[merged.size - 1].right = max(last.right, span.right)
+    } else {
+      merged.push(span)
+    }
+  }
+
+  merged
+}
+
 // Sets `rest` to the pixels of `spans` that `cover` doesn't have.
 pub fn subtract(spans: [Span], cover: [Span], edit rest: List<Span>) {
   proved require is_ordered(spans) and is_ordered(cover)

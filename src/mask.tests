@@ -29,6 +29,13 @@ test "subtracting leaves each uncovered pixel once, in order" (seed: Int) {
   expect pixels_of(rest) == pixels_of(spans).filter(pixel => not under.has(pixel))
 }
 
+test "a union has each pixel of its spans once, in order" (seed: Int) {
+  var rng = random.new(seed)
+  var spans = any_spans(edit rng, 20, rng.below(9)) + any_spans(edit rng, 4, rng.below(9))
+  rng.shuffle(edit spans)
+  expect pixels_of(union(spans)) == Set.of(pixels_of(spans)).keys().sorted()
+}
+
 test "subtracting finds one picket anywhere in a long fence" {
   fence = List.filled_by(100, i => Span { y: 0, left: i32(2 * i), right: i32(2 * i + 1) })
   for x in 0..210 {

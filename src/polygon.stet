@@ -7,7 +7,7 @@
 part proofs/polygon
 
 import ./geometry { Bounds, Point }
-import ./mask { Mask, Span, has, is_ordered, subtract }
+import ./mask { Mask, Span, has, is_ordered, subtract, union }
 
 // Returns the pixels within `clip` that are inside `corners`, and not inside any of the holes.
 pub fn fill(corners: [Point], holes: [List<Point>], clip: Bounds) -> Mask {
@@ -15,17 +15,18 @@ pub fn fill(corners: [Point], holes: [List<Point>], clip: Bounds) -> Mask {
     has(result.spans, y, x) == (clip.has(x, y) and covers(corners, holes, x, y))
   }
 
-  var spans = spans_inside(corners, clip)
+  // The holes are cut out together, since each cut goes through all of the outline's spans.
+  var openings = List<Span>()
   for done, hole in holes {
     invariant every y: Int, x: Int {
-      has(spans, y, x) == (clip.has(x, y) and covers(corners, holes[..done], x, y))
+      has(openings, y, x) == (clip.has(x, y) and holes[..done].any(each => encloses(each, x, y)))
     }
 
-    var rest = List<Span>()
-    subtract(spans, spans_inside(hole, clip), edit rest)
-    spans = rest
+    openings.append(spans_inside(hole, clip))
   }
 
+  var spans = List<Span>()
+  subtract(spans_inside(corners, clip), union(openings), edit spans)
   Mask(spans)
 }
 
