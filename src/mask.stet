@@ -46,7 +46,6 @@ pub fn union(take spans: List<Span>) -> List<Span> {
   spans.sort_by(span => (span.y, span.left))
   var merged = List<Span>()
   for done, span in spans {
-    invariant is_ordered(merged)
     invariant every y: Int, x: Int { has(merged, y, x) == has(spans[..done], y, x) }
     invariant every piece in merged {
       every later in spans[done..] {

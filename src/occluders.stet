@@ -100,9 +100,7 @@ pub fn Occluders.add(
 fn rises_above(spans: [Span], baseline: Baseline) -> Bool {
   claim result == has_pixel_above(spans, baseline)
 
-  for done, span in spans {
-    invariant not has_pixel_above(spans[..done], baseline)
-
+  for span in spans {
     for x in Int(span.left)..span.right {
       invariant every left in Int(span.left)..x { not is_above(left, span.y, baseline) }
 
