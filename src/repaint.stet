@@ -27,6 +27,7 @@ pub fn repaint(
   proved require are_distinct(figures)
     and every figure in figures { figure.is_cut_by(view.occluders) }
   claim frame.bounds() == old frame.bounds()
+  claim every part in result { part.is_part_of(damage.bounds) }
   claim every x: Int, y: Int { parts_at(result, x, y) == Int(damage.has(x, y)) }
   claim every x: Int, y: Int {
     frame.at(x, y) == if damage.has(x, y) { view.color(x, y) } else { (old frame).at(x, y) }
@@ -46,6 +47,7 @@ pub fn repaint(
 fn restore(painting: Picture, damage: Damage, edit frame: Picture) -> List<Rect> {
   proved require painting.bounds() == damage.bounds and frame.bounds() == damage.bounds
   claim frame.bounds() == old frame.bounds()
+  claim every part in result { part.is_part_of(damage.bounds) }
   claim every x: Int, y: Int { parts_at(result, x, y) == Int(damage.has(x, y)) }
   claim every x: Int, y: Int {
     frame.at(x, y) == if damage.has(x, y) { painting.at(x, y) } else { (old frame).at(x, y) }

@@ -253,7 +253,8 @@ pub fn Scene.draw(edit self) -> ignorable List<Rect> {
     if @picture.bounds().has(x, y) { @picture.at(x, y) == @view().color(x, y) }
   }
 
-  // A game that copies just those areas to the screen misses nothing.
+  // A game that copies just those areas to the screen stays inside the picture, and misses nothing.
+  claim every area in result { area.is_part_of(@picture.bounds()) }
   claim every x: Int, y: Int {
     parts_at(result, x, y) == 1
       or (parts_at(result, x, y) == 0 and @picture.at(x, y) == (old @picture).at(x, y))
