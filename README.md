@@ -34,42 +34,42 @@ demo/ is a larger start, with an arch, a swinging gate and ghosts. `stet build d
 | Call | What it does |
 |-|-|
 | `Scene(location)` | Prepares a location, or fails with all of its contradictions. |
-| `Scene.despite_contradictions(location)` | Returns both a scene and the contradictions, for an editor. |
-| `add`, `move`, `replace`, `remove`, `character` | Manage the characters. `replace` changes a sprite or a side. |
+| `Scene.despite_contradictions(location)` | Returns both a scene and the contradictions, for an editor. An outline whose baseline is missing or doubles back hides nobody. |
+| `add`, `move`, `replace`, `remove`, `character` | Manage the characters. `replace` changes a sprite or a side. Use an id only with the scene that gave it, since in another it may silently mean someone else. |
 | `set_door(name, state)`, `door(name)` | A door is `:shut`, as it starts, or `:swinging(n)` or `:open`. |
 | `draw()` | Brings `scene.picture` up to date, and returns the rectangles that it drew again. |
 
 ## Tracing a location
 - **An outline** is a polygon, with `holes` for openings. Its corners are on the corners of pixels, and may be outside the painting.
 - **A baseline** has one or more points, from left to right or from right to left, and carries on level from its ends. Use one point for a pillar, or for a door that's seen edge on. If you trace one wall in pieces, give each piece the whole wall's baseline.
-- **A door** has a pose for each position, with its own outlines and a patch to lay on the painting. Leave the patch clear where painted scenery is in front of the door.
+- **A door** has a pose for each position, with its own outlines and a patch to lay on the painting. Leave the patch clear where painted scenery is in front of the door. Where two doors' patches overlap, the later door is on top, so list the nearer one last.
 
 | Contradiction | What's wrong |
 |-|-|
 | `no_baseline` | The baseline has no points. |
 | `doubles_back` | It turns around or runs straight up, so one column has two heights. |
 | `buried` | No corner of the outline is above its baseline, and no whole pixel of it either. |
-| `crossing` | Two outlines overlap, and each is in front of the other somewhere in the overlap. If the walls really do cross, split one there, and end both of its baselines at the crossing. |
+| `crossing` | Two outlines overlap, and each is at least two rows in front of the other somewhere in the overlap. Only the columns between the ends of both baselines count, so a baseline of one point never crosses. If the walls really do cross, split one there, and end both of its baselines at the crossing. |
 
 ## Speed
-A draw only works on the 16-pixel tiles that changed. bench/ has a painting of 5120 by 3840, with 3,000 outlines and sprites of 48 by 80. On one core it loads in about 50 ms. A frame takes 0.03 ms when six characters walk, and 7 to 10 ms when a thousand do. A scene keeps two copies of the painting.
+A draw only works on the 16-pixel tiles that changed. bench/ has a painting of 5120 by 3840, with 3,000 outlines and sprites of 48 by 80. On one core it loads in about 50 ms. A frame takes 0.03 ms when six characters walk, and 7 to 10 ms when a thousand do. A scene keeps two copies of the painting. Loading compares each pair of outlines whose bounding boxes overlap, so 300 slanting walls that each run right across that painting take about 1 s, and 1,000 take 11 s.
 
 ## What's proved
 These hold for any scene, after any calls in any order, provided that the calls return.
 
-- **A draw gives the picture that a fresh draw would.** Each pixel is the painting, then the doors' patches, then the ghosts, and then the characters in view, from back to front. The areas that `draw` returns don't overlap, and include every pixel that changed. `View.color` in src/view.stet is the definition.
+- **A draw gives the picture that a fresh draw would.** Each pixel is the painting, then the doors' patches, then the ghosts, and then the characters in view, from back to front. The areas that `draw` returns are inside the picture, don't overlap, and include every pixel that changed. `View.color` in src/view.stet is the definition.
 - **Scenery hides just what it should.** A character loses exactly those of its pixels that are in a standing outline whose baseline its feet are behind. The outlines that stand are the fixed ones, and those of the pose that each door is in. The test of the feet is exact, in their own column and beyond either end.
 - **A hidden enemy leaves nothing.** Where it's hidden, the picture is the same as if it weren't in the scene. So it is for a neutral character.
 - **A hidden party member is a stippled ghost,** and no ghost changes a pixel where someone opaque is in view.
 - **Each call does what it's asked.** `add`, `move`, `replace`, `remove` and `set_door` change that one character or door, and fail only if it or the pose doesn't exist.
 - **An outline has just the pixels whose centers are inside it** and outside its holes. If a polygon is cut in two along an edge, each of its pixels is in one half or the other, so there's no crack.
-- **The checks for contradictions are exact.** An outline that's checked is reported if and only if its baseline is missing or doubles back, or it's buried. Of the outlines with usable baselines, every pair that crosses is reported, and no other pair is.
+- **The checks for contradictions follow the table above exactly.** An outline that's checked is reported if and only if its baseline is missing or doubles back, or it's buried. Of the outlines with usable baselines, every pair that crosses is reported, and no other pair is. A baseline can still be wrong in ways that the table doesn't cover, as when it runs just under a wall's top.
 
 ## What's only tested
 - **Loading a location.** The proofs cover each outline that's handed to them. That `Scene(location)` hands over the painting and every outline and patch, each with the right door and pose, and passes on every report, is only tested.
 - **The details of the reports:** their order and wording, that none is repeated, which point `doubles_back` names, and that `crossing` names the first columns.
-- **Blending.** The proofs use the code's own `blend`, and only know that an opaque pixel replaces what's under it. Tests compare it with plain arithmetic at every alpha.
-- **That a draw does little work,** and that no call panics or runs forever.
+- **Blending.** The proofs use the code's own `blend`, and only know that an opaque pixel replaces what's under it, and that a clear pixel's color is never mixed in. Tests compare the rest with plain arithmetic, on opaque and partly clear paintings.
+- **That loading and drawing do little work,** and that no call panics or runs forever.
 - **That a seam of several edges has no crack.**
 
 Random scenes go through random moves and door swings, and each frame is compared with a slow renderer that draws every pixel afresh (tests/plain.tests). Their reports are compared with a search of every pair of outlines and every pixel (tests/plain_reports.tests). Those scenes have doors, and baselines that are missing or double back.
