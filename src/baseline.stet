@@ -81,6 +81,20 @@ pub fn Baseline.front_row(self, x: Coordinate) -> Int {
   left.y + ((right.y - left.y) * (x - left.x)).ceil_div(right.x - left.x)
 }
 
+// Whether the center of the pixel (x, y) is strictly higher in the picture than the line.
+pub spec fn Baseline.is_below_pixel(self, x: Int, y: Int) -> Bool {
+  first = @points[0]
+  last = @points[@points.size - 1]
+  (x < first.x and y < first.y) or (x >= last.x and y < last.y) or any i in 1..@points.size {
+    @points[i - 1].x <= x < @points[i].x and is_center_above(x, y, @points[i - 1], @points[i])
+  }
+}
+
+// The distances to the center are in half pixels.
+spec fn is_center_above(x: Int, y: Int, left: Point, right: Point) -> Bool {
+  (2 * (y - left.y) + 1) * (right.x - left.x) < (right.y - left.y) * (2 * (x - left.x) + 1)
+}
+
 // Whether a point is strictly higher in the picture than the line through `left` and `right`.
 spec fn is_above(point: Point, left: Point, right: Point) -> Bool {
   (point.y - left.y) * (right.x - left.x) < (right.y - left.y) * (point.x - left.x)

@@ -69,10 +69,8 @@ pub fn Occluders.add(
       }
   }
 
-  // Wherever its corners are, an outline with a whole pixel above its baseline is accepted.
-  claim if result is some(id) and has_pixel_above(@all[id].mask.spans, @all[id].baseline) {
-    found == old found
-  }
+  // However small it is, an outline that's all above its baseline is accepted.
+  claim if result is some(id) and @all[id].is_all_above() { found == old found }
 
   baseline = Baseline(outline.baseline) catch flaw {
     found.push(match flaw {
@@ -124,11 +122,25 @@ spec fn Occluder.is_made_from(self, outline: Outline, clip: Bounds) -> Bool {
     }
 }
 
-// Whether it has a pixel, though no corner and no whole pixel is above its baseline.
+// Whether less than a tenth of its pixels are above its baseline, and it doesn't stand up out of
+// sight. A mask's spans never overlap, so each pixel is counted once.
 spec fn Occluder.buries(self, corners: [Point]) -> Bool {
-  @mask.spans.size > 0
-    and not has_pixel_above(@mask.spans, @baseline)
-    and every corner in corners { not @baseline.is_in_front_of(corner) }
+  10 * pixels_above(@mask.spans, @baseline) < pixel_count(@mask.spans)
+    and not corners.any(corner => corner.y < 0 and @baseline.is_in_front_of(corner))
+}
+
+spec fn pixel_count(spans: [Span]) -> Int { spans.sum(span => span.right - span.left) }
+
+spec fn pixels_above(spans: [Span], baseline: Baseline) -> Int {
+  spans.sum(
+    span => range_list(span.left, span.right).count(x => baseline.is_below_pixel(x, span.y))
+  )
+}
+
+spec fn Occluder.is_all_above(self) -> Bool {
+  every y: Int, x: Int {
+    if has(@mask.spans, y, x) { @baseline.is_below_pixel(x, y) }
+  }
 }
 
 spec fn has_pixel_above(spans: [Span], baseline: Baseline) -> Bool {

@@ -2,7 +2,7 @@
 // looks at every pair of outlines and at every pixel.
 
 import scenery { Contradiction, Location, Outline, Picture }
-import /src/helpers { at, box }
+import /src/helpers { at }
 import ./plain { covers, is_behind, is_usable }
 
 // An outline, with its door's name and the position of its pose if it has them.
@@ -36,17 +36,22 @@ fn own_fault(outline: Outline, painting: Picture) -> Contradiction? {
     if not is_usable(outline.baseline[..i + 1]) { return :doubles_back(outline.name, point) }
   }
 
-  if outline.corners.any(corner => is_behind(outline.baseline, corner)) { return none }
-  var is_painted = false
+  if outline.corners.any(corner => corner.y < 0 and is_behind(outline.baseline, corner)) {
+    return none
+  }
+
+  // At twice the size, a pixel's center is a whole point.
+  doubled = outline.baseline.map(point => at(2 * point.x, 2 * point.y))
+  var pixels = 0, above = 0
   for y in 0..painting.height {
     for x in 0..painting.width {
       if not covers(outline, x, y) { continue }
-      if box(x, y, x + 1, y + 1).all(corner => is_behind(outline.baseline, corner)) { return none }
-      is_painted = true
+      pixels += 1
+      if is_behind(doubled, at(2 * x + 1, 2 * y + 1)) { above += 1 }
     }
   }
 
-  if is_painted { :buried(outline.name) } else { none }
+  if 10 * above < pixels { :buried(outline.name) } else { none }
 }
 
 // The first column where the outlines share a pixel, and two rows of ground are behind `near` but
