@@ -48,11 +48,15 @@ demo/ is a larger start, with an arch, a swinging gate and ghosts. `stet build d
 |-|-|
 | `no_baseline` | The baseline has no points. |
 | `doubles_back` | It turns around or runs straight up, so one column has two heights. |
-| `buried` | No corner of the outline is above its baseline, and no whole pixel of it either. |
+| `buried` | Less than a tenth of the outline's pixels are above its baseline, as when that was traced near a wall's top. Exactly a tenth is accepted. |
 | `crossing` | Two outlines overlap, and each is at least two rows in front of the other somewhere in the overlap. Only the columns between the ends of both baselines count, so a baseline of one point never crosses. If the walls really do cross, split one there, and end both of its baselines at the crossing. |
 
+For `buried`, a pixel is above the baseline if its center is, and a center on the line isn't. Only pixels in the painting and outside the holes count, so an outline with none is never `buried`. Nor is one with a corner that's above both the painting's top edge and its own baseline, since the part that stands up is out of sight.
+
+The limit also refuses some low scenery, such as a wide dais with its baseline along the back. To get round that, trace only the part that stands above the baseline.
+
 ## Speed
-A draw only works on the 16-pixel tiles that changed. bench/ has a painting of 5120 by 3840, with 3,000 outlines and sprites of 48 by 80. On one core it loads in about 50 ms. A frame takes 0.03 ms when six characters walk, and 7 to 10 ms when a thousand do. A scene keeps two copies of the painting. Loading compares each pair of outlines whose bounding boxes overlap, so 300 slanting walls that each run right across that painting take about 1 s, and 1,000 take 11 s.
+A draw only works on the 16-pixel tiles that changed. bench/ has a painting of 5120 by 3840, with 3,000 outlines and sprites of 48 by 80. On one core it loads in about 50 ms. A frame takes 0.03 ms when six characters walk, and 7 to 10 ms when a thousand do. A scene keeps two copies of the painting. Loading compares each pair of outlines whose bounding boxes overlap, so 300 slanting walls that each run right across that painting take about 1 s, and 1,000 take 11 s. A slanting baseline with a point in every column adds about 5 ms to an outline that fills that painting.
 
 ## What's proved
 These hold for any scene, after any calls in any order, provided that the calls return.
@@ -63,13 +67,14 @@ These hold for any scene, after any calls in any order, provided that the calls 
 - **A hidden party member is a stippled ghost,** and no ghost changes a pixel where someone opaque is in view.
 - **Each call does what it's asked.** `add`, `move`, `replace`, `remove` and `set_door` change that one character or door, and fail only if it or the pose doesn't exist.
 - **An outline has just the pixels whose centers are inside it** and outside its holes. If a polygon is cut in two along an edge, each of its pixels is in one half or the other, so there's no crack.
-- **The checks for contradictions follow the table above exactly.** An outline that's checked is reported if and only if its baseline is missing or doubles back, or it's buried. Of the outlines with usable baselines, every pair that crosses is reported, and no other pair is. A baseline can still be wrong in ways that the table doesn't cover, as when it runs just under a wall's top.
+- **The checks for contradictions follow the table above exactly.** An outline that's checked is reported if and only if its baseline is missing or doubles back, or it's buried, by an exact count of its pixels. Of the outlines with usable baselines, every pair that crosses is reported, and no other pair is. A baseline can still be wrong in ways that the table doesn't cover, as when it runs halfway up a wall, or just under a top that's partly beyond the painting's top edge.
 
 ## What's only tested
 - **Loading a location.** The proofs cover each outline that's handed to them. That `Scene(location)` hands over the painting and every outline and patch, each with the right door and pose, and passes on every report, is only tested.
 - **The details of the reports:** their order and wording, that none is repeated, which point `doubles_back` names, and that `crossing` names the first columns.
 - **Blending.** The proofs use the code's own `blend`, and only know that an opaque pixel replaces what's under it, and that a clear pixel's color is never mixed in. Tests compare the rest with plain arithmetic, on opaque and partly clear paintings.
 - **That loading and drawing do little work,** and that no call panics or runs forever.
+- **That a tenth is enough to catch a slip of the hand.** Random walls of 40 to 79 pixels in height, with each point of the baseline up to 2 pixels off, load by their foot and are refused by their top.
 - **That a seam of several edges has no crack.**
 
 Random scenes go through random moves and door swings, and each frame is compared with a slow renderer that draws every pixel afresh (tests/plain.tests). Their reports are compared with a search of every pair of outlines and every pixel (tests/plain_reports.tests). Those scenes have doors, and baselines that are missing or double back.

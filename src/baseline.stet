@@ -1,9 +1,13 @@
 // The line along which a piece of scenery meets the ground, and the test of who is behind it.
 
 import ./geometry { Coordinate, Point }
+import ./mask { Span }
 
-// The points run from left to right, so the line has one height in each column.
-pub type Baseline { pub readonly points: List<Point> } where points.size > 0
+// The points run from left to right, so the line has one height in each column. All of it is
+// between the rows `top` and `bottom`.
+pub type Baseline { pub readonly points: List<Point>, top: Coordinate, bottom: Coordinate }
+  where points.size > 0
+  claim every point in @points { @top <= point.y <= @bottom }
   claim every i in 0..@points.size {
     every j in 0..i { @points[j].x < @points[i].x }
   }
@@ -31,7 +35,9 @@ pub fn Baseline.new(drawn: [Point]) -> Baseline fails Flaw {
   }
 
   if not is_rightward { points.reverse() }
-  Baseline { points }
+  var top = points[0].y, bottom = points[0].y
+  for point in points { (top, bottom) = (min(top, point.y), max(bottom, point.y)) }
+  Baseline { points, top, bottom }
 }
 
 // Whether there's a point, and the others each go further right or each go further left.
@@ -62,6 +68,14 @@ pub fn Baseline.is_in_front_of(self, feet: Point) -> Bool {
   claim if @points.all(point => point.y <= feet.y) { not result }
   claim if @points.all(point => point.y > feet.y) { result }
 
+  // On a point, the stretches to either side of it agree.
+  prove every i in 1..@points.size {
+    if feet.x == @points[i].x {
+      @front_row(feet.x) == @points[i].y
+        and is_above(feet, @points[i - 1], @points[i]) == (feet.y < @points[i].y)
+    }
+  }
+
   feet.y < @front_row(feet.x)
 }
 
@@ -79,6 +93,77 @@ pub fn Baseline.front_row(self, x: Coordinate) -> Int {
   left = @points[next - 1]
   right = @points.get(next) else return left.y
   left.y + ((right.y - left.y) * (x - left.x)).ceil_div(right.x - left.x)
+}
+
+// Returns how many of the span's pixels have their centers above the line.
+pub fn Baseline.count_above(self, span: Span) -> Int {
+  proved require span.left <= span.right
+  claim result == range_list(span.left, span.right).count(x => @is_below_pixel(x, span.y))
+
+  if span.y < @top { return Int(span.right) - span.left }
+  if span.y >= @bottom { return 0 }
+
+  // Each pass takes the columns of one straight stretch, which ends at the point `next`.
+  var next = @points.partition_point(point => point.x <= span.left)
+  var from = Int(span.left)
+  var count = 0
+  while from < span.right {
+    invariant span.left <= from <= span.right
+    invariant if from < span.right {
+      0 <= next <= @points.size
+        and (next == 0 or @points[next - 1].x <= from)
+        and (next == @points.size or from < @points[next].x)
+    }
+
+    invariant count == range_list(span.left, from).count(x => @is_below_pixel(x, span.y))
+
+    to = if next < @points.size { min(@points[next].x, Int(span.right)) } else { Int(span.right) }
+    (left, right) = (@points[max(next - 1, 0)], @points[min(next, @points.size - 1)])
+    (start, end) = columns_above(left, right, span.y, from, to)
+    prove every x in from..to { @is_below_pixel(x, span.y) == (start <= x < end) }
+    proof count_run(span.left, from, to, start, end, x => @is_below_pixel(x, span.y))
+    count += end - start
+    from = to
+    next += 1
+  }
+
+  count
+}
+
+// Returns the part of `from..to` where the middle of row y is above the stretch from `left` to
+// `right`. Beyond an end of the line, both of those are the point at that end.
+fn columns_above(left: Point, right: Point, y: Int, from: Int, to: Int) -> (Int, Int) {
+  proved require from <= to
+  proved require left == right or (left.x <= from and to <= right.x and left.x < right.x)
+  claim from <= result.0 <= result.1 <= to
+  claim every x in from..to {
+    (result.0 <= x < result.1)
+      == if left == right { y < left.y } else { is_center_above(x, y, left, right) }
+  }
+
+  if y < min(left.y, right.y) { return (from, to) }
+  if y >= max(left.y, right.y) { return (from, from) }
+
+  // The stretch passes through the row. The sums are in half pixels.
+  drop = right.y - left.y
+  reach = (2 * (y - left.y) + 1) * (right.x - left.x) - drop
+  if drop > 0 {
+    ((left.x + reach.floor_div(2 * drop) + 1).clamp(from, to), to)
+  } else {
+    (from, (left.x + (-reach).ceil_div(-2 * drop)).clamp(from, to))
+  }
+}
+
+// A count that's carried on from `from` to `to` grows by the one run that passes the test there.
+proof fn count_run(first: Int, from: Int, to: Int, start: Int, end: Int, passes: fn(Int) -> Bool) {
+  require first <= from <= start <= end <= to
+  require every x in from..to { passes(x) == (start <= x < end) }
+  decreases to - from
+  claim range_list(first, to).count(passes) == range_list(first, from).count(passes) + end - start
+
+  if from < to {
+    count_run(first, from, to - 1, min(start, to - 1), min(end, to - 1), passes)
+  }
 }
 
 // Whether the center of the pixel (x, y) is strictly higher in the picture than the line.

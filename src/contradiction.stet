@@ -6,7 +6,7 @@ pub type Contradiction =
   | no_baseline(outline: Text)
   // The baseline turns around or runs straight up at this point, so a column has two heights.
   | doubles_back(outline: Text, at: Point)
-  // The outline doesn't rise above the baseline, as when that was traced along a wall's top.
+  // Too little of the outline is above the baseline, as when that was traced near a wall's top.
   | buried(outline: Text)
   // The outlines overlap, and the first is in front of the second in one column and behind it in
   // another. If two walls really do cross, split one of them there.
@@ -17,7 +17,7 @@ Contradiction is Shown {
     match self {
       :no_baseline(outline) => "{outline} has no baseline"
       :doubles_back(outline, at) => "the baseline of {outline} doubles back at ({at.x}, {at.y})"
-      :buried(outline) => "all of {outline} is below its baseline"
+      :buried(outline) => "less than a tenth of {outline} is above its baseline"
       :crossing(first, second, in_front_at, behind_at) => {
         "{first} is in front of {second} at x = {in_front_at}, but behind it at x = {behind_at}"
       }

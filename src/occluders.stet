@@ -2,7 +2,7 @@
 
 import ./baseline { Baseline, is_usable }
 import ./contradiction { Contradiction }
-import ./geometry { Bounds, Point, Rect, max_coordinate }
+import ./geometry { Bounds, Point, Rect }
 import ./grid { Grid }
 import ./location { Outline }
 import ./mask { Mask, Span, has, is_ordered, subtract }
@@ -82,9 +82,9 @@ pub fn Occluders.add(
   }
 
   mask = polygon.fill(outline.corners, outline.holes, @clip)
-  if not mask.spans.is_empty()
-      and not outline.corners.any(corner => baseline.is_in_front_of(corner))
-      and not rises_above(mask.spans, baseline) {
+  rises_out_of_sight =
+    outline.corners.any(corner => corner.y < 0 and baseline.is_in_front_of(corner))
+  if not rises_out_of_sight and is_under_a_tenth_above(mask.spans, baseline) {
     found.push(:buried(outline.name))
   }
 
@@ -94,22 +94,19 @@ pub fn Occluders.add(
   OccluderId.at(@all, @all.size - 1)
 }
 
-// Only a whole pixel counts, so that a baseline along a wall's top isn't excused by its rounding.
-fn rises_above(spans: [Span], baseline: Baseline) -> Bool {
-  claim result == has_pixel_above(spans, baseline)
+fn is_under_a_tenth_above(spans: [Span], baseline: Baseline) -> Bool {
+  proved require is_ordered(spans)
+  claim result == (10 * pixels_above(spans, baseline) < pixel_count(spans))
 
+  total = spans.sum(span => Int(span.right) - span.left)
+  var above = 0
   for span in spans {
-    for x in Int(span.left)..span.right {
-      invariant every left in Int(span.left)..x { not is_above(left, span.y, baseline) }
-
-      if span.y + 1 < min(baseline.front_row(x), baseline.front_row(x + 1)) {
-        prove has(spans, span.y, x) and is_above(x, span.y, baseline)
-        return true
-      }
-    }
+    // The spans go from the top down, so a wall's first few rows usually settle it.
+    if 10 * above >= total { return false }
+    above += baseline.count_above(span)
   }
 
-  false
+  10 * above < total
 }
 
 spec fn Occluder.is_made_from(self, outline: Outline, clip: Bounds) -> Bool {
@@ -141,17 +138,6 @@ spec fn Occluder.is_all_above(self) -> Bool {
   every y: Int, x: Int {
     if has(@mask.spans, y, x) { @baseline.is_below_pixel(x, y) }
   }
-}
-
-spec fn has_pixel_above(spans: [Span], baseline: Baseline) -> Bool {
-  any y: Int, x: Int { has(spans, y, x) and is_above(x, y, baseline) }
-}
-
-// Whether both of the pixel's lower corners are above the baseline, and so all of it is.
-spec fn is_above(x: Int, y: Int, baseline: Baseline) -> Bool {
-  -max_coordinate <= x < max_coordinate
-    and y + 1 < baseline.front_row(x)
-    and y + 1 < baseline.front_row(x + 1)
 }
 
 pub fn Occluders.set_standing(edit self, id: OccluderId, is_standing: Bool) {

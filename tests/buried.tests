@@ -1,7 +1,9 @@
 // Which outlines have too little above their baselines.
 
 import random { Rng }
-import scenery { Location, Outline, Picture, Point, Scene }
+import scenery {
+  Character, Contradictions, Door, Location, Outline, Picture, Point, Pose, Scene, Sprite,
+}
 import /src/helpers { at, box, points }
 
 const painting = Picture.filled(160, 160, 0xff00_0000)
@@ -29,6 +31,62 @@ test "so is one that stops short of a slanting top's end" {
   wall = Outline { name: "wall", corners, baseline: points([(20, 100), (120, 150)]) }
   expect not is_buried(wall)
   expect is_buried(Outline { ..wall, baseline: points([(20, 41), (116, 88)]) })
+}
+
+test "exactly a tenth is enough" { expect not is_buried(level_wall(each(48, 120))) }
+
+test "a curb and a bowl are low, but they're above their baselines" {
+  expect not is_buried(Outline { ..level_wall(41), corners: box(20, 40, 120, 41) })
+  foot = points([(0, 10), (10, 20), (20, 10)])
+  expect not is_buried(Outline { name: "bowl", corners: foot, baseline: foot })
+}
+
+test "an outline may stand up beyond the painting's top edge" {
+  pillar = Outline { name: "pillar", corners: box(100, -70, 120, 5), baseline: [at(110, 0)] }
+  expect not is_buried(pillar)
+  expect is_buried(Outline { ..pillar, baseline: [at(110, -70)] })
+}
+
+test "a corner on the top edge, or a hole's corner beyond it, is no excuse" {
+  pillar = Outline { name: "pillar", corners: box(100, 0, 120, 50), baseline: [at(110, 1)] }
+  expect is_buried(pillar)
+  expect is_buried(Outline { ..pillar, holes: [box(105, -9, 110, 9)] })
+  expect not is_buried(Outline { ..pillar, corners: box(100, -1, 120, 50) })
+}
+
+test "the pixels of a hole don't count" {
+  arch = Outline {
+    name: "arch",
+    corners: box(0, 0, 100, 100),
+    baseline: points([(0, 20), (100, 20)]),
+  }
+
+  expect not is_buried(arch)
+  expect is_buried(Outline { ..arch, holes: [box(5, 2, 95, 20)] })
+}
+
+test "nor do those outside the painting" {
+  expect not is_buried(Outline { ..level_wall(110), corners: box(20, 100, 120, 400) })
+}
+
+test "a door's buried outline is refused, and an editor still draws by it" {
+  door = Door { shut: Pose {}, open: Pose { outlines: [level_wall(41)] } }
+  location = Location { painting, doors: Map.of_pairs([("gate", door)]) }
+  var (scene, found) = Scene.despite_contradictions(location)
+  expect found.map(report => report.text()) == ["less than a tenth of wall is above its baseline"]
+  expect Scene(location) fails Contradictions { found: refused } and refused == found
+
+  red: u32 = 0xffff_0000
+  sprite = Sprite(Picture.filled(16, 40, red), feet: at(8, 39))
+  orc = scene.add(Character { sprite, feet: at(70, 100), side: :enemy })
+  scene.set_door("gate", :open)
+  scene.draw()
+  expect scene.picture.pixels.count(color => color == red) == 640
+
+  // Behind the baseline, its last row is in the wall.
+  scene.move(orc, at(70, 40))
+  scene.draw()
+  expect scene.picture.pixels.count(color => color == red) == 640 - 16
 }
 
 // Each point is up to 2 pixels off, either way.

@@ -42,15 +42,16 @@ test "every unusable baseline is reported by name" {
 
 test "a baseline along the top of its wall is reported" {
   upside_down = Outline { ..rising, baseline: points([(0, 30), (40, 10)]) }
-  expect report([upside_down]) == "all of rising is below its baseline"
+  expect report([upside_down]) == "less than a tenth of rising is above its baseline"
 }
 
 test "a baseline along a top that bends, or with a rounded point, is reported" {
   corner = wall("corner", [(0, 30), (20, each(25, 40, 90)), (40, 30)])
   top = corner.baseline.map(point => at(point.x, point.y - 20))
-  expect report([Outline { ..corner, baseline: top }]) == "all of corner is below its baseline"
+  expect report([Outline { ..corner, baseline: top }])
+    == "less than a tenth of corner is above its baseline"
   expect report([Outline { ..rising, baseline: points([(0, 30), (21, 20), (40, 10)]) }])
-    == "all of rising is below its baseline"
+    == "less than a tenth of rising is above its baseline"
 }
 
 test "an outline may rise above its baseline between its corners" {
@@ -115,7 +116,7 @@ test "a door's outline that contradicts itself is reported, in any pose" {
     == [
       "latch has no baseline",
       "the baseline of bar doubles back at (4, 9)",
-      "all of leaf is below its baseline",
+      "less than a tenth of leaf is above its baseline",
     ].join("; ")
 }
 
@@ -130,7 +131,7 @@ test "an outline with no pixel in the painting isn't buried, though it needs a b
   hollow = Outline { ..beyond, corners: box(0, 10, 20, 30), holes: [box(0, 10, 20, 30)] }
   expect report([beyond, hollow]) == ""
   expect report([Outline { ..beyond, corners: box(99, 10, 120, 30) }])
-    == "all of shed is below its baseline"
+    == "less than a tenth of shed is above its baseline"
   expect report([Outline { ..beyond, baseline: [] }]) == "shed has no baseline"
 }
 
