@@ -39,9 +39,13 @@ demo/ is a larger start, with an arch, a swinging gate and ghosts. `stet build d
 | `set_door(name, state)`, `door(name)` | A door is `:shut`, as it starts, or `:swinging(n)` or `:open`. |
 | `draw()` | Brings `scene.picture` up to date, and returns the rectangles that it drew again. |
 
+"Hidden" goes pixel by pixel, and means hidden by scenery. The part of an enemy that sticks out from behind a pillar is drawn, and only the covered part of a party member is a ghost. For stealth or fog of war, take the character out of the scene.
+
+Characters are drawn in the order of their feet's rows, whatever the baselines say. So someone behind a low slanting fence can cover, above it, someone who is in front of it.
+
 ## Tracing a location
-- **An outline** is a polygon, with `holes` for openings. Its corners are on the corners of pixels, and may be outside the painting.
-- **A baseline** has one or more points, from left to right or from right to left, and carries on level from its ends. Use one point for a pillar, or for a door that's seen edge on. If you trace one wall in pieces, give each piece the whole wall's baseline.
+- **An outline** is a polygon, with `holes` for openings. Its corners are on the corners of pixels, and may be outside the painting. One with no corners is accepted, and hides nobody.
+- **A baseline** has one or more points, from left to right or from right to left, and carries on level from its ends. Use one point for a pillar, or for a door that's seen edge on. If you trace one wall in pieces, give each piece the whole wall's baseline. That isn't checked, and without it someone just in front of a slanting wall can lose an arm at a seam.
 - **A door** has a pose for each position, with its own outlines and a patch to lay on the painting. Leave the patch clear where painted scenery is in front of the door. Where two doors' patches overlap, the later door is on top, so list the nearer one last.
 
 | Contradiction | What's wrong |

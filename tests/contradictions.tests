@@ -135,6 +135,17 @@ test "an outline with no pixel in the painting isn't buried, though it needs a b
   expect report([Outline { ..beyond, baseline: [] }]) == "shed has no baseline"
 }
 
+test "an outline with no corners is accepted" {
+  expect report([Outline { ..rising, corners: [] }]) == ""
+}
+
+test "a baseline of one point never crosses, though the same line with two points does" {
+  level = wall("level", [(0, 40), (40, 40)])
+  expect report([falling, Outline { ..level, baseline: [at(20, 40)] }]) == ""
+  expect report([falling, level])
+    == "falling is in front of level at x = 23, but behind it at x = 0"
+}
+
 test "crossings come last, in the order of the outlines and not of their places" {
   outlines = [
     wall("long", [(0, 40), (400, 40)]),
