@@ -81,6 +81,7 @@ fn draw_doors(doorways: Map<Text, Doorway>, damage: Damage, edit frame: Picture)
 
   spec var done = 0
   for _, doorway in doorways {
+    // `done` counts the doors that have been drawn.
     invariant frame.bounds() == old frame.bounds() and done == doorways.size - _rest.size()
     invariant every x: Int, y: Int {
       frame.at(x, y)

@@ -274,8 +274,9 @@ pub fn Scene.draw(edit self) -> ignorable List<Rect> {
   drawn =
     repaint(@painting, @doorways, @figures.values, proof_only(@view()), @damage, edit @picture)
 
-  // The damaged pixels are now right too.
   spec now = @view()
+
+  // The damaged pixels are now right too.
   prove every x: Int, y: Int {
     if @picture.bounds().has(x, y) { @picture.at(x, y) == now.color(x, y) }
   }
