@@ -12,6 +12,9 @@ None.
 6. Every contradictory baseline is reported, and walls that just meet at a corner are not.
 7. An outline is reported as `buried` exactly when less than a tenth of its pixels in the painting have their centers above its baseline, unless it has a corner above both that baseline and the painting's top edge. This goes for a door's outlines too, in every pose.
 8. Being `buried` changes no picture: in an editor's scene, such an outline hides by its baseline like any other.
+9. Where an enemy or a neutral character is hidden, pointing and dragging answer as if it weren't in the scene.
+10. Pointing, dragging and exposure follow README.md's rules for the scene as it stands, whatever calls came before, and whether or not it has been drawn.
+11. Asking any of those changes no picture, nor the areas that any draw returns.
 
 ## Other rules
 - "Hidden" goes pixel by pixel, and means hidden by scenery.
@@ -29,3 +32,4 @@ None.
 - Two poses of one door never contradict each other. Each pose is compared with all other scenery, including every pose of the other doors.
 - Only an outline's own corners excuse it from being `buried`, and not those of its holes. A corner on the painting's top edge isn't above it.
 - Outlines that contradict themselves are reported first, and then crossings. Both go in the order of the location's outlines, and then of its doors, each from shut to open.
+- Pointing goes by a door's outline even where its patch is clear or faint, and the painting's own alpha makes no difference to any answer.
