@@ -32,6 +32,7 @@ pub type Character = figure.Character
 pub type Side = figure.Side
 pub type CharacterId = scene.CharacterId
 pub type DoorState = doorway.DoorState
+pub type Target = scene.Target
 
 // What can go wrong.
 pub type Contradiction = contradiction.Contradiction

@@ -110,6 +110,10 @@ pub fn Doorway.draw(self, damage: Damage, edit frame: Picture) {
   patch.sprite.redraw(patch.at, patch.spans, damage, :solid, edit frame)
 }
 
+pub fn Doorway.has_solid_patch(self, pixel: Point) -> Bool {
+  @poses[@current].patch is some(patch) and patch.sprite.is_solid(patch.at, pixel.x, pixel.y)
+}
+
 // What the door's patch turns `under` into at (x, y).
 pub spec fn Doorway.paint(self, x: Int, y: Int, under: Color) -> Color {
   if @poses.get(@current)?.patch is some(patch) and patch.sprite.covers(patch.at, x, y) {

@@ -18,6 +18,16 @@ expect Point.of(0, max_coordinate + 1) is none
 // The pixels from `left` up to but not including `right`, and likewise from `top` to `bottom`.
 pub data Rect { left: Int, top: Int, right: Int, bottom: Int }
 
+// The box of pixels that has these two at opposite corners, in any order.
+internal fn Rect.spanning(a: Point, b: Point) -> Rect {
+  Rect {
+    left: min(a.x, b.x),
+    top: min(a.y, b.y),
+    right: max(a.x, b.x) + 1,
+    bottom: max(a.y, b.y) + 1,
+  }
+}
+
 // All of a picture.
 pub type Bounds = Rect
   where it.left == 0

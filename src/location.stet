@@ -12,7 +12,8 @@ pub data Location {
 
 // A piece of scenery. `corners` go around it, and each of `holes` is cut out of it, as for the
 // opening of an arch. `baseline` runs along the ground under it, from one side to the other, and
-// may be a single point for something as narrow as a pillar. The name is only for reports.
+// may be a single point for something as narrow as a pillar. The name is for reports, and for
+// telling a game what the player is pointing at.
 pub data Outline {
   name: Text,
   corners: List<Point>,

@@ -38,6 +38,11 @@ pub fn Mask.new(take spans: List<Span>) -> Mask {
   Mask { spans, bounds }
 }
 
+pub fn Mask.has_pixel(self, x: Int, y: Int) -> Bool {
+  next = @spans.partition_point(span => span.y < y or (span.y == y and span.right <= x))
+  @spans.get(next) is some(span) and span.y == y and span.left <= x
+}
+
 // Returns the pixels of spans that may overlap, and may be in any order.
 pub fn union(take spans: List<Span>) -> List<Span> {
   claim is_ordered(result)

@@ -210,3 +210,9 @@ pub fn Occluders.cut(
 
   is_cut
 }
+
+// Returns the numbers of the standing outlines that have the pixel.
+pub fn Occluders.standing_at(self, pixel: Point) -> List<Int> {
+  @grid.overlapping(Rect.spanning(pixel, pixel))
+    .filter(number => @all[number].is_standing and @all[number].mask.has_pixel(pixel.x, pixel.y))
+}

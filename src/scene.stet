@@ -3,6 +3,8 @@
 // A change only marks the tiles that it affects. `draw` then builds those tiles again from the
 // painting up, so nothing of an earlier frame is left in them.
 
+part pointing
+
 import idmap { Id, IdMap }
 import ./contradiction { Contradiction, Contradictions }
 import ./crossing

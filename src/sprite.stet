@@ -5,6 +5,9 @@ import ./geometry { Point, Rect }
 import ./mask { Mask, Span, has, is_ordered }
 import ./picture { Brush, Color, Picture, blend }
 
+// A fainter pixel, such as a shadow's, is drawn but catches no clicks.
+const min_solid_alpha = 128
+
 // One pose of a character. A copy shares the pixels, so it's cheap to give one to a whole crowd.
 pub type Sprite { art: Frozen<Art> }
 
@@ -46,6 +49,15 @@ internal spec fn Sprite.covers(self, feet: Point, x: Int, y: Int) -> Bool {
 
 internal spec fn Sprite.color(self, feet: Point, x: Int, y: Int) -> Color {
   @art.picture.at(x - feet.x + @art.feet.x, y - feet.y + @art.feet.y)
+}
+
+// Whether the sprite's pixel at (x, y) is opaque enough to point at, when it stands at `feet`.
+internal fn Sprite.is_solid(self, feet: Point, x: Int, y: Int) -> Bool {
+  (dx, dy) = @offset(feet)
+  picture = @art.picture
+  dx <= x < dx + picture.width
+    and dy <= y < dy + picture.height
+    and picture.color_at(x - dx, y - dy) >> 24 >= min_solid_alpha
 }
 
 // Sets `out` to the spans that the sprite has inside `clip`, when it stands at `feet`.

@@ -23,7 +23,7 @@ pub fn any_location(edit rng: Rng) -> Location {
 // The patch and the outlines are unrelated, so that redrawing one can't hide a failure to redraw
 // the other.
 fn any_pose(edit rng: Rng, painting: Picture) -> Pose {
-  picture = any_picture(edit rng, rng.below(20), rng.below(20), [0, 90, 255])
+  picture = any_picture(edit rng, rng.below(20), rng.below(20), [0, 90, 127, 128, 255])
   patch = if rng.chance(0.7) {
     some(Patch { picture, at: any_point(edit rng, painting) })
   } else {
@@ -69,7 +69,7 @@ fn any_baseline(edit rng: Rng, painting: Picture) -> List<Point> {
 }
 
 pub fn any_actor(edit rng: Rng, painting: Picture) -> Actor {
-  alphas: List<u8> = if rng.chance(0.5) { [0, 255, 255] } else { [0, 1, 128, 255] }
+  alphas: List<u8> = if rng.chance(0.5) { [0, 255, 255] } else { [0, 1, 127, 128, 255] }
   picture = any_picture(edit rng, rng.below(24), rng.below(24), alphas)
   anchor = any_point(edit rng, picture)
   Actor { picture, anchor, feet: any_point(edit rng, painting), side: Side.all[rng.below(3)] }

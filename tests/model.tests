@@ -3,6 +3,7 @@ import scenery { CharacterId, DoorState, Location, Picture, Rect, Scene }
 import /src/helpers { at }
 import ./generated { any_actor, any_location, any_point, character_of }
 import ./plain { Actor }
+import ./plain_answers { Facts }
 
 test "a first draw agrees with the plain renderer" (seed: Int) {
   var rng = random.new(seed)
@@ -25,6 +26,14 @@ type Game {
   doors: Map<Text, DoorState> = Map(),
   // This only gets the areas that `draw` returns.
   screen: Picture,
+}
+
+fn any_game(edit rng: Rng) -> Game {
+  location = any_location(edit rng)
+  screen = Picture.filled(location.painting.width, location.painting.height, 0)
+  var game = Game { scene: Scene.despite_contradictions(location).0, location, screen }
+  for _ in 0..4 { game.take_step(:add, edit rng) }
+  game
 }
 
 fn Game.take_step(edit self, step: Step, edit rng: Rng) {
@@ -80,10 +89,25 @@ fn Game.draw(edit self) {
 
 test "after any changes, the picture is the one that a fresh draw would give" (seed: Int) {
   var rng = random.new(seed)
-  location = any_location(edit rng)
-  screen = Picture.filled(location.painting.width, location.painting.height, 0)
-  var game = Game { scene: Scene.despite_contradictions(location).0, location, screen }
-  for _ in 0..4 { game.take_step(:add, edit rng) }
+  var game = any_game(edit rng)
   for _ in 0..40 { game.take_step(Step.all[rng.below(Step.all.size)], edit rng) }
   game.draw()
+}
+
+fn Game.ask(self, edit rng: Rng) {
+  facts = Facts(@location, @doors, @actors, @ids)
+  for _ in 0..40 {
+    pixel = any_point(edit rng, @screen)
+    expect @scene.target_at(pixel) == facts.target_at(pixel.x, pixel.y)
+  }
+}
+
+test "after any changes, drawn or not, the answers are the plain ones" (seed: Int) {
+  var rng = random.new(seed)
+  var game = any_game(edit rng)
+  for _ in 0..rng.below(12) { game.take_step(:add, edit rng) }
+  for _ in 0..20 {
+    game.ask(edit rng)
+    game.take_step(Step.all[rng.below(Step.all.size)], edit rng)
+  }
 }

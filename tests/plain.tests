@@ -1,7 +1,7 @@
 // A slow renderer that's written from the spec's words. It judges each pixel by itself, and has no
 // spans, no index and no memory of the last frame.
 
-import scenery { DoorState, Location, Outline, Picture, Point, Pose, Side }
+import scenery { Door, DoorState, Location, Outline, Picture, Point, Pose, Side }
 import /src/helpers { plain_blend }
 
 // `anchor` is the pixel of `picture` that stands on `feet`.
@@ -9,15 +9,7 @@ pub data Actor { picture: Picture, anchor: Point, feet: Point, side: Side }
 
 // The actors are in the order that they were added. A door that isn't in `doors` is shut.
 pub fn render(location: Location, actors: [Actor], doors: Map<Text, DoorState>) -> Picture {
-  var poses = List<Pose>()
-  for name, door in location.doors {
-    poses.push(match doors.get(name) else :shut {
-      :shut => door.shut
-      :swinging(step) => door.swinging[step]
-      :open => door.open
-    })
-  }
-
+  poses = location.doors.map((name, door) => pose_of(door, doors.get(name) else :shut))
   outlines = (location.outlines + poses.flat_map(pose => pose.outlines)).filter(
     outline => is_usable(outline.baseline)
   )
@@ -47,7 +39,15 @@ pub fn render(location: Location, actors: [Actor], doors: Map<Text, DoorState>) 
   picture
 }
 
-fn pixel(picture: Picture, x: Int, y: Int) -> u32? {
+pub fn pose_of(door: Door, state: DoorState) -> Pose {
+  match state {
+    :shut => door.shut
+    :swinging(step) => door.swinging[step]
+    :open => door.open
+  }
+}
+
+pub fn pixel(picture: Picture, x: Int, y: Int) -> u32? {
   if 0 <= x < picture.width and 0 <= y < picture.height {
     picture.pixels[y * picture.width + x]
   } else {

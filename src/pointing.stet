@@ -1,0 +1,60 @@
+// What a game asks about the mouse.
+//
+// The answers come from the characters and the scenery themselves. The picture and a figure's spans
+// won't do, since they're out of date between a change and the next draw.
+
+part of scene
+
+// What's under the pointer. A door goes by its own name, and other scenery by its outline's.
+pub type Target =
+  | nothing
+  | character(CharacterId)
+  | ghost(CharacterId)
+  | door(Text)
+  | scenery(Text)
+  | ground
+
+// Returns the first of these that's at the pixel: a character in view, a ghost, a door's patch, the
+// nearest standing outline, and the ground. A sprite or a patch needs an alpha of 128 or more
+// there.
+pub fn Scene.target_at(self, pixel: Point) -> Target {
+  if not (0 <= pixel.x < @painting.width and 0 <= pixel.y < @painting.height) { return :nothing }
+
+  standing = @occluders.standing_at(pixel)
+  @someone_at(pixel, standing) else @patch_at(pixel) else @outline_at(pixel, standing) else :ground
+}
+
+// `standing` has the numbers of the standing outlines that have the pixel.
+fn Scene.someone_at(self, pixel: Point, standing: [Int]) -> Target? {
+  here = @front_to_back(character => character.sprite.is_solid(character.feet, pixel.x, pixel.y))
+  for who in here {
+    feet = @figures.at(who.id).character.feet
+    is_hidden = standing.any(number => @occluders.all[number].baseline.is_in_front_of(feet))
+    if not is_hidden { return :character(who) }
+  }
+
+  :ghost(try here.first_where(who => @figures.at(who.id).character.side.has_ghost))
+}
+
+fn Scene.patch_at(self, pixel: Point) -> Target? {
+  for position in reverse 0..@doorways.size {
+    if @doorways.value_at(position).has_solid_patch(pixel) {
+      return :door(@doorways.key_at(position))
+    }
+  }
+
+  none
+}
+
+fn Scene.outline_at(self, pixel: Point, standing: [Int]) -> Target? {
+  all = @occluders.all
+  nearest = try standing.max_by(number => (all[number].baseline.front_row(pixel.x), number))
+  if all[nearest].owner is some(owner) { :door(owner.door) } else { :scenery(all[nearest].name) }
+}
+
+// Lists the characters that pass a test, starting with the one that's drawn on top.
+fn Scene.front_to_back(self, passes: pure fn(Character) -> Bool) -> List<CharacterId> {
+  var found = @figures.ids().filter(id => passes(@figures.at(id).character))
+  found.sort_by(id => @figures.at(id).depth())
+  found.reversed().map(id => CharacterId { id })
+}

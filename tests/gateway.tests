@@ -1,0 +1,58 @@
+// A wall with a gate and a pillar, for the tests of what a game can ask.
+
+import scenery {
+  Character, CharacterId, Door, Location, Outline, Patch, Picture, Pose, Scene, Side, Sprite,
+  Target,
+}
+import /src/helpers { at, box }
+
+pub data Gateway { scene: Scene, draws_first: Bool }
+
+// A test that calls this runs twice: with a draw before every question, and with no draw at all.
+pub fn Gateway.new() -> Gateway {
+  Gateway { scene: empty_scene(), draws_first: each(true, false) }
+}
+
+pub fn empty_scene() -> Scene {
+  pillar = Outline { name: "pillar", corners: box(110, 40, 126, 130), baseline: [at(118, 130)] }
+  wall = Outline {
+    name: "wall",
+    corners: box(20, 20, 140, 100),
+    baseline: [at(20, 100), at(140, 100)],
+    holes: [box(60, 50, 90, 100)],
+  }
+
+  leaf = Outline {
+    name: "leaf",
+    corners: box(58, 48, 92, 100),
+    baseline: [at(58, 100), at(92, 100)],
+  }
+
+  patch = Patch { picture: Picture.filled(6, 60, 0xff80_5020), at: at(54, 50) }
+  gate = Door { shut: Pose { outlines: [leaf] }, open: Pose { patch } }
+  Scene(Location {
+    painting: Picture.filled(160, 160, 0xff40_6040),
+    outlines: [pillar, wall],
+    doors: Map.of_pairs([("gate", gate)]),
+  })
+}
+
+pub fn someone(side: Side, x: Int, y: Int, alpha: u8 = 255) -> Character {
+  picture = Picture.filled(16, 40, (u32(alpha) << 24) | 0xff_0000)
+  Character { sprite: Sprite(picture, at(8, 39)), feet: at(x, y), side }
+}
+
+pub fn Gateway.add(edit self, side: Side, x: Int, y: Int, alpha: u8 = 255) -> CharacterId {
+  @scene.add(someone(side, x, y, alpha))
+}
+
+// Adds a party member behind the wall, and then an enemy and a neutral character on one spot in
+// front of it. `alpha` is the last one's.
+pub fn Gateway.add_three(edit self, alpha: u8) -> (CharacterId, CharacterId, CharacterId) {
+  (@add(:party, 40, 95), @add(:enemy, 40, 110), @add(:neutral, 40, 110, alpha))
+}
+
+pub fn Gateway.point(edit self, x: Int, y: Int) -> Target {
+  if @draws_first { @scene.draw() }
+  @scene.target_at(at(x, y))
+}

@@ -1,0 +1,104 @@
+// Slow answers to a game's questions, written from the words of the rules, a pixel at a time.
+
+import scenery { CharacterId, DoorState, Location, Outline, Picture, Point, Target }
+import /src/helpers { at }
+import ./plain { Actor }
+
+// A scene as it stands. The actors are in the order that they were added, and `ids` are theirs.
+pub type Facts {
+  width: Int,
+  height: Int,
+  actors: [Actor],
+  ids: [CharacterId],
+  outlines: List<Outline> = [],
+  // What pointing at each of those outlines gives.
+  targets: List<Target> = [],
+  patches: List<(Text, Picture, Point)> = [],
+}
+
+// A door that isn't in `doors` is shut.
+pub fn Facts.new(
+  location: Location,
+  doors: Map<Text, DoorState>,
+  actors: [Actor],
+  ids: [CharacterId],
+) -> Facts {
+  var facts = Facts {
+    width: location.painting.width,
+    height: location.painting.height,
+    actors,
+    ids,
+  }
+
+  for outline in location.outlines { facts.stand(outline, :scenery(outline.name)) }
+  for name, door in location.doors {
+    pose = plain.pose_of(door, doors.get(name) else :shut)
+    for outline in pose.outlines { facts.stand(outline, :door(name)) }
+    if pose.patch is some(patch) { facts.patches.push((name, patch.picture, patch.at)) }
+  }
+
+  facts
+}
+
+fn Facts.stand(edit self, outline: Outline, take target: Target) {
+  if not plain.is_usable(outline.baseline) { return }
+  @outlines.push(outline)
+  @targets.push(target)
+}
+
+pub fn Facts.target_at(self, x: Int, y: Int) -> Target {
+  if not @is_inside(x, y) { return :nothing }
+
+  order = @front_to_back()
+  for i in order {
+    if @is_in_view(@actors[i], x, y) { return :character(@ids[i]) }
+  }
+
+  for i in order {
+    if @shows(@actors[i], x, y) { return :ghost(@ids[i]) }
+  }
+
+  for (name, picture, corner) in reverse @patches {
+    if @is_solid(picture, corner.x, corner.y, x, y) { return :door(name) }
+  }
+
+  var target = Target.ground, nearest = Int.min_value()
+  for i, outline in @outlines {
+    if not plain.covers(outline, x, y) { continue }
+    row = first_row_in_front(outline.baseline, x)
+    if row >= nearest { (target, nearest) = (@targets[i], row) }
+  }
+
+  target
+}
+
+fn first_row_in_front(baseline: [Point], x: Int) -> Int {
+  var row: Int = baseline.map(point => point.y).min() else panic("it's usable")
+  while plain.is_behind(baseline, at(x, row)) { row += 1 }
+  row
+}
+
+// The sort is stable, so a tie keeps the order of adding.
+fn Facts.front_to_back(self) -> List<Int> {
+  List.filled_by(@actors.size, i => i).sorted_by(i => @actors[i].feet.y).reversed()
+}
+
+fn Facts.is_inside(self, x: Int, y: Int) -> Bool { 0 <= x < @width and 0 <= y < @height }
+
+fn Facts.is_solid(self, picture: Picture, left: Int, top: Int, x: Int, y: Int) -> Bool {
+  @is_inside(x, y)
+    and plain.pixel(picture, x - left, y - top) is some(color)
+    and color >= 0x8000_0000
+}
+
+fn Facts.has_solid(self, actor: Actor, x: Int, y: Int) -> Bool {
+  @is_solid(actor.picture, actor.feet.x - actor.anchor.x, actor.feet.y - actor.anchor.y, x, y)
+}
+
+fn Facts.is_in_view(self, actor: Actor, x: Int, y: Int) -> Bool {
+  @has_solid(actor, x, y) and not plain.is_hidden(@outlines, actor.feet, x, y)
+}
+
+fn Facts.shows(self, actor: Actor, x: Int, y: Int) -> Bool {
+  @is_in_view(actor, x, y) or (actor.side is :party and @has_solid(actor, x, y))
+}
