@@ -49,6 +49,17 @@ spec fn Character.covers(self, clip: Rect, x: Int, y: Int) -> Bool {
   clip.has(x, y) and @sprite.covers(@feet, x, y)
 }
 
+// Whether a solid pixel in `area` is in view, or is part of the character's ghost.
+internal fn Character.shows_in(self, occluders: Occluders, area: Rect) -> Bool {
+  clip = @sprite.bounds_at(@feet).intersection(area).intersection(occluders.clip)
+  if clip.is_empty() { return false }
+
+  var spans = List<Span>(), spare = List<Span>()
+  @sprite.place(@feet, clip, edit spans)
+  if not @side.has_ghost { _ = occluders.cut(@feet, clip, edit spans, edit spare) }
+  spans.any(span => any x in span.left..span.right { @sprite.is_solid(@feet, x, span.y) })
+}
+
 // Whether the spans are right for this scenery.
 pub spec fn Figure.is_cut_by(self, occluders: Occluders) -> Bool {
   is_ordered(@visible)

@@ -52,6 +52,13 @@ fn Scene.outline_at(self, pixel: Point, standing: [Int]) -> Target? {
   if all[nearest].owner is some(owner) { :door(owner.door) } else { :scenery(all[nearest].name) }
 }
 
+// Lists whoever shows in the box that has these two pixels at opposite corners, in view or as a
+// ghost. The one that's drawn on top comes first.
+pub fn Scene.characters_in(self, corner: Point, opposite: Point) -> List<CharacterId> {
+  area = Rect.spanning(corner, opposite)
+  @front_to_back(character => character.shows_in(@occluders, area))
+}
+
 // Lists the characters that pass a test, starting with the one that's drawn on top.
 fn Scene.front_to_back(self, passes: pure fn(Character) -> Bool) -> List<CharacterId> {
   var found = @figures.ids().filter(id => passes(@figures.at(id).character))

@@ -56,3 +56,8 @@ pub fn Gateway.point(edit self, x: Int, y: Int) -> Target {
   if @draws_first { @scene.draw() }
   @scene.target_at(at(x, y))
 }
+
+pub fn Gateway.drag(edit self, from: (Int, Int), to: (Int, Int)) -> List<CharacterId> {
+  if @draws_first { @scene.draw() }
+  @scene.characters_in(at(from.0, from.1), at(to.0, to.1))
+}

@@ -100,6 +100,11 @@ fn Game.ask(self, edit rng: Rng) {
     pixel = any_point(edit rng, @screen)
     expect @scene.target_at(pixel) == facts.target_at(pixel.x, pixel.y)
   }
+
+  corner = any_point(edit rng, @screen)
+  for opposite in [corner, any_point(edit rng, @screen)] {
+    expect @scene.characters_in(corner, opposite) == facts.characters_in(corner, opposite)
+  }
 }
 
 test "after any changes, drawn or not, the answers are the plain ones" (seed: Int) {

@@ -72,6 +72,16 @@ pub fn Facts.target_at(self, x: Int, y: Int) -> Target {
   target
 }
 
+pub fn Facts.characters_in(self, a: Point, b: Point) -> List<CharacterId> {
+  caught = @front_to_back().filter(i => @solid_pixels(@actors[i]).any(((x, y)) => {
+    is_between(x, a.x, b.x) and is_between(y, a.y, b.y) and @shows(@actors[i], x, y)
+  }))
+
+  caught.map(i => @ids[i])
+}
+
+fn is_between(n: Int, a: Int, b: Int) -> Bool { a <= n <= b or b <= n <= a }
+
 fn first_row_in_front(baseline: [Point], x: Int) -> Int {
   var row: Int = baseline.map(point => point.y).min() else panic("it's usable")
   while plain.is_behind(baseline, at(x, row)) { row += 1 }
@@ -93,6 +103,14 @@ fn Facts.is_solid(self, picture: Picture, left: Int, top: Int, x: Int, y: Int) -
 
 fn Facts.has_solid(self, actor: Actor, x: Int, y: Int) -> Bool {
   @is_solid(actor.picture, actor.feet.x - actor.anchor.x, actor.feet.y - actor.anchor.y, x, y)
+}
+
+fn Facts.solid_pixels(self, actor: Actor) -> List<(Int, Int)> {
+  (left, top) = (actor.feet.x - actor.anchor.x, actor.feet.y - actor.anchor.y)
+  width = actor.picture.width
+  List
+    .filled_by(actor.picture.pixels.size, i => (left + i % width, top + i / width))
+    .filter(((x, y)) => @has_solid(actor, x, y))
 }
 
 fn Facts.is_in_view(self, actor: Actor, x: Int, y: Int) -> Bool {
