@@ -33,6 +33,7 @@ pub type Side = figure.Side
 pub type CharacterId = scene.CharacterId
 pub type DoorState = doorway.DoorState
 pub type Target = scene.Target
+pub type Exposure = figure.Exposure
 
 // What can go wrong.
 pub type Contradiction = contradiction.Contradiction

@@ -2,7 +2,7 @@
 
 import ./damage { Damage }
 import ./geometry { Point, Rect }
-import ./mask { Span, has, is_ordered, subtract }
+import ./mask { Mask, Span, count_pixels, has, is_ordered, subtract }
 import ./occluders { Occluders }
 import ./picture { Color, Picture }
 import ./sprite { Fill, Sprite }
@@ -58,6 +58,23 @@ internal fn Character.shows_in(self, occluders: Occluders, area: Rect) -> Bool {
   @sprite.place(@feet, clip, edit spans)
   if not @side.has_ghost { _ = occluders.cut(@feet, clip, edit spans, edit spare) }
   spans.any(span => any x in span.left..span.right { @sprite.is_solid(@feet, x, span.y) })
+}
+
+// How much of a character can be seen. `solid` counts its pixels that are in the painting and have
+// an alpha of 128 or more, and `in_view` those of them that no scenery hides. `bounds` is the
+// smallest rectangle around the ones that are in view or in its ghost, if there are any.
+pub data Exposure { in_view: Int, solid: Int, bounds: Rect? }
+
+internal fn Character.exposure(self, occluders: Occluders) -> Exposure {
+  solid = @sprite.solid_spans(@feet, occluders.clip)
+  var in_view = copy solid, spare = List<Span>()
+  _ = occluders.cut(@feet, @sprite.bounds_at(@feet), edit in_view, edit spare)
+  showing = if @side.has_ghost { solid } else { in_view }
+  Exposure {
+    in_view: count_pixels(in_view),
+    solid: count_pixels(solid),
+    bounds: if showing.is_empty() { none } else { Mask(showing).bounds },
+  }
 }
 
 // Whether the spans are right for this scenery.

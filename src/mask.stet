@@ -43,6 +43,8 @@ pub fn Mask.has_pixel(self, x: Int, y: Int) -> Bool {
   @spans.get(next) is some(span) and span.y == y and span.left <= x
 }
 
+pub fn count_pixels(spans: [Span]) -> Int { spans.sum(span => Int(span.right) - span.left) }
+
 // Returns the pixels of spans that may overlap, and may be in any order.
 pub fn union(take spans: List<Span>) -> List<Span> {
   claim is_ordered(result)

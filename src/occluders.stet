@@ -5,7 +5,7 @@ import ./contradiction { Contradiction }
 import ./geometry { Bounds, Point, Rect }
 import ./grid { Grid }
 import ./location { Outline }
-import ./mask { Mask, Span, has, is_ordered, subtract }
+import ./mask { Mask, Span, count_pixels, has, is_ordered, subtract }
 import ./polygon
 
 pub data Occluder { name: Text, mask: Mask, baseline: Baseline, owner: Owner?, is_standing: Bool }
@@ -98,7 +98,7 @@ fn is_under_a_tenth_above(spans: [Span], baseline: Baseline) -> Bool {
   proved require is_ordered(spans)
   claim result == (10 * pixels_above(spans, baseline) < pixel_count(spans))
 
-  total = spans.sum(span => Int(span.right) - span.left)
+  total = count_pixels(spans)
   var above = 0
   for span in spans {
     // The spans go from the top down, so a wall's first few rows usually settle it.

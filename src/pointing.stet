@@ -1,4 +1,4 @@
-// What a game asks about the mouse.
+// What a game can ask of a scene: what's under the mouse, and how much of someone can be seen.
 //
 // The answers come from the characters and the scenery themselves. The picture and a figure's spans
 // won't do, since they're out of date between a change and the next draw.
@@ -57,6 +57,12 @@ fn Scene.outline_at(self, pixel: Point, standing: [Int]) -> Target? {
 pub fn Scene.characters_in(self, corner: Point, opposite: Point) -> List<CharacterId> {
   area = Rect.spanning(corner, opposite)
   @front_to_back(character => character.shows_in(@occluders, area))
+}
+
+// Other characters make no difference to the answer.
+pub fn Scene.exposure(self, who: CharacterId) -> Exposure fails NoSuchCharacter {
+  character = @character(who) else fail NoSuchCharacter {}
+  character.exposure(@occluders)
 }
 
 // Lists the characters that pass a test, starting with the one that's drawn on top.

@@ -11,7 +11,7 @@ import ./crossing
 import ./damage { Damage, parts_at }
 import ./doorway { DoorState, Doorway, agree }
 import ./geometry { Point, Rect }
-import ./figure { Character, Figure }
+import ./figure { Character, Exposure, Figure }
 import ./location { Location }
 import ./mask { Span }
 import ./occluders { Occluder, OccluderId, Occluders }

@@ -87,6 +87,27 @@ internal fn Sprite.place(self, feet: Point, clip: Rect, edit out: List<Span>) {
   }
 }
 
+// Returns the solid pixels that the sprite has inside `clip`, when it stands at `feet`. A sprite
+// doesn't keep these, so that making one costs no more in a game that never asks.
+internal fn Sprite.solid_spans(self, feet: Point, clip: Rect) -> List<Span> {
+  area = @bounds_at(feet).intersection(clip)
+  var spans = List<Span>()
+  for row in area.top..area.bottom {
+    var left = area.left
+    while left < area.right {
+      var right = left
+      while right < area.right and @is_solid(feet, right, row) { right += 1 }
+      if left < right {
+        spans.push(Span { y: i32(row), left: i32(left), right: i32(right) })
+      }
+
+      left = right + 1
+    }
+  }
+
+  spans
+}
+
 internal fn Sprite.bounds_at(self, feet: Point) -> Rect {
   claim never panics
   claim every y: Int, x: Int {

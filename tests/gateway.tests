@@ -1,8 +1,8 @@
 // A wall with a gate and a pillar, for the tests of what a game can ask.
 
 import scenery {
-  Character, CharacterId, Door, Location, Outline, Patch, Picture, Pose, Scene, Side, Sprite,
-  Target,
+  Character, CharacterId, Door, Exposure, Location, Outline, Patch, Picture, Pose, Rect, Scene,
+  Side, Sprite, Target,
 }
 import /src/helpers { at, box }
 
@@ -60,4 +60,14 @@ pub fn Gateway.point(edit self, x: Int, y: Int) -> Target {
 pub fn Gateway.drag(edit self, from: (Int, Int), to: (Int, Int)) -> List<CharacterId> {
   if @draws_first { @scene.draw() }
   @scene.characters_in(at(from.0, from.1), at(to.0, to.1))
+}
+
+pub fn Gateway.exposure(edit self, who: CharacterId) -> Exposure {
+  if @draws_first { @scene.draw() }
+  @scene.exposure(who)
+}
+
+pub fn exposed(in_view: Int, solid: Int, edges: (Int, Int, Int, Int)) -> Exposure {
+  (left, top, right, bottom) = edges
+  Exposure { in_view, solid, bounds: Rect { left, top, right, bottom } }
 }

@@ -105,6 +105,8 @@ fn Game.ask(self, edit rng: Rng) {
   for opposite in [corner, any_point(edit rng, @screen)] {
     expect @scene.characters_in(corner, opposite) == facts.characters_in(corner, opposite)
   }
+
+  for i, who in @ids { expect @scene.exposure(who) == facts.exposure(@actors[i]) }
 }
 
 test "after any changes, drawn or not, the answers are the plain ones" (seed: Int) {

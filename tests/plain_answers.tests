@@ -1,6 +1,6 @@
 // Slow answers to a game's questions, written from the words of the rules, a pixel at a time.
 
-import scenery { CharacterId, DoorState, Location, Outline, Picture, Point, Target }
+import scenery { CharacterId, DoorState, Exposure, Location, Outline, Picture, Point, Rect, Target }
 import /src/helpers { at }
 import ./plain { Actor }
 
@@ -78,6 +78,25 @@ pub fn Facts.characters_in(self, a: Point, b: Point) -> List<CharacterId> {
   }))
 
   caught.map(i => @ids[i])
+}
+
+pub fn Facts.exposure(self, actor: Actor) -> Exposure {
+  solid = @solid_pixels(actor)
+  Exposure {
+    in_view: solid.count(((x, y)) => @is_in_view(actor, x, y)),
+    solid: solid.size,
+    bounds: around(solid.filter(((x, y)) => @shows(actor, x, y))),
+  }
+}
+
+fn around(pixels: [(Int, Int)]) -> Rect? {
+  (xs, ys) = (pixels.map(pixel => pixel.0), pixels.map(pixel => pixel.1))
+  Rect {
+    left: try xs.min(),
+    top: try ys.min(),
+    right: (try xs.max()) + 1,
+    bottom: (try ys.max()) + 1,
+  }
 }
 
 fn is_between(n: Int, a: Int, b: Int) -> Bool { a <= n <= b or b <= n <= a }
