@@ -61,6 +61,29 @@ fn time_frames<E>(title: Str, edit scene: Scene, change: fn(edit Scene, Int) fai
   Console.print("{title}: {(Clock.monotonic() - start).micros() / frames} us a frame")
 }
 
+// `ask` returns a number from its answer. Their total is printed, so that no call is optimized
+// away.
+fn time_calls<E>(title: Str, calls: Int, ask: fn(Int) -> Int fails E) fails E {
+  start = Clock.monotonic()
+  var total = 0
+  for call in 0..calls { total += ask(call) }
+  Console.print("{title}: {(Clock.monotonic() - start).micros() / calls} us a call ({total} found)")
+}
+
+// Everyone has just moved, and hasn't been drawn.
+fn time_questions(edit scene: Scene, everyone: [CharacterId]) {
+  walk(edit scene, everyone)
+  time_calls("pointing among 1,000", everyone.size, i => {
+    feet = scene.character(everyone[i])?.feet else panic("nobody leaves")
+    Int(scene.target_at(Point { ..feet, y: feet.y - 40 }) is :character(_))
+  })
+
+  time_calls("exposure among 1,000", everyone.size, i => scene.exposure(everyone[i]).in_view)
+  time_calls("dragging over 1,000", frames, i => {
+    scene.characters_in(Point { x: -i, y: 0 }, Point { x: width, y: height }).size
+  })
+}
+
 fn main() {
   var rng = random.new(1)
   location = town(edit rng, 3000)
@@ -78,6 +101,7 @@ fn main() {
   })
 
   time_frames("1,000 walk", edit scene, (edit live, _) => walk(edit live, party + crowd))
+  time_questions(edit scene, party + crowd)
   for who in party + crowd { scene.remove(who) }
   shades = recruit(edit scene, edit rng, 1000, 0x8020_40c0)
   time_frames("1,000 translucent ones walk", edit scene, (edit live, _) => walk(edit live, shades))

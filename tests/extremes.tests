@@ -3,10 +3,11 @@ import /src/geometry { max_coordinate }
 import /src/helpers { at, box, picture_of, points, text_of }
 import ./generated { character_of }
 import ./plain { Actor }
+import ./plain_answers { Facts }
 
 const far = max_coordinate
 
-test "the farthest coordinates are drawn exactly" {
+test "the farthest coordinates are drawn and answered exactly" {
   corners = points([(-far, -far), (far, far), (-far, far)])
   cliff = Outline { name: "cliff", corners, baseline: points([(-far, far), (far, 1 - far)]) }
   feet = at(each(-far, 1, far), each(-far, 0, far))
@@ -18,9 +19,18 @@ test "the farthest coordinates are drawn exactly" {
   anchor = each(feet, at(-feet.x, -feet.y))
   actor = Actor { picture: picture_of(["aaa", "aaa", "aaa"]), anchor, feet, side: :party }
   var scene = Scene(location)
-  _ = scene.add(character_of(actor))
+  who = scene.add(character_of(actor))
   scene.draw()
   expect scene.picture == plain.render(location, [actor], Map())
+
+  (actors, ids) = ([actor], [who])
+  facts = Facts(location, Map(), actors, ids)
+  for pixel in [feet, at(0, 2), at(2, 0), at(0, 3)] {
+    expect scene.target_at(pixel) == facts.target_at(pixel.x, pixel.y)
+    expect scene.characters_in(feet, pixel) == facts.characters_in(feet, pixel)
+  }
+
+  expect scene.exposure(who) == facts.exposure(actor)
 }
 
 // This would take minutes if each stone were compared with all 200,000 spans of the fence.

@@ -1,7 +1,9 @@
 // Each list that a modder or a game supplies is made very long in turn. Work that grows by the
 // square of its length runs into a test's limit.
 
-import scenery { Character, Door, Location, Outline, Picture, Point, Pose, Scene, Sprite }
+import scenery {
+  Character, Door, Exposure, Location, Outline, Picture, Point, Pose, Scene, Sprite, Target,
+}
 import /src/helpers { at, box, picture_of }
 
 type Long = outlines | corners | holes | baseline | doors | poses | pose_outlines | characters
@@ -63,7 +65,15 @@ test "any one list may be very long" {
   sprite = Sprite(picture_of(["o"]), at(0, 0))
   orc = Character { sprite, feet: at(size - 2, size - 2), side: :enemy }
   crowd = if long is :characters { across * across } else { 1 }
-  for _ in 0..crowd { _ = scene.add(orc) }
+  orcs = List.filled_by(crowd, _ => scene.add(orc))
+  expect scene.target_at(orc.feet) == match long {
+    :doors => Target.door("door {across * across - 1}")
+    :poses | :pose_outlines => Target.door("door")
+    else => Target.scenery("stone")
+  }
+
+  expect scene.characters_in(at(0, 0), at(size, size)) == []
+  expect scene.exposure(orcs[0]) == Exposure { in_view: 0, solid: 1, bounds: none }
   scene.draw()
   expect scene.picture.color_at(size - 2, size - 2) == ground
 }

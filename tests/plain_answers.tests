@@ -1,6 +1,7 @@
 // Slow answers to a game's questions, written from the words of the rules, a pixel at a time.
 
 import scenery { CharacterId, DoorState, Exposure, Location, Outline, Picture, Point, Rect, Target }
+import /src/geometry { max_coordinate }
 import /src/helpers { at }
 import ./plain { Actor }
 
@@ -102,9 +103,13 @@ fn around(pixels: [(Int, Int)]) -> Rect? {
 fn is_between(n: Int, a: Int, b: Int) -> Bool { a <= n <= b or b <= n <= a }
 
 fn first_row_in_front(baseline: [Point], x: Int) -> Int {
-  var row: Int = baseline.map(point => point.y).min() else panic("it's usable")
-  while plain.is_behind(baseline, at(x, row)) { row += 1 }
-  row
+  var low: Int = -max_coordinate, high: Int = max_coordinate
+  while low < high {
+    middle = low + (high - low) / 2
+    if plain.is_behind(baseline, at(x, middle)) { low = middle + 1 } else { high = middle }
+  }
+
+  low
 }
 
 // The sort is stable, so a tie keeps the order of adding.
