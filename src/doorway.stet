@@ -111,7 +111,13 @@ pub fn Doorway.draw(self, damage: Damage, edit frame: Picture) {
 }
 
 pub fn Doorway.has_solid_patch(self, pixel: Point) -> Bool {
+  claim result == @is_solid_at(pixel)
+
   @poses[@current].patch is some(patch) and patch.sprite.is_solid(patch.at, pixel.x, pixel.y)
+}
+
+pub spec fn Doorway.is_solid_at(self, pixel: Point) -> Bool {
+  @poses.get(@current)?.patch is some(patch) and patch.sprite.has_solid(patch.at, pixel.x, pixel.y)
 }
 
 // What the door's patch turns `under` into at (x, y).

@@ -49,6 +49,19 @@ spec fn Character.covers(self, clip: Rect, x: Int, y: Int) -> Bool {
   clip.has(x, y) and @sprite.covers(@feet, x, y)
 }
 
+// The answers to a game's questions only count solid pixels, which are inside the painting.
+spec fn Character.has_solid(self, occluders: Occluders, x: Int, y: Int) -> Bool {
+  occluders.clip.has(x, y) and @sprite.has_solid(@feet, x, y)
+}
+
+internal spec fn Character.has_in_view(self, occluders: Occluders, x: Int, y: Int) -> Bool {
+  @has_solid(occluders, x, y) and not occluders.hides(@feet, x, y)
+}
+
+internal spec fn Character.has_showing(self, occluders: Occluders, x: Int, y: Int) -> Bool {
+  @has_in_view(occluders, x, y) or (@side is :party and @has_solid(occluders, x, y))
+}
+
 // Whether a solid pixel in `area` is in view, or is part of the character's ghost.
 internal fn Character.shows_in(self, occluders: Occluders, area: Rect) -> Bool {
   clip = @sprite.bounds_at(@feet).intersection(area).intersection(occluders.clip)

@@ -39,6 +39,8 @@ pub fn Mask.new(take spans: List<Span>) -> Mask {
 }
 
 pub fn Mask.has_pixel(self, x: Int, y: Int) -> Bool {
+  claim result == has(@spans, y, x)
+
   next = @spans.partition_point(span => span.y < y or (span.y == y and span.right <= x))
   @spans.get(next) is some(span) and span.y == y and span.left <= x
 }

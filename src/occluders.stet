@@ -213,6 +213,19 @@ pub fn Occluders.cut(
 
 // Returns the numbers of the standing outlines that have the pixel.
 pub fn Occluders.standing_at(self, pixel: Point) -> List<Int> {
+  claim @are_standing_at(result, pixel)
+
   @grid.overlapping(Rect.spanning(pixel, pixel))
     .filter(number => @all[number].is_standing and @all[number].mask.has_pixel(pixel.x, pixel.y))
+}
+
+pub spec fn Occluders.are_standing_at(self, numbers: [Int], pixel: Point) -> Bool {
+  (every number in numbers { 0 <= number < @all.size and @all[number].stands_at(pixel) })
+    and every number, occluder in @all {
+      if occluder.stands_at(pixel) { numbers.has(number) }
+    }
+}
+
+pub spec fn Occluder.stands_at(self, pixel: Point) -> Bool {
+  @is_standing and has(@mask.spans, pixel.y, pixel.x)
 }

@@ -18,6 +18,8 @@ pub type Target =
 // nearest standing outline, and the ground. A sprite or a patch needs an alpha of 128 or more
 // there.
 pub fn Scene.target_at(self, pixel: Point) -> Target {
+  claim @is_target(pixel, result)
+
   if not (0 <= pixel.x < @painting.width and 0 <= pixel.y < @painting.height) { return :nothing }
 
   standing = @occluders.standing_at(pixel)
@@ -26,6 +28,11 @@ pub fn Scene.target_at(self, pixel: Point) -> Target {
 
 // `standing` has the numbers of the standing outlines that have the pixel.
 fn Scene.someone_at(self, pixel: Point, standing: [Int]) -> Target? {
+  proved require @painting.bounds().has(pixel.x, pixel.y)
+  proved require @occluders.are_standing_at(standing, pixel)
+  claim (result is not none) == @has_someone(pixel)
+  claim if result is some(target) { @is_top_character(pixel, target) }
+
   here = @front_to_back(character => character.sprite.is_solid(character.feet, pixel.x, pixel.y))
   for who in here {
     feet = @figures.at(who.id).character.feet
@@ -37,6 +44,9 @@ fn Scene.someone_at(self, pixel: Point, standing: [Int]) -> Target? {
 }
 
 fn Scene.patch_at(self, pixel: Point) -> Target? {
+  claim (result is not none) == @has_patch(pixel)
+  claim if result is some(target) { @is_top_patch(pixel, target) }
+
   for position in reverse 0..@doorways.size {
     if @doorways.value_at(position).has_solid_patch(pixel) {
       return :door(@doorways.key_at(position))
@@ -47,6 +57,10 @@ fn Scene.patch_at(self, pixel: Point) -> Target? {
 }
 
 fn Scene.outline_at(self, pixel: Point, standing: [Int]) -> Target? {
+  proved require @occluders.are_standing_at(standing, pixel)
+  claim (result is not none) == @has_outline(pixel)
+  claim if result is some(target) { @is_nearest_outline(pixel, target) }
+
   all = @occluders.all
   nearest = try standing.max_by(number => (all[number].baseline.front_row(pixel.x), number))
   if all[nearest].owner is some(owner) { :door(owner.door) } else { :scenery(all[nearest].name) }
@@ -67,7 +81,35 @@ pub fn Scene.exposure(self, who: CharacterId) -> Exposure fails NoSuchCharacter 
 
 // Lists the characters that pass a test, starting with the one that's drawn on top.
 fn Scene.front_to_back(self, passes: pure fn(Character) -> Bool) -> List<CharacterId> {
-  var found = @figures.ids().filter(id => passes(@figures.at(id).character))
-  found.sort_by(id => @figures.at(id).depth())
-  found.reversed().map(id => CharacterId { id })
+  claim @is_front_to_back(result)
+  claim every who: CharacterId {
+    result.has(who) == (@character(who) is some(character) and passes(character))
+  }
+
+  order = positions_front_to_back(@figures.values, passes)
+  order.map(position => CharacterId { id: @figures.id_at(position) })
+}
+
+fn positions_front_to_back(figures: [Figure], passes: pure fn(Character) -> Bool) -> List<Int> {
+  proved require are_distinct(figures)
+  claim every at in result { 0 <= at < figures.size and passes(figures[at].character) }
+  claim every at, figure in figures {
+    if passes(figure.character) { result.has(at) }
+  }
+
+  claim every i in 0..result.size {
+    every j in 0..i { is_nearer(figures[result[j]], figures[result[i]]) }
+  }
+
+  var found = List<Int>()
+  for at, figure in figures {
+    invariant every i in 0..found.size {
+      0 <= found[i] < at and every j in 0..i { found[j] != found[i] }
+    }
+
+    if passes(figure.character) { found.push(at) }
+  }
+
+  found.sort_by(at => figures[at].depth())
+  found.reversed()
 }

@@ -3,7 +3,7 @@
 // A change only marks the tiles that it affects. `draw` then builds those tiles again from the
 // painting up, so nothing of an earlier frame is left in them.
 
-part pointing
+part pointing, proofs/pointing
 
 import idmap { Id, IdMap }
 import ./contradiction { Contradiction, Contradictions }
@@ -17,7 +17,9 @@ import ./mask { Span }
 import ./occluders { Occluder, OccluderId, Occluders }
 import ./picture { Color, Picture }
 import ./repaint { repaint }
-import ./view { View, are_distinct, are_doors_marked, are_figures_marked, unmarked_is_same }
+import ./view {
+  View, are_distinct, are_doors_marked, are_figures_marked, is_nearer, unmarked_is_same,
+}
 
 pub type Scene {
   // As of the last call of `draw`.

@@ -47,12 +47,18 @@ internal spec fn Sprite.covers(self, feet: Point, x: Int, y: Int) -> Bool {
   @color(feet, x, y) >> 24 != 0
 }
 
+internal spec fn Sprite.has_solid(self, feet: Point, x: Int, y: Int) -> Bool {
+  @color(feet, x, y) >> 24 >= 128
+}
+
 internal spec fn Sprite.color(self, feet: Point, x: Int, y: Int) -> Color {
   @art.picture.at(x - feet.x + @art.feet.x, y - feet.y + @art.feet.y)
 }
 
 // Whether the sprite's pixel at (x, y) is opaque enough to point at, when it stands at `feet`.
 internal fn Sprite.is_solid(self, feet: Point, x: Int, y: Int) -> Bool {
+  claim result == @has_solid(feet, x, y)
+
   (dx, dy) = @offset(feet)
   picture = @art.picture
   dx <= x < dx + picture.width
@@ -90,11 +96,28 @@ internal fn Sprite.place(self, feet: Point, clip: Rect, edit out: List<Span>) {
 // Returns the solid pixels that the sprite has inside `clip`, when it stands at `feet`. A sprite
 // doesn't keep these, so that making one costs no more in a game that never asks.
 internal fn Sprite.solid_spans(self, feet: Point, clip: Rect) -> List<Span> {
+  claim is_ordered(result)
+  claim every y: Int, x: Int {
+    has(result, y, x) == (clip.has(x, y) and @has_solid(feet, x, y))
+  }
+
   area = @bounds_at(feet).intersection(clip)
   var spans = List<Span>()
   for row in area.top..area.bottom {
+    invariant is_ordered(spans) and every span in spans { span.y < row }
+    invariant every y: Int, x: Int {
+      has(spans, y, x) == (y < row and area.has(x, y) and @has_solid(feet, x, y))
+    }
+
     var left = area.left
     while left < area.right {
+      invariant is_ordered(spans) and left >= area.left
+      invariant every span in spans { span.y < row or (span.y == row and span.right <= left) }
+      invariant every y: Int, x: Int {
+        has(spans, y, x)
+          == ((y < row or (y == row and x < left)) and area.has(x, y) and @has_solid(feet, x, y))
+      }
+
       var right = left
       while right < area.right and @is_solid(feet, right, row) { right += 1 }
       if left < right {
