@@ -64,13 +64,18 @@ internal spec fn Character.has_showing(self, occluders: Occluders, x: Int, y: In
 
 // Whether a solid pixel in `area` is in view, or is part of the character's ghost.
 internal fn Character.shows_in(self, occluders: Occluders, area: Rect) -> Bool {
-  clip = @sprite.bounds_at(@feet).intersection(area).intersection(occluders.clip)
-  if clip.is_empty() { return false }
+  claim result == any x: Int, y: Int { area.has(x, y) and @has_showing(occluders, x, y) }
 
+  clip = @sprite.bounds_at(@feet).intersection(area).intersection(occluders.clip)
   var spans = List<Span>(), spare = List<Span>()
   @sprite.place(@feet, clip, edit spans)
   if not @side.has_ghost { _ = occluders.cut(@feet, clip, edit spans, edit spare) }
-  spans.any(span => any x in span.left..span.right { @sprite.is_solid(@feet, x, span.y) })
+  prove every x: Int, y: Int {
+    (has(spans, y, x) and @sprite.has_solid(@feet, x, y))
+      == (area.has(x, y) and @has_showing(occluders, x, y))
+  }
+
+  @sprite.is_solid_in(@feet, spans)
 }
 
 // How much of a character can be seen. `solid` counts its pixels that are in the painting and have

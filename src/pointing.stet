@@ -33,14 +33,26 @@ fn Scene.someone_at(self, pixel: Point, standing: [Int]) -> Target? {
   claim (result is not none) == @has_someone(pixel)
   claim if result is some(target) { @is_top_character(pixel, target) }
 
-  here = @front_to_back(character => character.sprite.is_solid(character.feet, pixel.x, pixel.y))
-  for who in here {
-    feet = @figures.at(who.id).character.feet
+  var ghost: CharacterId? = none
+  near = @front_to_back(Rect.spanning(pixel, pixel))
+  for done, who in near {
+    invariant every other in near[..done] { not @is_in_view(other, pixel) }
+    invariant if ghost is some(top) {
+      @shows(top, pixel) and every other in near {
+        if other != top and @shows(other, pixel) { @is_over(top, other) }
+      }
+    } else {
+      every other in near[..done] { not @shows(other, pixel) }
+    }
+
+    Character { sprite, feet, side } = @figures.at(who.id).character
+    if not sprite.is_solid(feet, pixel.x, pixel.y) { continue }
     is_hidden = standing.any(number => @occluders.all[number].baseline.is_in_front_of(feet))
     if not is_hidden { return :character(who) }
+    if side.has_ghost and ghost is none { ghost = who }
   }
 
-  :ghost(try here.first_where(who => @figures.at(who.id).character.side.has_ghost))
+  :ghost(try ghost)
 }
 
 fn Scene.patch_at(self, pixel: Point) -> Target? {
@@ -69,8 +81,22 @@ fn Scene.outline_at(self, pixel: Point, standing: [Int]) -> Target? {
 // Lists whoever shows in the box that has these two pixels at opposite corners, in view or as a
 // ghost. The one that's drawn on top comes first.
 pub fn Scene.characters_in(self, corner: Point, opposite: Point) -> List<CharacterId> {
+  claim every who: CharacterId { result.has(who) == @is_caught(who, corner, opposite) }
+  claim @is_front_to_back(result)
+
   area = Rect.spanning(corner, opposite)
-  @front_to_back(character => character.shows_in(@occluders, area))
+  near = @front_to_back(area)
+  var caught = List<CharacterId>()
+  for done, who in near {
+    invariant @is_front_to_back(caught)
+    invariant every other: CharacterId {
+      caught.has(other) == (near[..done].has(other) and @is_caught(other, corner, opposite))
+    }
+
+    if @figures.at(who.id).character.shows_in(@occluders, area) { caught.push(who) }
+  }
+
+  caught
 }
 
 // Other characters make no difference to the answer.
@@ -79,22 +105,25 @@ pub fn Scene.exposure(self, who: CharacterId) -> Exposure fails NoSuchCharacter 
   character.exposure(@occluders)
 }
 
-// Lists the characters that pass a test, starting with the one that's drawn on top.
-fn Scene.front_to_back(self, passes: pure fn(Character) -> Bool) -> List<CharacterId> {
+// Lists the characters whose bounds overlap `area`, starting with the one that's drawn on top.
+fn Scene.front_to_back(self, area: Rect) -> List<CharacterId> {
   claim @is_front_to_back(result)
   claim every who: CharacterId {
-    result.has(who) == (@character(who) is some(character) and passes(character))
+    result.has(who) == (@figures.get(who.id) is some(figure) and figure.bounds().overlaps(area))
   }
 
-  order = positions_front_to_back(@figures.values, passes)
+  order = positions_front_to_back(@figures.values, area)
   order.map(position => CharacterId { id: @figures.id_at(position) })
 }
 
-fn positions_front_to_back(figures: [Figure], passes: pure fn(Character) -> Bool) -> List<Int> {
+fn positions_front_to_back(figures: [Figure], area: Rect) -> List<Int> {
   proved require are_distinct(figures)
-  claim every at in result { 0 <= at < figures.size and passes(figures[at].character) }
+  claim every at in result {
+    0 <= at < figures.size and figures[at].bounds().overlaps(area)
+  }
+
   claim every at, figure in figures {
-    if passes(figure.character) { result.has(at) }
+    if figure.bounds().overlaps(area) { result.has(at) }
   }
 
   claim every i in 0..result.size {
@@ -107,7 +136,7 @@ fn positions_front_to_back(figures: [Figure], passes: pure fn(Character) -> Bool
       0 <= found[i] < at and every j in 0..i { found[j] != found[i] }
     }
 
-    if passes(figure.character) { found.push(at) }
+    if figure.bounds().overlaps(area) { found.push(at) }
   }
 
   found.sort_by(at => figures[at].depth())

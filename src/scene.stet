@@ -3,7 +3,7 @@
 // A change only marks the tiles that it affects. `draw` then builds those tiles again from the
 // painting up, so nothing of an earlier frame is left in them.
 
-part pointing, proofs/pointing
+part pointing, proofs/pointing, proofs/secrecy
 
 import idmap { Id, IdMap }
 import ./contradiction { Contradiction, Contradictions }

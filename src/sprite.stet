@@ -66,6 +66,22 @@ internal fn Sprite.is_solid(self, feet: Point, x: Int, y: Int) -> Bool {
     and picture.color_at(x - dx, y - dy) >> 24 >= min_solid_alpha
 }
 
+// Whether any pixel of `spans` is solid.
+internal fn Sprite.is_solid_in(self, feet: Point, spans: [Span]) -> Bool {
+  claim result == any x: Int, y: Int { has(spans, y, x) and @has_solid(feet, x, y) }
+
+  for span in spans {
+    for column in span.left..span.right {
+      if @is_solid(feet, column, span.y) {
+        prove has(spans, span.y, column)
+        return true
+      }
+    }
+  }
+
+  false
+}
+
 // Sets `out` to the spans that the sprite has inside `clip`, when it stands at `feet`.
 internal fn Sprite.place(self, feet: Point, clip: Rect, edit out: List<Span>) {
   claim is_ordered(out)

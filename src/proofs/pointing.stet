@@ -89,3 +89,13 @@ spec fn Target.names(self, occluder: Occluder) -> Bool {
     else => false
   }
 }
+
+spec fn Scene.is_caught(self, who: CharacterId, a: Point, b: Point) -> Bool {
+  @character(who) is some(character) and any x: Int, y: Int {
+    is_in_box(x, y, a, b) and character.has_showing(@occluders, x, y)
+  }
+}
+
+spec fn is_in_box(x: Int, y: Int, a: Point, b: Point) -> Bool {
+  (a.x <= x <= b.x or b.x <= x <= a.x) and (a.y <= y <= b.y or b.y <= y <= a.y)
+}
