@@ -2,7 +2,9 @@
 
 import ./damage { Damage }
 import ./geometry { Point, Rect }
-import ./mask { Mask, Span, count_pixels, has, is_ordered, subtract }
+import ./mask {
+  Mask, Span, count_pixels, counts_each_pixel, has, is_ordered, pixels_where, subtract,
+}
 import ./occluders { Occluders }
 import ./picture { Color, Picture }
 import ./sprite { Fill, Sprite }
@@ -83,11 +85,26 @@ internal fn Character.shows_in(self, occluders: Occluders, area: Rect) -> Bool {
 // smallest rectangle around the ones that are in view or in its ghost, if there are any.
 pub data Exposure { in_view: Int, solid: Int, bounds: Rect? }
 
+internal spec fn Exposure.describes(self, character: Character, occluders: Occluders) -> Bool {
+  @in_view == pixels_where(occluders.clip, (x, y) => character.has_in_view(occluders, x, y))
+    and @solid == pixels_where(occluders.clip, (x, y) => character.has_solid(occluders, x, y))
+    and match @bounds {
+      some(bounds) => bounds.is_smallest_around((x, y) => character.has_showing(occluders, x, y))
+      none => every x: Int, y: Int { not character.has_showing(occluders, x, y) }
+    }
+}
+
 internal fn Character.exposure(self, occluders: Occluders) -> Exposure {
+  claim result.describes(self, occluders)
+
   solid = @sprite.solid_spans(@feet, occluders.clip)
   var in_view = copy solid, spare = List<Span>()
   _ = occluders.cut(@feet, @sprite.bounds_at(@feet), edit in_view, edit spare)
+  proof counts_each_pixel(solid, occluders.clip, (x, y) => @has_solid(occluders, x, y))
+  proof counts_each_pixel(in_view, occluders.clip, (x, y) => @has_in_view(occluders, x, y))
+
   showing = if @side.has_ghost { solid } else { in_view }
+  prove every y: Int, x: Int { has(showing, y, x) == @has_showing(occluders, x, y) }
   Exposure {
     in_view: count_pixels(in_view),
     solid: count_pixels(solid),

@@ -46,6 +46,17 @@ internal spec fn Rect.is_part_of(self, whole: Rect) -> Bool {
   whole.left <= @left < @right <= whole.right and whole.top <= @top < @bottom <= whole.bottom
 }
 
+// Whether this has every pixel that passes the test, and one of them is at each of its edges.
+internal spec fn Rect.is_smallest_around(self, passes: fn(Int, Int) -> Bool) -> Bool {
+  (every x: Int, y: Int {
+    if passes(x, y) { @has(x, y) }
+  })
+    and (any y: Int { passes(@left, y) })
+    and (any y: Int { passes(@right - 1, y) })
+    and (any x: Int { passes(x, @top) })
+    and (any x: Int { passes(x, @bottom - 1) })
+}
+
 pub fn Rect.is_empty(self) -> Bool { @left >= @right or @top >= @bottom }
 
 pub fn Rect.intersection(self, other: Rect) -> Rect {

@@ -3,7 +3,9 @@
 // A list of spans is always in reading order, and no two of them overlap. So two lists can be
 // combined in one pass, however many rows they have.
 
-import ./geometry { Rect, nowhere }
+part proofs/mask
+
+import ./geometry { Bounds, Rect, nowhere }
 
 // The pixels of row `y` from `left` up to but not including `right`. It's never empty.
 pub data Span { y: i32, left: i32, right: i32 }
@@ -27,14 +29,21 @@ pub type Mask { pub readonly spans: List<Span>, pub readonly bounds: Rect }
 pub fn Mask.new(take spans: List<Span>) -> Mask {
   proved require is_ordered(spans)
   claim result.spans == spans
+  claim spans.is_empty() or result.bounds.is_smallest_around((x, y) => has(spans, y, x))
 
   first = spans.first() else return Mask { spans: [], bounds: nowhere }
   var left = first.left, right = first.right
   for span in spans {
+    invariant spans.any(edge => edge.left == left) and spans.any(edge => edge.right == right)
+
     (left, right) = (min(left, span.left), max(right, span.right))
   }
 
   bounds = Rect { left, top: first.y, right, bottom: spans[spans.size - 1].y + 1 }
+  prove every span in spans {
+    has(spans, span.y, span.left) and has(spans, span.y, span.right - 1)
+  }
+
   Mask { spans, bounds }
 }
 

@@ -101,6 +101,12 @@ pub fn Scene.characters_in(self, corner: Point, opposite: Point) -> List<Charact
 
 // Other characters make no difference to the answer.
 pub fn Scene.exposure(self, who: CharacterId) -> Exposure fails NoSuchCharacter {
+  claim if @character(who) is some(asked) {
+    succeeds and result.describes(asked, @occluders)
+  } else {
+    fails
+  }
+
   character = @character(who) else fail NoSuchCharacter {}
   character.exposure(@occluders)
 }
