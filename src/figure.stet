@@ -72,6 +72,8 @@ internal fn Character.shows_in(self, occluders: Occluders, area: Rect) -> Bool {
   var spans = List<Span>(), spare = List<Span>()
   @sprite.place(@feet, clip, edit spans)
   if not @side.has_ghost { _ = occluders.cut(@feet, clip, edit spans, edit spare) }
+
+  // The solid pixels that are left are the ones that show, since a ghost has all that's hidden.
   prove every x: Int, y: Int {
     (has(spans, y, x) and @sprite.has_solid(@feet, x, y))
       == (area.has(x, y) and @has_showing(occluders, x, y))

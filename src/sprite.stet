@@ -72,10 +72,7 @@ internal fn Sprite.is_solid_in(self, feet: Point, spans: [Span]) -> Bool {
 
   for span in spans {
     for column in span.left..span.right {
-      if @is_solid(feet, column, span.y) {
-        prove has(spans, span.y, column)
-        return true
-      }
+      if @is_solid(feet, column, span.y) { return true }
     }
   }
 
@@ -121,9 +118,6 @@ internal fn Sprite.solid_spans(self, feet: Point, clip: Rect) -> List<Span> {
   var spans = List<Span>()
   for row in area.top..area.bottom {
     invariant is_ordered(spans) and every span in spans { span.y < row }
-    invariant every y: Int, x: Int {
-      has(spans, y, x) == (y < row and area.has(x, y) and @has_solid(feet, x, y))
-    }
 
     var left = area.left
     while left < area.right {

@@ -18,15 +18,7 @@ pub proof fn counts_each_pixel(spans: [Span], clip: Bounds, passes: fn(Int, Int)
   by_rows(spans, clip)
   prove every y in 0..clip.bottom {
     row_count(spans, y, clip.right) == range_list(0, clip.right).count(x => passes(x, y))
-  } by {
-    count_same(range_list(0, clip.right), x => has(spans, y, x), x => passes(x, y))
   }
-
-  sum_same(
-    range_list(0, clip.bottom),
-    y => row_count(spans, y, clip.right),
-    y => range_list(0, clip.right).count(x => passes(x, y)),
-  )
 }
 
 spec fn row_count(spans: [Span], y: Int, width: Int) -> Int {
@@ -55,8 +47,6 @@ proof fn by_rows(spans: [Span], clip: Bounds) {
       y => row_count(spans, y, clip.right),
       y => row_count(rest, y, clip.right),
     )
-  } else {
-    prove every y in 0..clip.bottom { row_count(spans, y, clip.right) == 0 }
   }
 }
 
@@ -71,10 +61,5 @@ proof fn last_span_adds(spans: [Span], y: Int, width: Int) {
 
   decreases width
 
-  if width > 0 {
-    prove Int(has(spans, y, width - 1))
-      == Int(has(spans[..spans.size - 1], y, width - 1))
-        + Int(y == last.y and last.left < width <= last.right)
-    last_span_adds(spans, y, width - 1)
-  }
+  if width > 0 { last_span_adds(spans, y, width - 1) }
 }

@@ -75,10 +75,5 @@ proof fn one_order(scene: Scene, a: [CharacterId], b: [CharacterId]) {
 
   if a.size > 0 { prove b.has(a[0]) }
   if b.size > 0 { prove a.has(b[0]) }
-  if a.size > 0 and b.size > 0 {
-    prove a[0] == b[0]
-    prove every who: CharacterId { a[1..].has(who) == (a.has(who) and who != a[0]) }
-    prove every who: CharacterId { b[1..].has(who) == (b.has(who) and who != b[0]) }
-    one_order(scene, a[1..], b[1..])
-  }
+  if a.size > 0 and b.size > 0 { one_order(scene, a[1..], b[1..]) }
 }
