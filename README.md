@@ -1,6 +1,6 @@
 # scenery
 
-A Stet package that draws characters into a painted isometric background, behind its pillars, arches and doors. You give it the painting, and an outline for each piece of scenery with a baseline where that meets the ground. An outline hides a character whose feet are behind its baseline. Hidden party members show as stippled ghosts, and hidden enemies leave nothing.
+A Stet package that draws characters into a painted isometric background, behind its pillars, arches and doors. You give it the painting, and an outline for each piece of scenery with a baseline where that meets the ground. An outline hides a character whose feet are behind its baseline. Hidden party members show as stippled ghosts, and hidden enemies leave nothing. A scene can also tell you what the player is pointing at.
 
 Add it to your project with `stet add FOLDER mods/scenery`.
 
@@ -38,10 +38,48 @@ demo/ is a larger start, with an arch, a swinging gate and ghosts. `stet build d
 | `add`, `move`, `replace`, `remove`, `character` | Manage the characters. `replace` changes a sprite or a side. Use an id only with the scene that gave it, since in another it may silently mean someone else. |
 | `set_door(name, state)`, `door(name)` | A door is `:shut`, as it starts, or `:swinging(n)` or `:open`. |
 | `draw()` | Brings `scene.picture` up to date, and returns the rectangles that it drew again. |
+| `target_at(pixel)` | Says what the player is pointing at. |
+| `characters_in(corner, opposite)` | Lists the characters who show in a dragged box. |
+| `exposure(who)` | Says how much of a character is in view, and where it shows. |
 
 "Hidden" goes pixel by pixel, and means hidden by scenery. The part of an enemy that sticks out from behind a pillar is drawn, and only the covered part of a party member is a ghost. For stealth or fog of war, take the character out of the scene.
 
 Characters are drawn in the order of their feet's rows, whatever the baselines say. So someone behind a low slanting fence can cover, above it, someone who is in front of it.
+
+## Pointing, dragging and exposure
+```stet
+import mods/scenery { CharacterId, Point, Scene }
+
+fn click(edit scene: Scene, edit selected: List<CharacterId>, pixel: Point) {
+  match scene.target_at(pixel) {
+    :character(who) if scene.character(who)?.side == :enemy => Console.print("Attack!")
+    :character(who) | :ghost(who) => selected = [who]
+    :door(name) => scene.set_door(name, if scene.door(name) == :shut { :open } else { :shut })
+    :scenery(name) => Console.print("That's the {name}.")
+    :ground => for who in selected { scene.move(who, pixel) }
+    :nothing => {}
+  }
+}
+```
+
+The answers are about the scene as it stands, as the next draw would show it. You needn't draw first, even after moving someone or opening a door. Asking changes no picture, nor the areas that a draw returns.
+
+A pixel of a sprite or a patch is **solid** if its alpha is at least 128 and it's inside the painting. Only solid pixels count here, so a faint shadow catches no clicks. A character's solid pixel is **in view** unless scenery hides it. It **shows** if it's in view or belongs to a party member, so the gaps in a ghost's stipple show too. Other characters make no difference to any of these.
+
+**`target_at(pixel)`** returns a `Target`, which is the first of these that applies:
+
+1. `:nothing`, if the pixel is outside the painting.
+2. `:character(id)`, for one who is in view there. Of several, it's the one that's drawn on top.
+3. `:ghost(id)`, for a party member who shows there. Again it's the one on top.
+4. `:door(name)`, for a door whose present patch is solid there. Of several, it's the one on top.
+5. The nearest standing outline that has the pixel. A door's outline gives `:door(name)`, with the door's name, and any other gives `:scenery(name)`, with its own.
+6. `:ground`.
+
+The nearest outline is the one whose baseline has the greatest y in that column, taken as for feet there, and rounded up to a whole row. In a tie, the later one wins, in the order of the location's outlines and then of its doors' outlines. In an editor's scene, an outline whose baseline is missing or doubles back is never the answer, and a `buried` one is like any other.
+
+**`characters_in(corner, opposite)`** lists each character who has a pixel that shows in the box. Both corners are in the box. They can come in any order, and may be outside the painting. Each character comes once, from the one that's drawn on top to the one at the back, ghost or not. That goes by the feet's rows, and in a tie the one that was added later is first.
+
+**`exposure(who)`** returns an `Exposure`, for judging cover or placing a health bar. `in_view` and `solid` count the character's pixels, and `bounds` is the smallest rectangle around those that show, or none if none does. Like a draw's areas, it doesn't include its right and bottom edges. It fails for a removed character, as `move` does.
 
 ## Tracing a location
 - **An outline** is a polygon, with `holes` for openings. Its corners are on the corners of pixels, and may be outside the painting. One with no corners is accepted, and hides nobody.
@@ -62,6 +100,8 @@ The limit also refuses some low scenery, such as a wide dais with its baseline a
 ## Speed
 A draw only works on the 16-pixel tiles that changed. bench/ has a painting of 5120 by 3840, with 3,000 outlines and sprites of 48 by 80. On one core it loads in about 50 ms. A frame takes 0.03 ms when six characters walk, and 7 to 10 ms when a thousand do. A scene keeps two copies of the painting. Loading compares each pair of outlines whose bounding boxes overlap, so 300 slanting walls that each run right across that painting take about 1 s, and 1,000 take 11 s. A slanting baseline with a point in every column adds about 5 ms to an outline that fills that painting.
 
+Among the thousand characters, pointing and exposure each take under 0.01 ms, and a drag over the whole painting about 0.6 ms, whether or not the scene has been drawn.
+
 ## What's proved
 These hold for any scene, after any calls in any order, provided that the calls return.
 
@@ -70,17 +110,19 @@ These hold for any scene, after any calls in any order, provided that the calls 
 - **A hidden enemy leaves nothing.** Where it's hidden, the picture is the same as if it weren't in the scene. So it is for a neutral character.
 - **A hidden party member is a stippled ghost,** and no ghost changes a pixel where someone opaque is in view.
 - **Each call does what it's asked.** `add`, `move`, `replace`, `remove` and `set_door` change that one character or door, and fail only if it or the pose doesn't exist.
+- **Pointing, dragging and exposure follow the rules above exactly,** for the outlines, patches and characters that the scene holds, drawn or not. src/proofs/pointing.stet and `Exposure.describes` in src/figure.stet are the definitions. The three calls can only read the scene, so asking changes nothing.
+- **The mouse gives nobody away.** Pointing where an enemy is hidden, or dragging over a box in which all of it is, gives the same answer as if it had been removed. So it is for a neutral character.
 - **An outline has just the pixels whose centers are inside it** and outside its holes. If a polygon is cut in two along an edge, each of its pixels is in one half or the other, so there's no crack.
 - **The checks for contradictions follow the table above exactly.** An outline that's checked is reported if and only if its baseline is missing or doubles back, or it's buried, by an exact count of its pixels. Of the outlines with usable baselines, every pair that crosses is reported, and no other pair is. A baseline can still be wrong in ways that the table doesn't cover, as when it runs halfway up a wall, or just under a top that's partly beyond the painting's top edge.
 
 ## What's only tested
-- **Loading a location.** The proofs cover each outline that's handed to them. That `Scene(location)` hands over the painting and every outline and patch, each with the right door and pose, and passes on every report, is only tested.
+- **Loading a location.** The proofs cover each outline that's handed to them. That `Scene(location)` hands over the painting and every outline and patch, each with the right door and pose, and passes on every report, is only tested. So is that it keeps their order, which settles a tie in pointing.
 - **The details of the reports:** their order and wording, that none is repeated, which point `doubles_back` names, and that `crossing` names the first columns.
 - **Blending.** The proofs use the code's own `blend`, and only know that an opaque pixel replaces what's under it, and that a clear pixel's color is never mixed in. Tests compare the rest with plain arithmetic, on opaque and partly clear paintings.
-- **That loading and drawing do little work,** and that no call panics or runs forever.
+- **That loading, drawing and asking do little work,** and that no call panics or runs forever.
 - **That a tenth is enough to catch a slip of the hand.** Random walls of 40 to 79 pixels in height, with each point of the baseline up to 2 pixels off, load by their foot and are refused by their top.
 - **That a seam of several edges has no crack.**
 
-Random scenes go through random moves and door swings, and each frame is compared with a slow renderer that draws every pixel afresh (tests/plain.tests). Their reports are compared with a search of every pair of outlines and every pixel (tests/plain_reports.tests). Those scenes have doors, and baselines that are missing or double back.
+Random scenes go through random moves and door swings, and each frame is compared with a slow renderer that draws every pixel afresh (tests/plain.tests). Their reports are compared with a search of every pair of outlines and every pixel (tests/plain_reports.tests), and their answers to the three questions with ones worked out a pixel at a time (tests/plain_answers.tests). Those scenes have doors, and baselines that are missing or double back.
 
 Coordinates go up to 100,000,000 either way. That, a picture's size and the indexes that aren't proved are checked at run time, and panic if they're wrong. For numbers from a file, `Point.of` and `Picture.of` return none instead.
