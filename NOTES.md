@@ -1,11 +1,11 @@
 # Notes
 
 ## Open questions
-None.
+- **Should a rim show when scenery hides all of an enemy?** A rim is a pixel wider than its sprite, so it can stick out when nothing else does. In the rim ticket's location, an enemy at (40, 99) would leave a yellow line along the foot of the wall, and one at (118, 120) a line down each side of the pillar. The ticket's words draw those lines, but SPEC.md says that hidden enemies leave no pixels at all. For now rule 2 wins: an enemy or a neutral character shows no rim while scenery hides every pixel of its sprite. Once any pixel sticks out, even a faint one, its rim is just as the ticket says.
 
 ## Rules that must always hold
 1. Scenery hides a character when the character's feet are behind its baseline at that position, and only then.
-2. A hidden enemy leaves no pixels at all, not even a hole in somebody else's ghost.
+2. A hidden enemy leaves no pixels at all, not even a hole in somebody else's ghost, nor a rim around a sprite that's all hidden.
 3. A hidden party member shows as a stippled ghost, and a ghost never covers someone who is in plain view.
 4. Moving a character or shutting a door gives exactly the picture that a fresh draw would.
 5. Nobody shows through a crack between two outlines that share an edge.
@@ -15,6 +15,8 @@ None.
 9. Where an enemy or a neutral character is hidden, pointing and dragging answer as if it weren't in the scene.
 10. Pointing, dragging and exposure follow README.md's rules for the scene as it stands, whatever calls came before, and whether or not it has been drawn.
 11. Asking any of those changes no picture, nor the areas that any draw returns.
+12. Once a rim is taken off, the next draw leaves no trace of it.
+13. A rim changes no answer to pointing, dragging or exposure.
 
 ## Other rules
 - "Hidden" goes pixel by pixel, and means hidden by scenery.
@@ -33,3 +35,4 @@ None.
 - Only an outline's own corners excuse it from being `buried`, and not those of its holes. A corner on the painting's top edge isn't above it.
 - Outlines that contradict themselves are reported first, and then crossings. Both go in the order of the location's outlines, and then of its doors, each from shut to open.
 - Pointing goes by a door's outline even where its patch is clear or faint, and the painting's own alpha makes no difference to any answer.
+- Taking the rim off a character that has none, or giving it the very color that it has, succeeds and draws nothing again.
