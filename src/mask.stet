@@ -135,6 +135,40 @@ pub fn subtract(spans: [Span], cover: [Span], edit rest: List<Span>) {
   }
 }
 
+// Returns the pixels of `clip` that `spans` don't have, but that are directly left of, right of,
+// above or below one that they do.
+pub fn around(spans: [Span], clip: Bounds) -> List<Span> {
+  proved require is_ordered(spans)
+  proved require every y: Int, x: Int {
+    if has(spans, y, x) { clip.has(x, y) }
+  }
+
+  claim is_ordered(result)
+  claim every y: Int, x: Int {
+    has(result, y, x) == (clip.has(x, y) and not has(spans, y, x) and is_within_one(spans, y, x))
+  }
+
+  var grown = List<Span>(), border = List<Span>()
+  for span in spans {
+    Span { y, left, right } = span
+    if y > clip.top { grown.push(Span { ..span, y: y - 1 }) }
+    grown.push(Span { y, left: max(left - 1, 0), right: min(right + 1, i32(clip.right)) })
+    if y + 1 < clip.bottom { grown.push(Span { ..span, y: y + 1 }) }
+  }
+
+  subtract(union(grown), spans, edit border)
+  border
+}
+
+// Whether the spans have this pixel, or one that shares an edge with it.
+pub spec fn is_within_one(spans: [Span], y: Int, x: Int) -> Bool {
+  has(spans, y, x)
+    or has(spans, y, x - 1)
+    or has(spans, y, x + 1)
+    or has(spans, y - 1, x)
+    or has(spans, y + 1, x)
+}
+
 // Returns the position of the first span of `cover`, from `start` on, that doesn't precede `span`.
 // That's usually a step or two away, but a long fence has hundreds of spans in each row.
 inline fn skip_to(span: Span, cover: [Span], start: Int) -> Int {

@@ -36,6 +36,25 @@ test "a union has each pixel of its spans once, in order" (seed: Int) {
   expect pixels_of(union(spans)) == Set.of(pixels_of(spans)).keys().sorted()
 }
 
+test "what's around some spans has each pixel beside them once, in order" (seed: Int) {
+  var rng = random.new(seed), beside = List<(Int, Int)>()
+  spans = any_spans(edit rng, 1 + rng.below(20), rng.below(9))
+  width = (spans.map(span => Int(span.right)).max() else 0) + rng.below(2)
+  clip = Rect { left: 0, top: 0, right: width, bottom: 4 + rng.below(2) }
+
+  inside = Set.of(pixels_of(spans))
+  for y in 0..clip.bottom {
+    for x in 0..clip.right {
+      neighbors = [(y, x - 1), (y, x + 1), (y - 1, x), (y + 1, x)]
+      if not inside.has((y, x)) and neighbors.any(pixel => inside.has(pixel)) {
+        beside.push((y, x))
+      }
+    }
+  }
+
+  expect pixels_of(around(spans, clip)) == beside
+}
+
 test "subtracting finds one picket anywhere in a long fence" {
   fence = List.filled_by(100, i => Span { y: 0, left: i32(2 * i), right: i32(2 * i + 1) })
   for x in 0..210 {
