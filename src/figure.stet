@@ -3,10 +3,11 @@
 import ./damage { Damage }
 import ./geometry { Point, Rect }
 import ./mask {
-  Mask, Span, count_pixels, counts_each_pixel, has, is_ordered, pixels_where, subtract,
+  Mask, Span, around, count_pixels, counts_each_pixel, has, is_ordered, pixels_where, subtract,
 }
 import ./occluders { Occluders }
 import ./picture { Color, Picture }
+import ./rim
 import ./sprite { Fill, Sprite }
 
 // Where scenery hides a character, it shows as a stippled ghost or not at all.
@@ -22,16 +23,21 @@ pub data Character { sprite: Sprite, feet: Point, side: Side }
 pub data Figure {
   character: Character,
   serial: Int,
+  rim: Color? = none,
   visible: List<Span> = [],
   ghost: List<Span> = [],
-  // Whether the character or the scenery has changed since those spans were worked out.
+  visible_rim: List<Span> = [],
+  ghost_rim: List<Span> = [],
+  // Whether the character, its rim or the scenery has changed since those spans were worked out.
   is_stale: Bool = true,
 }
 
+// Everything that's drawn for the figure is inside this.
 pub fn Figure.bounds(self) -> Rect {
   claim never panics
 
-  @character.sprite.bounds_at(@character.feet)
+  body = @character.sprite.bounds_at(@character.feet)
+  if @rim is none { body } else { body.grown(1) }
 }
 
 // Sorts from back to front. A tie mustn't depend on who moved last, or figures would flicker.
@@ -62,6 +68,16 @@ internal spec fn Character.has_in_view(self, occluders: Occluders, x: Int, y: In
 
 internal spec fn Character.has_showing(self, occluders: Occluders, x: Int, y: Int) -> Bool {
   @has_in_view(occluders, x, y) or (@side is :party and @has_solid(occluders, x, y))
+}
+
+// Whether a rim would have this pixel, before the scenery cuts it.
+internal spec fn Character.borders(self, occluders: Occluders, x: Int, y: Int) -> Bool {
+  occluders.clip.has(x, y)
+    and not @has_solid(occluders, x, y)
+    and (@has_solid(occluders, x - 1, y)
+      or @has_solid(occluders, x + 1, y)
+      or @has_solid(occluders, x, y - 1)
+      or @has_solid(occluders, x, y + 1))
 }
 
 // Whether a solid pixel in `area` is in view, or is part of the character's ghost.
@@ -120,15 +136,27 @@ pub spec fn Figure.is_cut_by(self, occluders: Occluders) -> Bool {
     and is_ordered(@ghost)
     and (every y: Int, x: Int { has(@visible, y, x) == @character.is_seen(occluders, x, y) })
     and (every y: Int, x: Int { has(@ghost, y, x) == @character.is_ghost(occluders, x, y) })
+    and @is_rim_cut_by(occluders)
+}
+
+spec fn Figure.is_rim_cut_by(self, occluders: Occluders) -> Bool {
+  is_ordered(@visible_rim)
+    and is_ordered(@ghost_rim)
+    and (every y: Int, x: Int {
+      has(@visible_rim, y, x) == @shows_rim(occluders, :solid, x, y)
+    })
+    and (every y: Int, x: Int {
+      has(@ghost_rim, y, x) == @shows_rim(occluders, :stipple, x, y)
+    })
 }
 
 // Works out which spans are in view, and which are a ghost. `spare` only saves allocating a list.
 pub fn Figure.cut(edit self, occluders: Occluders, edit spare: List<Span>) {
   claim @is_cut_by(occluders) and not @is_stale
-  claim identical(@character, old @character) and @serial == old @serial
+  claim identical(@character, old @character) and @serial == old @serial and @rim == old @rim
 
   // Whatever the scenery is, it can't give an enemy away.
-  claim if @character.side is :enemy { @ghost.is_empty() }
+  claim if @character.side is :enemy { @ghost.is_empty() and @ghost_rim.is_empty() }
 
   Character { sprite, feet, side } = @character
   @is_stale = false
@@ -139,6 +167,24 @@ pub fn Figure.cut(edit self, occluders: Occluders, edit spare: List<Span>) {
     sprite.place(feet, occluders.clip, edit spare)
     subtract(spare, @visible, edit @ghost)
   }
+
+  @cut_rim(occluders, edit spare)
+}
+
+// The rim is found afresh for each position, since the painting's edges change its shape.
+fn Figure.cut_rim(edit self, occluders: Occluders, edit spare: List<Span>) {
+  claim @is_rim_cut_by(occluders)
+  claim self == Figure { ..old self, visible_rim: @visible_rim, ghost_rim: @ghost_rim }
+
+  Character { sprite, feet, side } = @character
+  @visible_rim.clear()
+  @ghost_rim.clear()
+  if @rim is none { return }
+
+  whole = around(sprite.solid_spans(feet, occluders.clip), occluders.clip)
+  @visible_rim.extend(whole)
+  is_cut = occluders.cut(feet, @bounds(), edit @visible_rim, edit spare)
+  if is_cut and side.has_ghost { subtract(whole, @visible_rim, edit @ghost_rim) }
 }
 
 // Draws the ghost if `fill` is a stipple, and otherwise the part that's in view.
@@ -150,11 +196,12 @@ pub fn Figure.draw(
   edit frame: Picture,
 ) {
   proved require @is_cut_by(occluders) and occluders.clip == frame.bounds()
+  proved require damage.bounds == frame.bounds()
   claim frame.bounds() == old frame.bounds()
   claim every x: Int, y: Int {
     frame.at(x, y)
       == if damage.has(x, y) {
-        @character.paint(occluders, fill, x, y, (old frame).at(x, y))
+        @paint(occluders, fill, x, y, (old frame).at(x, y))
       } else {
         (old frame).at(x, y)
       }
@@ -169,10 +216,14 @@ pub fn Figure.draw(
 
   spans = if fill is :stipple { @ghost[..] } else { @visible[..] }
   @character.sprite.redraw(@character.feet, spans, damage, fill, edit frame)
+  if @rim is some(color) {
+    rim_spans = if fill is :stipple { @ghost_rim[..] } else { @visible_rim[..] }
+    rim.redraw(color, rim_spans, @bounds(), damage, fill, edit frame)
+  }
 }
 
-// What the character's ghost, or else the part that's in view, turns `under` into at (x, y).
-internal spec fn Character.paint(
+// What the figure's ghost, or else the part that's in view, turns `under` into at (x, y).
+internal spec fn Figure.paint(
   self,
   occluders: Occluders,
   fill: Fill,
@@ -180,9 +231,27 @@ internal spec fn Character.paint(
   y: Int,
   under: Color,
 ) -> Color {
-  if @shows(occluders, fill, x, y) { @sprite.paint(@feet, fill, x, y, under) } else { under }
+  if @rim is some(color) and @shows_rim(occluders, fill, x, y) {
+    rim.paint(color, fill, x, y, under)
+  } else if @character.shows(occluders, fill, x, y) {
+    @character.sprite.paint(@character.feet, fill, x, y, under)
+  } else {
+    under
+  }
 }
 
-internal spec fn Character.shows(self, occluders: Occluders, fill: Fill, x: Int, y: Int) -> Bool {
+internal spec fn Figure.shows(self, occluders: Occluders, fill: Fill, x: Int, y: Int) -> Bool {
+  @character.shows(occluders, fill, x, y) or @shows_rim(occluders, fill, x, y)
+}
+
+spec fn Character.shows(self, occluders: Occluders, fill: Fill, x: Int, y: Int) -> Bool {
   if fill is :stipple { @is_ghost(occluders, x, y) } else { @is_seen(occluders, x, y) }
+}
+
+// Whether the figure has a rim, and this pixel of it is in the ghost, or else is in view.
+internal spec fn Figure.shows_rim(self, occluders: Occluders, fill: Fill, x: Int, y: Int) -> Bool {
+  is_hidden = occluders.hides(@character.feet, x, y)
+  @rim is not none
+    and @character.borders(occluders, x, y)
+    and if fill is :stipple { is_hidden and @character.side is :party } else { not is_hidden }
 }

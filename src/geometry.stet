@@ -84,6 +84,10 @@ internal fn Rect.cells(self, size: CellSize) -> Rect {
   }
 }
 
+internal fn Rect.grown(self, by: Int) -> Rect {
+  Rect { left: @left - by, top: @top - by, right: @right + by, bottom: @bottom + by }
+}
+
 internal fn Rect.scaled(self, by: Int) -> Rect {
   Rect { left: @left * by, top: @top * by, right: @right * by, bottom: @bottom * by }
 }

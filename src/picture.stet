@@ -32,6 +32,16 @@ pub fn Picture.color_at(self, x: Int, y: Int) -> Color {
   @pixels[y * @width + x]
 }
 
+internal fn Picture.set(edit self, x: Int, y: Int, color: Color) {
+  proved require @bounds().has(x, y)
+  claim @bounds() == old @bounds()
+  claim every u: Int, v: Int {
+    @at(u, v) == if u == x and v == y { color } else { (old self).at(u, v) }
+  }
+
+  @pixels[y * @width + x] = color
+}
+
 // Like `color_at`, but what's outside the picture is clear.
 internal spec fn Picture.at(self, x: Int, y: Int) -> Color {
   if 0 <= x < @width and 0 <= y < @height { @pixels[y * @width + x] } else { 0 }

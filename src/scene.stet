@@ -110,6 +110,7 @@ pub fn Scene.despite_contradictions(take location: Location) -> (Scene, List<Con
 
 pub fn Scene.add(edit self, take character: Character) -> CharacterId {
   claim (old self).character(result) is none and @character(result) == character
+  claim @rim(result) is none
   claim @only_changed(old self, result)
 
   // It's on top in a tie.
@@ -134,6 +135,7 @@ pub fn Scene.move(edit self, who: CharacterId, feet: Point) fails NoSuchCharacte
   }
 
   claim @only_changed(old self, who) and @serial(who) == (old self).serial(who)
+  claim @rim(who) == (old self).rim(who)
 
   edit figure = @figures.get(who.id) else fail NoSuchCharacter {}
   if figure.character.feet == feet { return }
@@ -146,10 +148,25 @@ pub fn Scene.replace(edit self, who: CharacterId, take character: Character) fai
   claim fails == ((old self).character(who) is none)
   claim if succeeds { @character(who) == character } else { @character(who) is none }
   claim @only_changed(old self, who) and @serial(who) == (old self).serial(who)
+  claim @rim(who) == (old self).rim(who)
 
   edit figure = @figures.get(who.id) else fail NoSuchCharacter {}
   erase(edit figure, edit @damage)
   figure.character = character
+}
+
+// Gives a character a rim or changes its color, or with none takes it off. A rim is opaque,
+// whatever its color's alpha, and stays when the character is moved or replaced.
+pub fn Scene.set_rim(edit self, who: CharacterId, color: Color?) fails NoSuchCharacter {
+  claim fails == ((old self).character(who) is none)
+  claim if succeeds { @rim(who) == color }
+  claim @character(who) == (old self).character(who)
+  claim @only_changed(old self, who) and @serial(who) == (old self).serial(who)
+
+  edit figure = @figures.get(who.id) else fail NoSuchCharacter {}
+  if figure.rim == color { return }
+  erase(edit figure, edit @damage)
+  figure.rim = color
 }
 
 pub fn Scene.remove(edit self, who: CharacterId) fails NoSuchCharacter {
@@ -238,8 +255,8 @@ spec fn are_erased(before: [Figure], now: [Figure], damage: Damage) -> Bool {
   }
 }
 
-// This has to come before a change to the character. A stale figure has been erased already, or was
-// never drawn.
+// This has to come before a change to the character or its rim. A stale figure has been erased
+// already, or was never drawn.
 fn erase(edit figure: Figure, edit damage: Damage) {
   claim figure == Figure { ..old figure, is_stale: true }
   claim damage.includes(old damage)
@@ -301,6 +318,8 @@ spec fn Scene.view(self) -> View {
 
 spec fn Scene.serial(self, who: CharacterId) -> Int? { @figures.get(who.id)?.serial }
 
+spec fn Scene.rim(self, who: CharacterId) -> Color? { (try @figures.get(who.id)).rim }
+
 spec fn Scene.only_changed(self, before: Scene, who: CharacterId) -> Bool {
   @has_same_scenery(before)
     and every other: CharacterId { other == who or @is_unchanged(before, other) }
@@ -328,7 +347,7 @@ spec fn Scene.is_unchanged(self, before: Scene, who: CharacterId) -> Bool {
 }
 
 spec fn is_same(a: Figure?, b: Figure?) -> Bool {
-  a?.character == b?.character and a?.serial == b?.serial
+  a?.character == b?.character and a?.serial == b?.serial and a?.rim == b?.rim
 }
 
 fn Scene.cut_stale_figures(edit self) {

@@ -17,7 +17,8 @@ pub spec data View {
 }
 
 // The color that a fresh draw gives a pixel. Over the painting come the doors' patches, then the
-// ghosts, and then whoever is in view. It doesn't depend on any spans that a figure has kept.
+// ghosts, and then whoever is in view, each with its rim. It doesn't depend on any spans that a
+// figure has kept.
 pub spec fn View.color(self, x: Int, y: Int) -> Color {
   haunted = with_figures(@figures, @occluders, :stipple, x, y, @ground(x, y))
   with_figures(@figures, @occluders, :solid, x, y, haunted)
@@ -46,7 +47,7 @@ pub spec fn with_figures(
   if figures.size == 0 { return under }
   top = nearest(figures)
   rest = with_figures(figures.without(top), occluders, fill, x, y, under)
-  figures[top].character.paint(occluders, fill, x, y, rest)
+  figures[top].paint(occluders, fill, x, y, rest)
 }
 
 spec fn nearest(figures: [Figure]) -> Int {

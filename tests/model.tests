@@ -15,7 +15,7 @@ test "a first draw agrees with the plain renderer" (seed: Int) {
   expect scene.picture == plain.render(location, actors, Map())
 }
 
-type Step = add | nudge | jump | replace | remove | swing | draw
+type Step = add | nudge | jump | replace | rim | remove | swing | draw
 
 // A scene, and beside it the plain facts that it should show.
 type Game {
@@ -44,6 +44,7 @@ fn Game.take_step(edit self, step: Step, edit rng: Rng) {
       actor = any_actor(edit rng, @screen)
       @ids.push(@scene.add(character_of(actor)))
       @actors.push(actor)
+      if rng.chance(0.5) { @change_rim(@ids.size - 1, edit rng) }
     }
     :swing => if rng.choice(@location.doors.entry_list()) is some(door) {
       step_number = rng.below(door.value.swinging.size + 2) - 2
@@ -64,14 +65,20 @@ fn Game.take_step(edit self, step: Step, edit rng: Rng) {
       @scene.move(@ids[i], @actors[i].feet)
     }
     :replace => {
-      @actors[i] = any_actor(edit rng, @screen)
+      @actors[i] = Actor { ..any_actor(edit rng, @screen), rim: @actors[i].rim }
       @scene.replace(@ids[i], character_of(@actors[i]))
     }
+    :rim => @change_rim(i, edit rng)
     :remove => {
       @scene.remove(@ids.remove(i))
       @actors.remove(i)
     }
   }
+}
+
+fn Game.change_rim(edit self, i: Int, edit rng: Rng) {
+  @actors[i].rim = if rng.chance(0.7) { some(u32(rng.below(1 << 32))) } else { none }
+  @scene.set_rim(@ids[i], @actors[i].rim)
 }
 
 fn Game.draw(edit self) {

@@ -5,7 +5,7 @@ import scenery { Door, DoorState, Location, Outline, Picture, Point, Pose, Side 
 import /src/helpers { plain_blend }
 
 // `anchor` is the pixel of `picture` that stands on `feet`.
-pub data Actor { picture: Picture, anchor: Point, feet: Point, side: Side }
+pub data Actor { picture: Picture, anchor: Point, feet: Point, side: Side, rim: u32? = none }
 
 // The actors are in the order that they were added. A door that isn't in `doors` is shut.
 pub fn render(location: Location, actors: [Actor], doors: Map<Text, DoorState>) -> Picture {
@@ -20,9 +20,7 @@ pub fn render(location: Location, actors: [Actor], doors: Map<Text, DoorState>) 
     for x in 0..picture.width {
       var ghosts = List<u32>(), bodies = List<u32>()
       for actor in back_to_front {
-        u = x - actor.feet.x + actor.anchor.x
-        v = y - actor.feet.y + actor.anchor.y
-        color = pixel(actor.picture, u, v) else continue
+        color = actor.rim_at(location.painting, x, y) else actor.sprite_at(x, y) else continue
         if not is_hidden(outlines, actor.feet, x, y) {
           bodies.push(color)
         } else if actor.side is :party and (x + y) % 2 == 0 {
@@ -37,6 +35,24 @@ pub fn render(location: Location, actors: [Actor], doors: Map<Text, DoorState>) 
   }
 
   picture
+}
+
+fn Actor.sprite_at(self, x: Int, y: Int) -> u32? {
+  pixel(@picture, x - @feet.x + @anchor.x, y - @feet.y + @anchor.y)
+}
+
+fn Actor.is_solid(self, painting: Picture, x: Int, y: Int) -> Bool {
+  pixel(painting, x, y) is not none and @sprite_at(x, y) is some(color) and color >> 24 >= 128
+}
+
+fn Actor.rim_at(self, painting: Picture, x: Int, y: Int) -> u32? {
+  color = try @rim
+  neighbors = [(x - 1, y), (x + 1, y), (x, y - 1), (x, y + 1)]
+  if @is_solid(painting, x, y) or not neighbors.any(((u, v)) => @is_solid(painting, u, v)) {
+    return none
+  }
+
+  0xff00_0000 + color % 0x0100_0000
 }
 
 pub fn pose_of(door: Door, state: DoorState) -> Pose {

@@ -11,9 +11,7 @@ pub spec fn shows_too(
   y: Int,
 ) -> Bool {
   every figure in a {
-    if figure.character.shows(in_a, fill, x, y) {
-      b.has(figure) and figure.character.shows(in_b, fill, x, y)
-    }
+    if figure.shows(in_a, fill, x, y) { b.has(figure) and figure.shows(in_b, fill, x, y) }
   }
 }
 
@@ -33,9 +31,9 @@ pub proof fn same_figures(
   claim with_figures(a, in_a, fill, x, y, under) == with_figures(b, in_b, fill, x, y, under)
   decreases a.size + b.size
 
-  if a.size > 0 and not a[nearest(a)].character.shows(in_a, fill, x, y) {
+  if a.size > 0 and not a[nearest(a)].shows(in_a, fill, x, y) {
     same_figures(a.without(nearest(a)), in_a, b, in_b, fill, x, y, under)
-  } else if b.size > 0 and not b[nearest(b)].character.shows(in_b, fill, x, y) {
+  } else if b.size > 0 and not b[nearest(b)].shows(in_b, fill, x, y) {
     same_figures(a, in_a, b.without(nearest(b)), in_b, fill, x, y, under)
   } else if a.size > 0 and b.size > 0 {
     prove a[nearest(a)] == b[nearest(b)]
@@ -83,14 +81,13 @@ pub proof fn one_more(
 ) {
   require 0 <= done < figures.size
   require every i in 0..done { is_nearer(figures[done], figures[i]) }
-  claim with_figures(figures[..done + 1], occluders, fill, x, y, under)
-    == figures[done].character.paint(
-      occluders,
-      fill,
-      x,
-      y,
-      with_figures(figures[..done], occluders, fill, x, y, under),
-    )
+  claim with_figures(figures[..done + 1], occluders, fill, x, y, under) == figures[done].paint(
+    occluders,
+    fill,
+    x,
+    y,
+    with_figures(figures[..done], occluders, fill, x, y, under),
+  )
 }
 
 proof fn same_color(view: View, figures: [Figure], x: Int, y: Int) {

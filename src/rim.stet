@@ -1,0 +1,49 @@
+// Draws the spans of a rim, which are all one color.
+
+import ./damage { Damage, parts_at }
+import ./geometry { Rect }
+import ./mask { Span, has, is_ordered }
+import ./picture { Color, Picture }
+import ./sprite { Fill }
+
+// What a rim turns `under` into at (x, y), which is one of its pixels.
+pub spec fn paint(color: Color, fill: Fill, x: Int, y: Int, under: Color) -> Color {
+  if fill is :stipple and (x + y) % 2 != 0 { under } else { color | 0xff00_0000 }
+}
+
+// Draws what `spans` have in the damaged tiles. They lie within `area`.
+pub fn redraw(
+  color: Color,
+  spans: [Span],
+  area: Rect,
+  damage: Damage,
+  fill: Fill,
+  edit frame: Picture,
+) {
+  proved require is_ordered(spans) and damage.bounds == frame.bounds()
+  proved require every y: Int, x: Int {
+    if has(spans, y, x) { area.has(x, y) }
+  }
+
+  claim frame.bounds() == old frame.bounds()
+  claim every x: Int, y: Int {
+    frame.at(x, y)
+      == if damage.has(x, y) and has(spans, y, x) {
+        paint(color, fill, x, y, (old frame).at(x, y))
+      } else {
+        (old frame).at(x, y)
+      }
+  }
+
+  for part in damage.parts(area) { draw(color, spans, part, fill, edit frame) }
+}
+
+// Draws what `spans` have inside `clip`.
+fn draw(color: Color, spans: [Span], clip: Rect, fill: Fill, edit frame: Picture) {
+  for span in spans[spans.partition_point(span => span.y < clip.top)..] {
+    if span.y >= clip.bottom { break }
+    for x in max(Int(span.left), clip.left)..min(Int(span.right), clip.right) {
+      if fill is :solid or (x + span.y) % 2 == 0 { frame.set(x, span.y, color | 0xff00_0000) }
+    }
+  }
+}

@@ -1,0 +1,159 @@
+import scenery {
+  Character, CharacterId, Color, Location, NoSuchCharacter, Outline, Picture, Rect, Scene, Side,
+  Sprite,
+}
+import /src/helpers { at, box }
+import ./gateway { exposed, someone }
+
+const black: Color = 0xff00_0000
+const red: Color = 0xffff_0000
+const green: Color = 0xff00_ff00
+const blue: Color = 0xff00_00ff
+const yellow: Color = 0xffff_ff00
+
+fn yard() -> Scene {
+  pillar = Outline { name: "pillar", corners: box(110, 40, 126, 130), baseline: [at(118, 130)] }
+  wall = Outline {
+    name: "wall",
+    corners: box(20, 20, 140, 100),
+    baseline: [at(20, 100), at(140, 100)],
+  }
+
+  Scene(Location { painting: Picture.filled(160, 160, black), outlines: [pillar, wall] })
+}
+
+fn add_rimmed(edit scene: Scene, character: Character) -> CharacterId {
+  who = scene.add(character)
+  scene.set_rim(who, yellow)
+  who
+}
+
+fn blue_neutral(x: Int, y: Int) -> Character {
+  sprite = Sprite(Picture.filled(16, 40, blue), at(8, 39))
+  Character { sprite, feet: at(x, y), side: :neutral }
+}
+
+// This and `colors` draw first.
+fn count(edit scene: Scene, color: Color) -> Int {
+  scene.draw()
+  scene.picture.pixels.count(pixel => pixel == color)
+}
+
+fn colors(edit scene: Scene, pixels: [(Int, Int)]) -> List<Color> {
+  scene.draw()
+  pixels.map(((x, y)) => scene.picture.color_at(x, y))
+}
+
+test "a rim goes around a character without its corners, and changes no answer" {
+  var scene = yard()
+  orc = add_rimmed(edit scene, someone(:enemy, 40, 110))
+  expect count(edit scene, yellow) == 112
+  expect colors(edit scene, [(31, 71), (48, 110), (32, 70), (47, 111)]) == [yellow; 4]
+  expect colors(edit scene, [(31, 70), (32, 71)]) == [black, red]
+
+  expect scene.target_at(at(31, 80)) == :scenery("wall")
+  expect scene.characters_in(at(31, 0), at(31, 159)) == []
+  expect scene.exposure(orc) == exposed(640, 640, (32, 71, 48, 111))
+}
+
+test "a rim stays through a move and a replacement, until it's changed or taken off" {
+  var scene = yard()
+  orc = add_rimmed(edit scene, someone(:enemy, 40, 110))
+  scene.draw()
+  scene.move(orc, at(70, 150))
+  expect count(edit scene, yellow) == 112
+
+  sprite = Sprite(Picture.filled(8, 8, red), at(4, 7))
+  scene.replace(orc, Character { sprite, feet: at(70, 150), side: :enemy })
+  expect count(edit scene, yellow) == 32
+  scene.set_rim(orc, green)
+  expect count(edit scene, green) == 32 and count(edit scene, yellow) == 0
+  scene.set_rim(orc, none)
+  expect count(edit scene, green) == 0 and count(edit scene, yellow) == 0
+
+  scene.remove(orc)
+  expect scene.set_rim(orc, yellow) fails NoSuchCharacter {}
+  expect scene.set_rim(orc, none) fails NoSuchCharacter {}
+}
+
+test "scenery cuts an enemy's rim" {
+  var scene = yard()
+  _ = add_rimmed(edit scene, someone(:enemy, 108, 120))
+  expect count(edit scene, yellow) == 60
+  expect colors(edit scene, [(109, 80), (110, 80), (116, 82)]) == [yellow, black, black]
+}
+
+test "what's cut from a party member's rim is stippled" {
+  var scene = yard()
+  _ = add_rimmed(edit scene, someone(:party, 108, 120))
+  expect count(edit scene, yellow) == 86
+  expect colors(edit scene, [(110, 80), (116, 82)]) == [yellow, yellow]
+  expect colors(edit scene, [(111, 80), (116, 81)]) == [black, black]
+}
+
+test "someone in view covers a ghost's rim" {
+  var scene = yard()
+  _ = add_rimmed(edit scene, someone(:party, 40, 95))
+  expect count(edit scene, yellow) == 56 and colors(edit scene, [(32, 96)]) == [yellow]
+  _ = scene.add(blue_neutral(40, 110))
+  expect count(edit scene, yellow) == 48 and colors(edit scene, [(32, 96)]) == [blue]
+}
+
+test "a rim has its character's place in the order" {
+  var scene = yard()
+  _ = add_rimmed(edit scene, someone(:enemy, 40, 140))
+  monk = scene.add(blue_neutral(50, 141))
+  expect colors(edit scene, [(48, 120)]) == [blue]
+  scene.move(monk, at(50, 139))
+  expect colors(edit scene, [(48, 120)]) == [yellow]
+}
+
+test "a rim is opaque, and covers faint pixels but doesn't go around them" {
+  faint: Color = 0x7fff_0000
+  var scene = yard(), picture = Picture.filled(3, 3, red)
+  picture.pixels[4] = faint
+  ring = Character { sprite: Sprite(picture, at(1, 2)), feet: at(80, 140), side: :enemy }
+  orc = scene.add(ring)
+  scene.set_rim(orc, 0x00ff_ff00)
+  expect count(edit scene, yellow) == 13 and colors(edit scene, [(80, 139)]) == [yellow]
+
+  scene.replace(orc, Character { ..ring, sprite: Sprite(Picture.filled(3, 3, faint), at(1, 2)) })
+  expect count(edit scene, yellow) == 0
+}
+
+test "a rim only goes around what's in the painting" {
+  var scene = yard()
+  orc = add_rimmed(edit scene, someone(:enemy, 0, 170))
+  expect count(edit scene, yellow) == 37
+  scene.move(orc, at(168, 150))
+  expect count(edit scene, yellow) == 0
+}
+
+// The sprite's left and bottom edges are those of tiles, so its rim is in tiles that it isn't in.
+test "a rim leaves no trace when it's taken off, or its character is removed" {
+  var scene = yard(), bare = yard()
+  hero = someone(:party, 40, each(95, 143))
+  who = add_rimmed(edit scene, hero)
+  scene.draw()
+  if each(true, false) {
+    scene.set_rim(who, none)
+  } else {
+    scene.remove(who)
+    _ = scene.add(hero)
+  }
+
+  _ = bare.add(hero)
+  scene.draw()
+  bare.draw()
+  expect scene.picture == bare.picture
+}
+
+test "setting the rim that a character already has draws nothing again" {
+  var scene = yard()
+  orc = add_rimmed(edit scene, someone(:enemy, 40, 110))
+  monk = scene.add(blue_neutral(80, 140))
+  scene.draw()
+  scene.set_rim(orc, yellow)
+  scene.set_rim(monk, none)
+  expect scene.draw() == []
+}
