@@ -48,6 +48,10 @@ internal spec fn Character.is_seen(self, occluders: Occluders, x: Int, y: Int) -
   @covers(occluders.clip, x, y) and not occluders.hides(@feet, x, y)
 }
 
+spec fn Character.is_partly_seen(self, occluders: Occluders) -> Bool {
+  any x: Int, y: Int { @is_seen(occluders, x, y) }
+}
+
 // Whether the character is in the party and has this pixel, and the scenery hides it.
 internal spec fn Character.is_ghost(self, occluders: Occluders, x: Int, y: Int) -> Bool {
   @side is :party and @covers(occluders.clip, x, y) and occluders.hides(@feet, x, y)
@@ -173,6 +177,8 @@ pub fn Figure.cut(edit self, occluders: Occluders, edit spare: List<Span>) {
 
 // The rim is found afresh for each position, since the painting's edges change its shape.
 fn Figure.cut_rim(edit self, occluders: Occluders, edit spare: List<Span>) {
+  proved require is_ordered(@visible)
+  proved require every y: Int, x: Int { has(@visible, y, x) == @character.is_seen(occluders, x, y) }
   claim @is_rim_cut_by(occluders)
   claim self == Figure { ..old self, visible_rim: @visible_rim, ghost_rim: @ghost_rim }
 
@@ -180,6 +186,9 @@ fn Figure.cut_rim(edit self, occluders: Occluders, edit spare: List<Span>) {
   @visible_rim.clear()
   @ghost_rim.clear()
   if @rim is none { return }
+
+  // A rim can stick out when nothing else does, and that mustn't give away someone who is hidden.
+  if @visible.is_empty() and not side.has_ghost { return }
 
   whole = around(sprite.solid_spans(feet, occluders.clip), occluders.clip)
   @visible_rim.extend(whole)
@@ -252,6 +261,7 @@ spec fn Character.shows(self, occluders: Occluders, fill: Fill, x: Int, y: Int) 
 internal spec fn Figure.shows_rim(self, occluders: Occluders, fill: Fill, x: Int, y: Int) -> Bool {
   is_hidden = occluders.hides(@character.feet, x, y)
   @rim is not none
+    and (@character.side is :party or @character.is_partly_seen(occluders))
     and @character.borders(occluders, x, y)
     and if fill is :stipple { is_hidden and @character.side is :party } else { not is_hidden }
 }

@@ -15,7 +15,9 @@ pub fn render(location: Location, actors: [Actor], doors: Map<Text, DoorState>) 
   )
   patches = poses.filter_map(pose => pose.patch)
   var picture = copy location.painting
-  back_to_front = actors.sorted_by(actor => actor.feet.y)
+  back_to_front = actors
+    .sorted_by(actor => actor.feet.y)
+    .filter(actor => actor.side is :party or actor.sticks_out(location.painting, outlines))
   for y in 0..picture.height {
     for x in 0..picture.width {
       var ghosts = List<u32>(), bodies = List<u32>()
@@ -39,6 +41,21 @@ pub fn render(location: Location, actors: [Actor], doors: Map<Text, DoorState>) 
 
 fn Actor.sprite_at(self, x: Int, y: Int) -> u32? {
   pixel(@picture, x - @feet.x + @anchor.x, y - @feet.y + @anchor.y)
+}
+
+// Whether any pixel of the sprite is in view. If none is, only a party member leaves any pixels.
+fn Actor.sticks_out(self, painting: Picture, outlines: [Outline]) -> Bool {
+  for i, color in @picture.pixels {
+    x = @feet.x - @anchor.x + i % @picture.width
+    y = @feet.y - @anchor.y + i / @picture.width
+    if color >> 24 != 0
+        and pixel(painting, x, y) is not none
+        and not is_hidden(outlines, @feet, x, y) {
+      return true
+    }
+  }
+
+  false
 }
 
 fn Actor.is_solid(self, painting: Picture, x: Int, y: Int) -> Bool {

@@ -3,7 +3,7 @@ import scenery {
   Sprite,
 }
 import /src/helpers { at, box }
-import ./gateway { exposed, someone }
+import ./gateway { empty_scene, exposed, someone }
 
 const black: Color = 0xff00_0000
 const red: Color = 0xffff_0000
@@ -156,4 +156,41 @@ test "setting the rim that a character already has draws nothing again" {
   scene.set_rim(orc, yellow)
   scene.set_rim(monk, none)
   expect scene.draw() == []
+}
+
+// The rim would stick out below the wall, or on both sides of the pillar.
+test "a rim doesn't give away someone who is all hidden" {
+  var scene = yard()
+  (x, y) = each((40, 95), (40, 99), (118, 120))
+  _ = add_rimmed(edit scene, someone(each(Side.enemy, Side.neutral), x, y))
+  expect count(edit scene, black) == 160 * 160
+}
+
+test "a party member who is all hidden keeps the rim that sticks out" {
+  var scene = yard()
+  _ = add_rimmed(edit scene, someone(:party, 40, 99))
+  expect count(edit scene, yellow) == 16 + 96 / 2
+  expect colors(edit scene, [(32, 100), (33, 100)]) == [yellow, yellow]
+}
+
+test "once any pixel of an enemy sticks out, so does all the rim that isn't cut" {
+  var scene = yard(), picture = Picture.filled(17, 40, red)
+  for y in 0..40 { picture.pixels[y * 17] = 0 }
+  picture.pixels[0] = 0x01ff_0000
+  _ = add_rimmed(edit scene, Character {
+    ..someone(:enemy, 118, 120),
+    sprite: Sprite(picture, at(9, 39)),
+  })
+
+  expect count(edit scene, yellow) == 80
+}
+
+test "a door takes away all of the rim of an enemy that it hides, and gives it back" {
+  var scene = empty_scene()
+  _ = add_rimmed(edit scene, someone(:enemy, 75, 99))
+  expect count(edit scene, yellow) == 0
+  scene.set_door("gate", :open)
+  expect count(edit scene, yellow) == 112
+  scene.set_door("gate", :shut)
+  expect count(edit scene, yellow) == 0
 }
