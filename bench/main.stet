@@ -84,6 +84,15 @@ fn time_questions(edit scene: Scene, everyone: [CharacterId]) {
   })
 }
 
+fn time_rims(edit scene: Scene, everyone: [CharacterId]) {
+  for count in [6, everyone.size] {
+    walkers = everyone[..count]
+    for who in walkers { scene.set_rim(who, 0xffff_ff00) }
+    title = "{count.with_commas()} of 1,000 walk, with rims"
+    time_frames(title, edit scene, (edit live, _) => walk(edit live, walkers))
+  }
+}
+
 fn main() {
   var rng = random.new(1)
   location = town(edit rng, 3000)
@@ -105,4 +114,6 @@ fn main() {
   for who in party + crowd { scene.remove(who) }
   shades = recruit(edit scene, edit rng, 1000, 0x8020_40c0)
   time_frames("1,000 translucent ones walk", edit scene, (edit live, _) => walk(edit live, shades))
+  for who in shades { scene.remove(who) }
+  time_rims(edit scene, recruit(edit scene, edit rng, 1000, 0xff20_40c0))
 }

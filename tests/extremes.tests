@@ -17,9 +17,11 @@ test "the farthest coordinates are drawn and answered exactly" {
 
   // The first anchor brings the sprite back into view, and the second takes it twice as far away.
   anchor = each(feet, at(-feet.x, -feet.y))
-  actor = Actor { picture: picture_of(["aaa", "aaa", "aaa"]), anchor, feet, side: :party }
+  rim = each(none, some(u32(0xffff_ff00)))
+  actor = Actor { picture: picture_of(["aaa", "aaa", "aaa"]), anchor, feet, side: :party, rim }
   var scene = Scene(location)
   who = scene.add(character_of(actor))
+  scene.set_rim(who, rim)
   scene.draw()
   expect scene.picture == plain.render(location, [actor], Map())
 
@@ -68,4 +70,15 @@ test "a lattice can have very many holes" {
   _ = scene.add(character_of(orc))
   scene.draw()
   expect text_of(scene.picture)[899].ends_with("##o#oo")
+}
+
+// Each solid pixel is a span of its own, and every other pixel is in the rim.
+test "a rim can have very many spans" {
+  pixels = List.filled_by(400 * 400, i => if (i + i / 400) % 2 == 0 { u32(0xffff_0000) } else { 0 })
+  picture = Picture { width: 400, height: 400, pixels }
+  var scene = Scene(Location { painting: Picture.filled(400, 400, 0xff00_0000) })
+  swarm = scene.add(character_of(Actor { picture, anchor: at(0, 0), feet: at(0, 0), side: :enemy }))
+  scene.set_rim(swarm, 0xffff_ff00)
+  scene.draw()
+  expect scene.picture.pixels == pixels.map(color => if color == 0 { 0xffff_ff00 } else { color })
 }
