@@ -154,6 +154,24 @@ spec fn Figure.is_rim_cut_by(self, occluders: Occluders) -> Bool {
     })
 }
 
+// Only the scenery within a figure's bounds matters to it.
+pub proof fn stays_cut(figure: Figure, before: Occluders, now: Occluders) {
+  require figure.is_cut_by(before), before.clip == now.clip
+  require every x: Int, y: Int {
+    if figure.bounds().has(x, y) {
+      before.hides(figure.character.feet, x, y) == now.hides(figure.character.feet, x, y)
+    }
+  }
+
+  claim figure.is_cut_by(now)
+
+  prove every x: Int, y: Int {
+    figure.character.is_seen(before, x, y) == figure.character.is_seen(now, x, y)
+  }
+
+  prove figure.character.is_partly_seen(before) == figure.character.is_partly_seen(now)
+}
+
 // Works out which spans are in view, and which are a ghost. `spare` only saves allocating a list.
 pub fn Figure.cut(edit self, occluders: Occluders, edit spare: List<Span>) {
   claim @is_cut_by(occluders) and not @is_stale
@@ -188,9 +206,12 @@ fn Figure.cut_rim(edit self, occluders: Occluders, edit spare: List<Span>) {
   if @rim is none { return }
 
   // A rim can stick out when nothing else does, and that mustn't give away someone who is hidden.
+  prove if @visible.first() is some(span) { @character.is_seen(occluders, span.left, span.y) }
+  prove @visible.is_empty() != @character.is_partly_seen(occluders)
   if @visible.is_empty() and not side.has_ghost { return }
 
   whole = around(sprite.solid_spans(feet, occluders.clip), occluders.clip)
+  prove every y: Int, x: Int { has(whole, y, x) == @character.borders(occluders, x, y) }
   @visible_rim.extend(whole)
   is_cut = occluders.cut(feet, @bounds(), edit @visible_rim, edit spare)
   if is_cut and side.has_ghost { subtract(whole, @visible_rim, edit @ghost_rim) }
@@ -247,6 +268,12 @@ internal spec fn Figure.paint(
   } else {
     under
   }
+}
+
+// Whether the sprite or a rim has this pixel, before the scenery cuts them.
+internal spec fn Figure.reaches(self, occluders: Occluders, x: Int, y: Int) -> Bool {
+  @character.sprite.covers(@character.feet, x, y)
+    or (@rim is not none and @character.borders(occluders, x, y))
 }
 
 internal spec fn Figure.shows(self, occluders: Occluders, fill: Fill, x: Int, y: Int) -> Bool {

@@ -149,7 +149,12 @@ pub fn around(spans: [Span], clip: Bounds) -> List<Span> {
   }
 
   var grown = List<Span>(), border = List<Span>()
-  for span in spans {
+  for done, span in spans {
+    invariant every v: Int, u: Int {
+      has(grown, v, u) == (clip.has(u, v) and is_within_one(spans[..done], v, u))
+    }
+
+    prove has(spans, span.y, span.left) and has(spans, span.y, span.right - 1)
     Span { y, left, right } = span
     if y > clip.top { grown.push(Span { ..span, y: y - 1 }) }
     grown.push(Span { y, left: max(left - 1, 0), right: min(right + 1, i32(clip.right)) })

@@ -35,15 +35,64 @@ pub fn redraw(
       }
   }
 
-  for part in damage.parts(area) { draw(color, spans, part, fill, edit frame) }
+  parts = damage.parts(area)
+  for done, part in parts {
+    invariant frame.bounds() == old frame.bounds()
+    invariant every x: Int, y: Int {
+      frame.at(x, y)
+        == if parts_at(parts[..done], x, y) > 0 and has(spans, y, x) {
+          paint(color, fill, x, y, (old frame).at(x, y))
+        } else {
+          (old frame).at(x, y)
+        }
+    }
+
+    draw(color, spans, part, fill, edit frame)
+  }
 }
 
 // Draws what `spans` have inside `clip`.
 fn draw(color: Color, spans: [Span], clip: Rect, fill: Fill, edit frame: Picture) {
-  for span in spans[spans.partition_point(span => span.y < clip.top)..] {
+  proved require is_ordered(spans) and clip.is_part_of(frame.bounds())
+  claim frame.bounds() == old frame.bounds()
+  claim every x: Int, y: Int {
+    frame.at(x, y)
+      == if clip.has(x, y) and has(spans, y, x) {
+        paint(color, fill, x, y, (old frame).at(x, y))
+      } else {
+        (old frame).at(x, y)
+      }
+  }
+
+  for at in spans.partition_point(span => span.y < clip.top)..spans.size {
+    invariant frame.bounds() == old frame.bounds()
+    invariant every x: Int, y: Int {
+      frame.at(x, y)
+        == if clip.has(x, y) and has(spans[..at], y, x) {
+          paint(color, fill, x, y, (old frame).at(x, y))
+        } else {
+          (old frame).at(x, y)
+        }
+    }
+
+    span = spans[at]
     if span.y >= clip.bottom { break }
-    for x in max(Int(span.left), clip.left)..min(Int(span.right), clip.right) {
-      if fill is :solid or (x + span.y) % 2 == 0 { frame.set(x, span.y, color | 0xff00_0000) }
+    left = max(Int(span.left), clip.left)
+    spec before = frame
+    for column in left..min(Int(span.right), clip.right) {
+      invariant frame.bounds() == old frame.bounds()
+      invariant every x: Int, y: Int {
+        frame.at(x, y)
+          == if y == span.y and left <= x < column {
+            paint(color, fill, x, y, before.at(x, y))
+          } else {
+            before.at(x, y)
+          }
+      }
+
+      if fill is :solid or (column + span.y) % 2 == 0 {
+        frame.set(column, span.y, color | 0xff00_0000)
+      }
     }
   }
 }

@@ -11,7 +11,7 @@ import ./crossing
 import ./damage { Damage, parts_at }
 import ./doorway { DoorState, Doorway, agree }
 import ./geometry { Point, Rect }
-import ./figure { Character, Exposure, Figure }
+import ./figure { Character, Exposure, Figure, stays_cut }
 import ./location { Location }
 import ./mask { Span }
 import ./occluders { Occluder, OccluderId, Occluders }
@@ -239,7 +239,11 @@ fn set_standing(
 
     prove are_cut(figures.values, occluders)
     prove every figure in figures.values { figure.is_stale or not figure.bounds().overlaps(area) }
+    spec before = occluders
     occluders.set_standing(id, is_standing)
+    prove every figure in figures.values { figure.is_stale or figure.is_cut_by(occluders) } by {
+      if not figure.is_stale { stays_cut(figure, before, occluders) }
+    }
   }
 }
 

@@ -27,9 +27,7 @@ pub proof fn ghost_covers_nobody(view: View, seen: Figure, x: Int, y: Int) {
 // hidden party member shows on every other pixel.
 pub proof fn lone_figure_shows(view: View, figure: Figure, x: Int, y: Int) {
   require are_distinct(view.figures), view.figures.has(figure), view.occluders.clip.has(x, y)
-  require every other in view.figures {
-    other == figure or not other.character.sprite.covers(other.character.feet, x, y)
-  }
+  require every other in view.figures { other == figure or not other.reaches(view.occluders, x, y) }
 
   require figure.character.sprite.color(figure.character.feet, x, y) >> 24 == 255
 

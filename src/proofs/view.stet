@@ -1,6 +1,6 @@
 part of view
 
-// Whether each figure of `a` that shows at a pixel is also in `b`, and shows there too.
+// Whether each figure of `a` that shows at a pixel is also in `b`, and shows the same there.
 pub spec fn shows_too(
   a: [Figure],
   in_a: Occluders,
@@ -11,7 +11,11 @@ pub spec fn shows_too(
   y: Int,
 ) -> Bool {
   every figure in a {
-    if figure.shows(in_a, fill, x, y) { b.has(figure) and figure.shows(in_b, fill, x, y) }
+    if figure.shows(in_a, fill, x, y) {
+      b.has(figure)
+        and figure.shows(in_b, fill, x, y)
+        and figure.shows_rim(in_a, fill, x, y) == figure.shows_rim(in_b, fill, x, y)
+    }
   }
 }
 
