@@ -48,7 +48,7 @@ internal spec fn Character.is_seen(self, occluders: Occluders, x: Int, y: Int) -
   @covers(occluders.clip, x, y) and not occluders.hides(@feet, x, y)
 }
 
-spec fn Character.is_partly_seen(self, occluders: Occluders) -> Bool {
+internal spec fn Character.is_partly_seen(self, occluders: Occluders) -> Bool {
   any x: Int, y: Int { @is_seen(occluders, x, y) }
 }
 
@@ -274,6 +274,13 @@ internal spec fn Figure.paint(
 internal spec fn Figure.reaches(self, occluders: Occluders, x: Int, y: Int) -> Bool {
   @character.sprite.covers(@character.feet, x, y)
     or (@rim is not none and @character.borders(occluders, x, y))
+}
+
+// Whether an opaque pixel of the sprite, or a pixel of the rim, is in view here.
+internal spec fn Figure.is_opaque_at(self, occluders: Occluders, x: Int, y: Int) -> Bool {
+  @shows_rim(occluders, :solid, x, y)
+    or (@character.is_seen(occluders, x, y)
+      and @character.sprite.color(@character.feet, x, y) >> 24 == 255)
 }
 
 internal spec fn Figure.shows(self, occluders: Occluders, fill: Fill, x: Int, y: Int) -> Bool {

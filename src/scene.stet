@@ -3,7 +3,7 @@
 // A change only marks the tiles that it affects. `draw` then builds those tiles again from the
 // painting up, so nothing of an earlier frame is left in them.
 
-part pointing, proofs/pointing, proofs/secrecy
+part pointing, proofs/pointing, proofs/rims, proofs/secrecy
 
 import idmap { Id, IdMap }
 import ./contradiction { Contradiction, Contradictions }
@@ -160,8 +160,7 @@ pub fn Scene.replace(edit self, who: CharacterId, take character: Character) fai
 pub fn Scene.set_rim(edit self, who: CharacterId, color: Color?) fails NoSuchCharacter {
   claim fails == ((old self).character(who) is none)
   claim if succeeds { @rim(who) == color }
-  claim @character(who) == (old self).character(who)
-  claim @only_changed(old self, who) and @serial(who) == (old self).serial(who)
+  claim @differs_by_rim(old self, who)
 
   edit figure = @figures.get(who.id) else fail NoSuchCharacter {}
   if figure.rim == color { return }

@@ -13,10 +13,19 @@ pub proof fn hidden_enemy_leaves_nothing(view: View, at: Int, x: Int, y: Int) {
   same_color(view, view.figures.without(at), x, y)
 }
 
-// Where someone solid is in plain view, the picture is the same as if no ghost were drawn.
+// If all of its sprite is hidden, that goes for every pixel, even where its rim would stick out.
+pub proof fn hidden_enemy_leaves_no_rim(view: View, at: Int, x: Int, y: Int) {
+  require are_distinct(view.figures), 0 <= at < view.figures.size
+  require view.figures[at].character.side is not :party
+  require every u: Int, v: Int { not view.figures[at].character.is_seen(view.occluders, u, v) }
+  claim view.color(x, y) == View { ..view, figures: view.figures.without(at) }.color(x, y)
+
+  same_color(view, view.figures.without(at), x, y)
+}
+
+// Where someone solid or a rim is in plain view, the picture is the same as if no ghost were drawn.
 pub proof fn ghost_covers_nobody(view: View, seen: Figure, x: Int, y: Int) {
-  require view.figures.has(seen), seen.character.is_seen(view.occluders, x, y)
-  require seen.character.sprite.color(seen.character.feet, x, y) >> 24 == 255
+  require view.figures.has(seen), seen.is_opaque_at(view.occluders, x, y)
   claim view.color(x, y) == with_figures(view.figures, view.occluders, :solid, x, y, 0)
 
   haunted = with_figures(view.figures, view.occluders, :stipple, x, y, view.ground(x, y))
@@ -35,6 +44,21 @@ pub proof fn lone_figure_shows(view: View, figure: Figure, x: Int, y: Int) {
   spec shows = not view.occluders.hides(who.feet, x, y) or (who.side is :party and (x + y) % 2 == 0)
 
   claim view.color(x, y) == if shows { who.sprite.color(who.feet, x, y) } else { view.ground(x, y) }
+
+  same_color(view, [figure], x, y)
+}
+
+// The same goes for a rim, which is opaque whatever its alpha and whatever the sprite has there.
+pub proof fn lone_rim_shows(view: View, figure: Figure, color: Color, x: Int, y: Int) {
+  require are_distinct(view.figures), view.figures.has(figure)
+  require every other in view.figures { other == figure or not other.reaches(view.occluders, x, y) }
+  require figure.rim == color, figure.character.borders(view.occluders, x, y)
+  require figure.character.side is :party or figure.character.is_partly_seen(view.occluders)
+
+  spec who = figure.character
+  spec shows = not view.occluders.hides(who.feet, x, y) or (who.side is :party and (x + y) % 2 == 0)
+
+  claim view.color(x, y) == if shows { color | 0xff00_0000 } else { view.ground(x, y) }
 
   same_color(view, [figure], x, y)
 }

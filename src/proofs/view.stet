@@ -126,8 +126,7 @@ proof fn covers_all(
   y: Int,
   under: Color,
 ) {
-  require figures.has(seen), seen.character.is_seen(occluders, x, y)
-  require seen.character.sprite.color(seen.character.feet, x, y) >> 24 == 255
+  require figures.has(seen), seen.is_opaque_at(occluders, x, y)
   claim with_figures(figures, occluders, :solid, x, y, under)
     == with_figures(figures, occluders, :solid, x, y, 0)
   decreases figures.size
