@@ -205,9 +205,10 @@ fn Figure.cut_rim(edit self, occluders: Occluders, edit spare: List<Span>) {
   @ghost_rim.clear()
   if @rim is none { return }
 
-  // A rim can stick out when nothing else does, and that mustn't give away someone who is hidden.
   prove if @visible.first() is some(span) { @character.is_seen(occluders, span.left, span.y) }
   prove @visible.is_empty() != @character.is_partly_seen(occluders)
+
+  // A rim can stick out when nothing else does, and that mustn't give away someone who is hidden.
   if @visible.is_empty() and not side.has_ghost { return }
 
   whole = around(sprite.solid_spans(feet, occluders.clip), occluders.clip)

@@ -157,7 +157,6 @@ fn draw_figures(
   }
 
   for done, figure in touched {
-    invariant frame.bounds() == old frame.bounds()
     invariant every x: Int, y: Int {
       frame.at(x, y)
         == if damage.has(x, y) {

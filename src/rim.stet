@@ -37,7 +37,6 @@ pub fn redraw(
 
   parts = damage.parts(area)
   for done, part in parts {
-    invariant frame.bounds() == old frame.bounds()
     invariant every x: Int, y: Int {
       frame.at(x, y)
         == if parts_at(parts[..done], x, y) > 0 and has(spans, y, x) {
@@ -65,7 +64,6 @@ fn draw(color: Color, spans: [Span], clip: Rect, fill: Fill, edit frame: Picture
   }
 
   for at in spans.partition_point(span => span.y < clip.top)..spans.size {
-    invariant frame.bounds() == old frame.bounds()
     invariant every x: Int, y: Int {
       frame.at(x, y)
         == if clip.has(x, y) and has(spans[..at], y, x) {
@@ -80,7 +78,6 @@ fn draw(color: Color, spans: [Span], clip: Rect, fill: Fill, edit frame: Picture
     left = max(Int(span.left), clip.left)
     spec before = frame
     for column in left..min(Int(span.right), clip.right) {
-      invariant frame.bounds() == old frame.bounds()
       invariant every x: Int, y: Int {
         frame.at(x, y)
           == if y == span.y and left <= x < column {

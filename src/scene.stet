@@ -227,8 +227,14 @@ fn set_standing(
 
   for done, id in ids {
     invariant are_cut(figures.values, occluders)
+
+    // Only the outlines that are done have changed.
     invariant occluders.is_after(old occluders, ids[..done], is_standing)
+
+    // Every id still has its character and its rim.
     invariant every other: Id<Figure> { is_same(figures.get(other), (old figures).get(other)) }
+
+    // Whoever has gone stale has had their tiles marked.
     invariant are_erased(old figures.values, figures.values, damage) and damage.includes(old damage)
 
     area = occluders.all[id].mask.bounds
@@ -236,7 +242,6 @@ fn set_standing(
       erase(edit figure, edit damage)
     })
 
-    prove are_cut(figures.values, occluders)
     prove every figure in figures.values { figure.is_stale or not figure.bounds().overlaps(area) }
     spec before = occluders
     occluders.set_standing(id, is_standing)

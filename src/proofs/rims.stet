@@ -34,10 +34,6 @@ pub proof fn dragging_ignores_rims(
     if before.characters_in(a, b) returns expected { listed == expected }
   }
 
-  prove every other: CharacterId {
-    scene.is_caught(other, a, b) == before.is_caught(other, a, b)
-  }
-
   prove every listed: List<CharacterId>, expected: List<CharacterId> {
     if scene.is_front_to_back(listed)
         and before.is_front_to_back(expected)
