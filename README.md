@@ -1,6 +1,6 @@
 # scenery
 
-A Stet package that draws characters into a painted isometric background, behind its pillars, arches and doors. You give it the painting, and an outline for each piece of scenery with a baseline where that meets the ground. An outline hides a character whose feet are behind its baseline. Hidden party members show as stippled ghosts, and hidden enemies leave nothing. A scene can also tell you what the player is pointing at.
+A Stet package that draws characters into a painted isometric background, behind its pillars, arches and doors. You give it the painting, and an outline for each piece of scenery with a baseline where that meets the ground. An outline hides a character whose feet are behind its baseline. Hidden party members show as stippled ghosts, and hidden enemies leave nothing. A scene can also tell you what the player is pointing at, and draw a colored rim around a character.
 
 Add it to your project with `stet add FOLDER mods/scenery`.
 
@@ -36,6 +36,7 @@ demo/ is a larger start, with an arch, a swinging gate and ghosts. `stet build d
 | `Scene(location)` | Prepares a location, or fails with all of its contradictions. |
 | `Scene.despite_contradictions(location)` | Returns both a scene and the contradictions, for an editor. An outline whose baseline is missing or doubles back hides nobody. |
 | `add`, `move`, `replace`, `remove`, `character` | Manage the characters. `replace` changes a sprite or a side. Use an id only with the scene that gave it, since in another it may silently mean someone else. |
+| `set_rim(who, color)` | Gives a character a rim or changes its color. `set_rim(who, none)` takes it off. |
 | `set_door(name, state)`, `door(name)` | A door is `:shut`, as it starts, or `:swinging(n)` or `:open`. |
 | `draw()` | Brings `scene.picture` up to date, and returns the rectangles that it drew again. |
 | `target_at(pixel)` | Says what the player is pointing at. |
@@ -81,6 +82,35 @@ The nearest outline is the one whose baseline has the greatest y in that column,
 
 **`exposure(who)`** returns an `Exposure`, for judging cover or placing a health bar. `in_view` and `solid` count the character's pixels, and `bounds` is the smallest rectangle around those that show, or none if none does. Like a draw's areas, it doesn't include its right and bottom edges. It fails for a removed character, as `move` does.
 
+## Rims
+This puts a yellow rim on whoever is under the pointer. Call it before each draw.
+
+```stet
+import mods/scenery { CharacterId, Point, Scene }
+
+// `hovered` is whoever had the pointer last time, and starts as none.
+fn hover(edit scene: Scene, edit hovered: CharacterId?, pixel: Point) {
+  now: CharacterId? = match scene.target_at(pixel) {
+    :character(who) | :ghost(who) => who
+    else => none
+  }
+
+  if now == hovered { return }
+  if hovered is some(who) and scene.character(who) is not none { scene.set_rim(who, none) }
+  if now is some(who) { scene.set_rim(who, 0xffff_ff00) }
+  hovered = now
+}
+```
+
+A character starts with no rim, and keeps the one it's given when it's moved or replaced. Any number of characters can have one. `set_rim` fails for a removed character, as `move` does.
+
+- **The rim** is each pixel of the painting that isn't one of the character's solid pixels, but is directly left of, right of, above or below one. "Solid" means what it does for pointing, so a faint shadow gets no rim, and nor does a part that's outside the painting.
+- **It's opaque,** whatever its color's alpha, and covers the character's own faint pixels.
+- **It's drawn with its character,** in the same place in the order, so someone nearer covers it.
+- **Scenery cuts it as it cuts the sprite,** by the character's feet. What's cut from a party member's rim is stippled, as part of the ghost.
+- **It doesn't give away someone who is all hidden.** While no pixel of its sprite is in view, not even a faint one, an enemy or a neutral character shows none of its rim, even where that would stick out from the scenery.
+- **It changes no answer** to pointing, dragging or exposure. Once it's taken off, the next draw leaves no trace of it.
+
 ## Tracing a location
 - **An outline** is a polygon, with `holes` for openings. Its corners are on the corners of pixels, and may be outside the painting. One with no corners is accepted, and hides nobody.
 - **A baseline** has one or more points, from left to right or from right to left, and carries on level from its ends. Use one point for a pillar, or for a door that's seen edge on. If you trace one wall in pieces, give each piece the whole wall's baseline. That isn't checked, and without it someone just in front of a slanting wall can lose an arm at a seam.
@@ -98,20 +128,21 @@ For `buried`, a pixel is above the baseline if its center is, and a center on th
 The limit also refuses some low scenery, such as a wide dais with its baseline along the back. To get round that, trace only the part that stands above the baseline.
 
 ## Speed
-A draw only works on the 16-pixel tiles that changed. bench/ has a painting of 5120 by 3840, with 3,000 outlines and sprites of 48 by 80. On one core it loads in about 50 ms. A frame takes 0.03 ms when six characters walk, and 7 to 10 ms when a thousand do. A scene keeps two copies of the painting. Loading compares each pair of outlines whose bounding boxes overlap, so 300 slanting walls that each run right across that painting take about 1 s, and 1,000 take 11 s. A slanting baseline with a point in every column adds about 5 ms to an outline that fills that painting.
+A draw only works on the 16-pixel tiles that changed. bench/ has a painting of 5120 by 3840, with 3,000 outlines and sprites of 48 by 80. On one core it loads in about 50 ms. A frame takes 0.03 ms when six characters walk, and 7 to 10 ms when a thousand do. Among that thousand, it takes under 0.1 ms when six with rims walk, and 15 to 20 ms when all have rims and walk. A scene keeps two copies of the painting. Loading compares each pair of outlines whose bounding boxes overlap, so 300 slanting walls that each run right across that painting take about 1 s, and 1,000 take 11 s. A slanting baseline with a point in every column adds about 5 ms to an outline that fills that painting.
 
 Among the thousand characters, pointing and exposure each take under 0.01 ms, and a drag over the whole painting about 0.6 ms, whether or not the scene has been drawn.
 
 ## What's proved
 These hold for any scene, after any calls in any order, provided that the calls return.
 
-- **A draw gives the picture that a fresh draw would.** Each pixel is the painting, then the doors' patches, then the ghosts, and then the characters in view, from back to front. The areas that `draw` returns are inside the picture, don't overlap, and include every pixel that changed. `View.color` in src/view.stet is the definition.
-- **Scenery hides just what it should.** A character loses exactly those of its pixels that are in a standing outline whose baseline its feet are behind. The outlines that stand are the fixed ones, and those of the pose that each door is in. The test of the feet is exact, in their own column and beyond either end.
-- **A hidden enemy leaves nothing.** Where it's hidden, the picture is the same as if it weren't in the scene. So it is for a neutral character.
-- **A hidden party member is a stippled ghost,** and no ghost changes a pixel where someone opaque is in view.
-- **Each call does what it's asked.** `add`, `move`, `replace`, `remove` and `set_door` change that one character or door, and fail only if it or the pose doesn't exist.
+- **A draw gives the picture that a fresh draw would.** Each pixel is the painting, then the doors' patches, then the ghosts, and then the characters in view, from back to front. Each has the rim that it has now, by the rules above, so one that was taken off leaves no trace. The areas that `draw` returns are inside the picture, don't overlap, and include every pixel that changed. `View.color` in src/view.stet is the definition.
+- **Scenery hides just what it should.** A character loses exactly those of its pixels that are in a standing outline whose baseline its feet are behind. So does its rim, with the one exception that comes next. The outlines that stand are the fixed ones, and those of the pose that each door is in. The test of the feet is exact, in their own column and beyond either end.
+- **A hidden enemy leaves nothing.** Where it's hidden, the picture is the same as if it weren't in the scene. If all of its sprite is hidden, that goes for the whole picture, rim or no rim. So it is for a neutral character.
+- **A hidden party member is a stippled ghost,** and no ghost changes a pixel where someone opaque or a rim is in view.
+- **Each call does what it's asked.** `add`, `move`, `replace`, `remove`, `set_rim` and `set_door` change that one character or door, and fail only if it or the pose doesn't exist. A character starts with no rim, and only `set_rim` changes that.
 - **Pointing, dragging and exposure follow the rules above exactly,** for the outlines, patches and characters that the scene holds, drawn or not. src/proofs/pointing.stet and `Exposure.describes` in src/figure.stet are the definitions. The three calls can only read the scene, so asking changes nothing.
 - **The mouse gives nobody away.** Pointing where an enemy is hidden, or dragging over a box in which all of it is, gives the same answer as if it had been removed. So it is for a neutral character.
+- **A rim changes no answer.** Pointing, dragging and exposure give the same answers after `set_rim` as before it.
 - **An outline has just the pixels whose centers are inside it** and outside its holes. If a polygon is cut in two along an edge, each of its pixels is in one half or the other, so there's no crack.
 - **The checks for contradictions follow the table above exactly.** An outline that's checked is reported if and only if its baseline is missing or doubles back, or it's buried, by an exact count of its pixels. Of the outlines with usable baselines, every pair that crosses is reported, and no other pair is. A baseline can still be wrong in ways that the table doesn't cover, as when it runs halfway up a wall, or just under a top that's partly beyond the painting's top edge.
 
@@ -123,6 +154,6 @@ These hold for any scene, after any calls in any order, provided that the calls 
 - **That a tenth is enough to catch a slip of the hand.** Random walls of 40 to 79 pixels in height, with each point of the baseline up to 2 pixels off, load by their foot and are refused by their top.
 - **That a seam of several edges has no crack.**
 
-Random scenes go through random moves and door swings, and each frame is compared with a slow renderer that draws every pixel afresh (tests/plain.tests). Their reports are compared with a search of every pair of outlines and every pixel (tests/plain_reports.tests), and their answers to the three questions with ones worked out a pixel at a time (tests/plain_answers.tests). Those scenes have doors, and baselines that are missing or double back.
+Random scenes go through random moves, changes of rim and door swings, and each frame is compared with a slow renderer that draws every pixel afresh (tests/plain.tests). Their reports are compared with a search of every pair of outlines and every pixel (tests/plain_reports.tests), and their answers to the three questions with ones worked out a pixel at a time (tests/plain_answers.tests). Those scenes have doors, and baselines that are missing or double back.
 
 Coordinates go up to 100,000,000 either way. That, a picture's size and the indexes that aren't proved are checked at run time, and panic if they're wrong. For numbers from a file, `Point.of` and `Picture.of` return none instead.
