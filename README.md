@@ -121,7 +121,7 @@ A character starts with no rim, and keeps the one it's given when it's moved or 
 | `no_baseline` | The baseline has no points. |
 | `doubles_back` | It turns around or runs straight up, so one column has two heights. |
 | `buried` | Less than a tenth of the outline's pixels are above its baseline, as when that was traced near a wall's top. Exactly a tenth is accepted. |
-| `crossing` | Two outlines overlap, and each is at least two rows in front of the other somewhere in the overlap. Only the columns between the ends of both baselines count, so a baseline of one point never crosses. If the walls really do cross, split one there, and end both of its baselines at the crossing. |
+| `crossing` | Two outlines overlap in the painting, and each is at least two rows in front of the other somewhere in the overlap. Only the columns between the ends of both baselines count, so a baseline of one point never crosses. Two poses of one door aren't compared with each other. If the walls really do cross, split one there, and end both of its baselines at the crossing. |
 
 For `buried`, a pixel is above the baseline if its center is, and a center on the line isn't. Only pixels in the painting and outside the holes count, so an outline with none is never `buried`. Nor is one with a corner that's above both the painting's top edge and its own baseline, since the part that stands up is out of sight.
 
@@ -133,21 +133,22 @@ A draw only works on the 16-pixel tiles that changed. bench/ has a painting of 5
 Among the thousand characters, pointing and exposure each take under 0.01 ms, and a drag over the whole painting about 0.6 ms, whether or not the scene has been drawn.
 
 ## What's proved
-These hold for any scene, after any calls in any order, provided that the calls return.
+These hold for any scene, after any calls in any order, provided that the calls return. They start from the painting, outlines and patches that the scene holds. Loading those from your location is only tested, as the next section says.
 
-- **A draw gives the picture that a fresh draw would.** Each pixel is the painting, then the doors' patches, then the ghosts, and then the characters in view, from back to front. Each has the rim that it has now, by the rules above, so one that was taken off leaves no trace. The areas that `draw` returns are inside the picture, don't overlap, and include every pixel that changed. `View.color` in src/view.stet is the definition.
-- **Scenery hides just what it should.** A character loses exactly those of its pixels that are in a standing outline whose baseline its feet are behind. So does its rim, with the one exception that comes next. The outlines that stand are the fixed ones, and those of the pose that each door is in. The test of the feet is exact, in their own column and beyond either end.
-- **A hidden enemy leaves nothing.** Where it's hidden, the picture is the same as if it weren't in the scene. If all of its sprite is hidden, that goes for the whole picture, rim or no rim. So it is for a neutral character.
+- **A draw gives the picture that a fresh draw would.** Each pixel is the painting, then the doors' patches, then the ghosts, and then the characters in view, from back to front. Each character is drawn with its present rim, so a rim that was taken off leaves no trace. The areas that `draw` returns are inside the picture, don't overlap, and include every pixel that changed. `View.color` in src/view.stet is the definition.
+- **Scenery hides just what it should.** A pixel of a character or its rim is hidden exactly when it's in a standing outline, and the character's feet are behind that outline's baseline. The standing outlines are the fixed ones, and those of each door's present pose. The feet are compared with the baseline in their own column, with no rounding.
+- **A hidden enemy or neutral character leaves nothing.** Where it's hidden, the picture is the same as if it weren't in the scene. If every pixel of its sprite is hidden, none of its rim shows either. Faint pixels count here, so a shadow that sticks out lets the rim show, even when `exposure` finds nothing in view.
 - **A hidden party member is a stippled ghost,** and no ghost changes a pixel where someone opaque or a rim is in view.
-- **Each call does what it's asked.** `add`, `move`, `replace`, `remove`, `set_rim` and `set_door` change that one character or door, and fail only if it or the pose doesn't exist. A character starts with no rim, and only `set_rim` changes that.
-- **Pointing, dragging and exposure follow the rules above exactly,** for the outlines, patches and characters that the scene holds, drawn or not. src/proofs/pointing.stet and `Exposure.describes` in src/figure.stet are the definitions. The three calls can only read the scene, so asking changes nothing.
-- **The mouse gives nobody away.** Pointing where an enemy is hidden, or dragging over a box in which all of it is, gives the same answer as if it had been removed. So it is for a neutral character.
+- **Each call does what it's asked.** `add`, `move`, `replace`, `remove`, `set_rim` and `set_door` change just that one character or door. They fail only if the character, door or pose doesn't exist. A character starts with no rim, and only `set_rim` changes that.
+- **Pointing, dragging and exposure follow the rules above exactly,** whether or not the scene has been drawn. src/proofs/pointing.stet and `Exposure.describes` in src/figure.stet are the definitions. The three calls can only read the scene, so asking changes nothing.
+- **The mouse gives nobody away.** Pointing at a hidden part of an enemy or a neutral character gives the same answer as if it had been removed. So does dragging a box that has only hidden parts of it.
 - **A rim changes no answer.** Pointing, dragging and exposure give the same answers after `set_rim` as before it.
-- **An outline has just the pixels whose centers are inside it** and outside its holes. If a polygon is cut in two along an edge, each of its pixels is in one half or the other, so there's no crack.
-- **The checks for contradictions follow the table above exactly.** An outline that's checked is reported if and only if its baseline is missing or doubles back, or it's buried, by an exact count of its pixels. Of the outlines with usable baselines, every pair that crosses is reported, and no other pair is. A baseline can still be wrong in ways that the table doesn't cover, as when it runs halfway up a wall, or just under a top that's partly beyond the painting's top edge.
+- **An outline has just the pixels whose centers are inside it** and outside its holes. If a polygon is cut in two along one straight edge, each of its pixels is in one half or the other, so there's no crack.
+- **The checks for contradictions follow the table above, and its note on `buried`, exactly.** Every such contradiction is reported, and nothing else is. An outline whose baseline is missing or doubles back isn't checked any further. A baseline can still be wrong in ways that the table doesn't cover, as when it runs halfway up a wall, or just under a top that's partly beyond the painting's top edge.
 
 ## What's only tested
-- **Loading a location.** The proofs cover each outline that's handed to them. That `Scene(location)` hands over the painting and every outline and patch, each with the right door and pose, and passes on every report, is only tested. So is that it keeps their order, which settles a tie in pointing.
+- **Loading a location.** Tests check that `Scene(location)` takes in the painting and every outline and patch, each in the right place and with the right door and pose. They also check that it keeps their order, which settles a tie in pointing, and that it passes on every report.
+- **That a removed character's id is never given to a new one.**
 - **The details of the reports:** their order and wording, that none is repeated, which point `doubles_back` names, and that `crossing` names the first columns.
 - **Blending.** The proofs use the code's own `blend`, and only know that an opaque pixel replaces what's under it, and that a clear pixel's color is never mixed in. Tests compare the rest with plain arithmetic, on opaque and partly clear paintings.
 - **That loading, drawing and asking do little work,** and that no call panics or runs forever.
