@@ -13,4 +13,4 @@ for call in $every_call; do
 done
 
 # The game can also prove all of the package's claims, and not just those that it relies on.
-quietly stet prove deps
+quietly stet prove deps --fresh

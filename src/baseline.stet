@@ -100,6 +100,13 @@ pub fn Baseline.count_above(self, span: Span) -> Int {
   proved require span.left <= span.right
   claim result == range_list(span.left, span.right).count(x => @is_below_pixel(x, span.y))
 
+  prove every x in span.left..span.right {
+    (span.y >= @top or @is_below_pixel(x, span.y))
+      and (span.y < @bottom or not @is_below_pixel(x, span.y))
+  } by {
+    is_within_rows(self, x, span.y)
+  }
+
   if span.y < @top { return Int(span.right) - span.left }
   if span.y >= @bottom { return 0 }
 
@@ -151,6 +158,19 @@ fn columns_above(left: Point, right: Point, y: Int, from: Int, to: Int) -> (Int,
     ((left.x + reach.floor_div(2 * drop) + 1).clamp(from, to), to)
   } else {
     (from, (left.x + (-reach).ceil_div(-2 * drop)).clamp(from, to))
+  }
+}
+
+// A row that's above all of the line's points is above the line, and likewise below.
+proof fn is_within_rows(line: Baseline, x: Int, y: Int) {
+  claim if y < line.top { line.is_below_pixel(x, y) }
+  claim if y >= line.bottom { not line.is_below_pixel(x, y) }
+
+  if line.points.find_where(point => point.x > x) is some(next) and next > 0 {
+    prove line.points[next - 1].x <= x < line.points[next].x
+    prove if y < line.top {
+      is_center_above(x, y, line.points[next - 1], line.points[next])
+    }
   }
 }
 

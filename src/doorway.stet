@@ -129,6 +129,16 @@ pub spec fn Doorway.paint(self, x: Int, y: Int, under: Color) -> Color {
   }
 }
 
+pub fn ReadyPose.mark_patch(self, edit damage: Damage) {
+  claim damage.includes(old damage) and @is_patch_marked(damage)
+
+  if @patch is some(patch) { damage.add(patch.bounds()) }
+}
+
+pub spec fn ReadyPose.is_patch_marked(self, damage: Damage) -> Bool {
+  if @patch is some(patch) { damage.covers(patch.bounds()) }
+}
+
 // Whether each patch's spans are its pixels inside `clip`.
 pub spec fn Doorway.fits(self, clip: Rect) -> Bool {
   every pose in @poses {
@@ -151,4 +161,4 @@ fn ReadyPatch.new(patch: Patch, clip: Rect) -> ReadyPatch {
   ReadyPatch { sprite, at: patch.at, spans }
 }
 
-pub fn ReadyPatch.bounds(self) -> Rect { @sprite.bounds_at(@at) }
+fn ReadyPatch.bounds(self) -> Rect { @sprite.bounds_at(@at) }

@@ -170,6 +170,9 @@ pub proof fn stays_cut(figure: Figure, before: Occluders, now: Occluders) {
   }
 
   prove figure.character.is_partly_seen(before) == figure.character.is_partly_seen(now)
+  prove every fill: Fill, x: Int, y: Int {
+    figure.shows_rim(before, fill, x, y) == figure.shows_rim(now, fill, x, y)
+  }
 }
 
 // Works out which spans are in view, and which are a ghost. `spare` only saves allocating a list.

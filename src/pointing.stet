@@ -35,6 +35,10 @@ fn Scene.someone_at(self, pixel: Point, standing: [Int]) -> Target? {
 
   var ghost: CharacterId? = none
   near = @front_to_back(Rect.spanning(pixel, pixel))
+  prove every who: CharacterId {
+    if @shows(who, pixel) { near.has(who) }
+  }
+
   for done, who in near {
     invariant every other in near[..done] { not @is_in_view(other, pixel) }
     invariant if ghost is some(top) {
@@ -48,6 +52,7 @@ fn Scene.someone_at(self, pixel: Point, standing: [Int]) -> Target? {
     Character { sprite, feet, side } = @figures.at(who.id).character
     if not sprite.is_solid(feet, pixel.x, pixel.y) { continue }
     is_hidden = standing.any(number => @occluders.all[number].baseline.is_in_front_of(feet))
+    prove is_hidden == @occluders.hides(feet, pixel.x, pixel.y)
     if not is_hidden { return :character(who) }
     if side.has_ghost and ghost is none { ghost = who }
   }
@@ -142,9 +147,20 @@ fn positions_front_to_back(figures: [Figure], area: Rect) -> List<Int> {
       0 <= found[i] < at and every j in 0..i { found[j] != found[i] }
     }
 
+    invariant every earlier in 0..at {
+      if figures[earlier].bounds().overlaps(area) { found.has(earlier) }
+    }
+
     if figure.bounds().overlaps(area) { found.push(at) }
   }
 
+  spec unsorted = found
+  prove every at, figure in figures {
+    if figure.bounds().overlaps(area) { unsorted.has(at) }
+  }
+
   found.sort_by(at => figures[at].depth())
+  prove every at in unsorted { found.has(at) }
+  prove every at in found { found.reversed().has(at) }
   found.reversed()
 }

@@ -6,7 +6,9 @@ import ./figure { Figure }
 import ./geometry { Rect }
 import ./picture { Picture }
 import ./sprite { Fill }
-import ./view { View, are_distinct, is_nearer, one_more, same_figures, with_doors, with_figures }
+import ./view {
+  View, are_distinct, is_nearer, one_more, same_figures, shows_too, with_doors, with_figures,
+}
 
 // Returns the areas that it drew.
 pub fn repaint(
@@ -123,6 +125,20 @@ spec fn is_draw_order(touched: [Figure], figures: [Figure], damage: Damage) -> B
     and every figure in figures { touched.has(figure) or damage.misses(figure.bounds()) }
 }
 
+// Whoever shows in a damaged tile is among the figures that are drawn.
+proof fn touched_are_enough(
+  touched: [Figure],
+  view: View,
+  fill: Fill,
+  damage: Damage,
+  x: Int,
+  y: Int,
+) {
+  require is_draw_order(touched, view.figures, damage), damage.has(x, y)
+  claim shows_too(view.figures, view.occluders, touched, view.occluders, fill, x, y)
+  claim shows_too(touched, view.occluders, view.figures, view.occluders, fill, x, y)
+}
+
 fn draw_figures(
   touched: [read Figure],
   view: ProofOnly<View>,
@@ -156,26 +172,38 @@ fn draw_figures(
     }
   }
 
+  prove every x: Int, y: Int {
+    if damage.has(x, y) {
+      shows_too(view.figures, view.occluders, touched, view.occluders, fill, x, y)
+        and shows_too(touched, view.occluders, view.figures, view.occluders, fill, x, y)
+    }
+  } by {
+    touched_are_enough(touched, view, fill, damage, x, y)
+  }
+
+  spec order: [Figure] = touched
   for done, figure in touched {
+    invariant frame.bounds() == old frame.bounds()
     invariant every x: Int, y: Int {
       frame.at(x, y)
         == if damage.has(x, y) {
-          with_figures(touched[..done], view.occluders, fill, x, y, (old frame).at(x, y))
+          with_figures(order[..done], view.occluders, fill, x, y, (old frame).at(x, y))
         } else {
           (old frame).at(x, y)
         }
     }
 
+    prove order[done] == figure
     figure.draw(fill, proof_only(view.occluders), damage, edit frame)
     prove every x: Int, y: Int {
       frame.at(x, y)
         == if damage.has(x, y) {
-          with_figures(touched[..done + 1], view.occluders, fill, x, y, (old frame).at(x, y))
+          with_figures(order[..done + 1], view.occluders, fill, x, y, (old frame).at(x, y))
         } else {
           (old frame).at(x, y)
         }
     } by {
-      one_more(touched, done, view.occluders, fill, x, y, (old frame).at(x, y))
+      one_more(order, done, view.occluders, fill, x, y, (old frame).at(x, y))
     }
   }
 }

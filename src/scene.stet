@@ -3,7 +3,7 @@
 // A change only marks the tiles that it affects. `draw` then builds those tiles again from the
 // painting up, so nothing of an earlier frame is left in them.
 
-part pointing, proofs/pointing, proofs/rims, proofs/secrecy
+part pointing, proofs/changes, proofs/pointing, proofs/rims, proofs/secrecy
 
 import idmap { Id, IdMap }
 import ./contradiction { Contradiction, Contradictions }
@@ -173,6 +173,7 @@ pub fn Scene.remove(edit self, who: CharacterId) fails NoSuchCharacter {
   claim @character(who) is none and @only_changed(old self, who)
 
   var figure = @figures.remove(who.id) else fail NoSuchCharacter {}
+  proof others_remain(old @figures, @figures, who.id)
   erase(edit figure, edit @damage)
 }
 
@@ -188,18 +189,8 @@ pub fn Scene.set_door(edit self, name: Str, state: DoorState) fails DoorError {
   next = doorway.find(state) else fail :no_such_pose(name, state)
   if next == doorway.current { return }
 
-  for position in [doorway.current, next] {
-    if doorway.poses[position].patch is some(patch) { @damage.add(patch.bounds()) }
-  }
-
-  // Outside those patches, the door looks the same in both poses.
-  prove every x: Int, y: Int, under: Color {
-    if @damage.bounds.has(x, y) and not @damage.has(x, y) {
-      doorway.paint(x, y, under) == under
-        and Doorway { ..doorway, current: next }.paint(x, y, under) == under
-    }
-  }
-
+  doorway.poses[doorway.current].mark_patch(edit @damage)
+  doorway.poses[next].mark_patch(edit @damage)
   set_standing(
     doorway.poses[doorway.current].occluders,
     false,
@@ -207,8 +198,21 @@ pub fn Scene.set_door(edit self, name: Str, state: DoorState) fails DoorError {
     edit @figures,
     edit @damage,
   )
+  spec down = @occluders
+  spec door = doorway
   set_standing(doorway.poses[next].occluders, true, edit @occluders, edit @figures, edit @damage)
   doorway.current = next
+  proof still_agree(old @doorways, @doorways, name, door, next, old @occluders, down, @occluders)
+  proof doors_stay_marked(
+    @drawn.doorways,
+    old @doorways,
+    @doorways,
+    name,
+    door,
+    next,
+    old @damage,
+    @damage,
+  )
 }
 
 // Puts outlines up or takes them down, and erases whoever is near them.

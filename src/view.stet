@@ -20,6 +20,8 @@ pub spec data View {
 // ghosts, and then whoever is in view, each with its rim. It doesn't depend on any spans that a
 // figure has kept.
 pub spec fn View.color(self, x: Int, y: Int) -> Color {
+  opaque
+
   haunted = with_figures(@figures, @occluders, :stipple, x, y, @ground(x, y))
   with_figures(@figures, @occluders, :solid, x, y, haunted)
 }

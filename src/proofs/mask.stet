@@ -34,6 +34,7 @@ proof fn by_rows(spans: [Span], clip: Bounds) {
 
   if spans.last() is some(last) {
     rest = spans[..spans.size - 1]
+    by_rows(rest, clip)
     prove every y in 0..clip.bottom {
       row_count(spans, y, clip.right)
         == row_count(rest, y, clip.right) + if y == last.y { last.right - last.left } else { 0 }
@@ -47,6 +48,8 @@ proof fn by_rows(spans: [Span], clip: Bounds) {
       y => row_count(spans, y, clip.right),
       y => row_count(rest, y, clip.right),
     )
+  } else {
+    prove every y in 0..clip.bottom { row_count(spans, y, clip.right) == 0 }
   }
 }
 

@@ -19,6 +19,8 @@ pub proof fn pointing_ignores_rims(scene: Scene, before: Scene, who: CharacterId
 
   prove every a: Target, b: Target {
     if scene.is_target(pixel, a) and before.is_target(pixel, b) { a == b }
+  } by {
+    one_target(scene, before, pixel, a, b)
   }
 }
 
@@ -54,5 +56,15 @@ pub proof fn exposure_ignores_rims(
   require scene.differs_by_rim(before, who)
   claim if scene.exposure(asked) returns found {
     if before.exposure(asked) returns expected { found == expected }
+  }
+
+  prove scene.character(asked) == before.character(asked)
+
+  if scene.character(asked) is some(character) {
+    prove every a: Exposure, b: Exposure {
+      if a.describes(character, scene.occluders) and b.describes(character, scene.occluders) {
+        a == b
+      }
+    }
   }
 }

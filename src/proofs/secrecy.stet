@@ -31,6 +31,8 @@ pub proof fn pointing_misses_the_hidden(
 
   prove every a: Target, b: Target {
     if scene.is_target(pixel, a) and without.is_target(pixel, b) { a == b }
+  } by {
+    one_target(scene, without, pixel, a, b)
   }
 }
 
@@ -76,4 +78,26 @@ proof fn one_order(scene: Scene, a: [CharacterId], b: [CharacterId]) {
   if a.size > 0 { prove b.has(a[0]) }
   if b.size > 0 { prove a.has(b[0]) }
   if a.size > 0 and b.size > 0 { one_order(scene, a[1..], b[1..]) }
+}
+
+// Two scenes give one answer at a pixel, if the same characters show there in the same order.
+proof fn one_target(one: Scene, other: Scene, pixel: Point, a: Target, b: Target) {
+  require one.has_same_scenery(other), one.is_target(pixel, a), other.is_target(pixel, b)
+  require every who: CharacterId {
+    one.shows(who, pixel) == other.shows(who, pixel)
+      and one.is_in_view(who, pixel) == other.is_in_view(who, pixel)
+  }
+
+  require every p: CharacterId, q: CharacterId {
+    if one.shows(p, pixel) and one.shows(q, pixel) { one.is_over(p, q) == other.is_over(p, q) }
+  }
+
+  claim a == b
+
+  prove one.has_someone(pixel) == other.has_someone(pixel)
+  prove one.has_patch(pixel) == other.has_patch(pixel)
+  prove one.has_outline(pixel) == other.has_outline(pixel)
+  prove if one.is_top_character(pixel, a) and other.is_top_character(pixel, b) { a == b }
+  prove if one.is_top_patch(pixel, a) and other.is_top_patch(pixel, b) { a == b }
+  prove if one.is_nearest_outline(pixel, a) and other.is_nearest_outline(pixel, b) { a == b }
 }

@@ -67,10 +67,37 @@ pub proof fn unmarked_is_same(drawn: View, now: View, damage: Damage, x: Int, y:
   require every figure in now.figures { not figure.is_stale and figure.is_cut_by(now.occluders) }
   claim drawn.color(x, y) == now.color(x, y)
 
+  same_doors(drawn.doorways, now.doorways, damage, x, y, now.painting.at(x, y))
+  stays_in_sight(drawn, now, damage, x, y)
+  stays_in_sight(now, drawn, damage, x, y)
   ground = with_doors(now.doorways, x, y, now.painting.at(x, y))
   haunted = with_figures(now.figures, now.occluders, :stipple, x, y, ground)
   same_figures(drawn.figures, drawn.occluders, now.figures, now.occluders, :stipple, x, y, ground)
   same_figures(drawn.figures, drawn.occluders, now.figures, now.occluders, :solid, x, y, haunted)
+}
+
+proof fn same_doors(a: [Doorway], b: [Doorway], damage: Damage, x: Int, y: Int, under: Color) {
+  require damage.bounds.has(x, y), not damage.has(x, y), are_doors_marked(a, b, damage)
+  claim with_doors(a, x, y, under) == with_doors(b, x, y, under)
+  decreases a.size
+
+  if a.size > 0 {
+    same_doors(a[..a.size - 1], b[..b.size - 1], damage, x, y, under)
+  }
+}
+
+// Whoever shows at an unmarked pixel in one view shows the same there in the other.
+proof fn stays_in_sight(a: View, b: View, damage: Damage, x: Int, y: Int) {
+  require damage.bounds.has(x, y), not damage.has(x, y)
+  require every figure in a.figures {
+    figure.is_cut_by(a.occluders)
+      and (damage.covers(figure.bounds())
+        or (b.figures.has(figure) and figure.is_cut_by(b.occluders)))
+  }
+
+  claim every fill: Fill {
+    shows_too(a.figures, a.occluders, b.figures, b.occluders, fill, x, y)
+  }
 }
 
 // Figures that are drawn from back to front end up with the nearest on top.

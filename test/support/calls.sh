@@ -56,7 +56,7 @@ release_game_with() {
   new_game
   game_with "$@" > src/main.stet
   quietly stet check --fix
-  quietly stet prove
+  quietly stet prove --fresh
   quietly stet release
   quietly out/main
 }
