@@ -173,16 +173,49 @@ test "a party member who is all hidden keeps the rim that sticks out" {
   expect colors(edit scene, [(32, 100), (33, 100)]) == [yellow, yellow]
 }
 
-test "once any pixel of an enemy sticks out, so does all the rim that isn't cut" {
+// It's the plain sprite with a 17th column, which is clear but for one pixel of alpha 1.
+fn with_speck(side: Side) -> Character {
+  pixels = List.filled_by(17 * 40, i => if i % 17 < 16 { red } else { 0 })
+  var picture = Picture { width: 17, height: 40, pixels }
+  picture.pixels[39 * 17 + 16] = 0x01ff_0000
+  Character { sprite: Sprite(picture, at(8, 39)), feet: at(118, 120), side }
+}
+
+test "a faint pixel that sticks out is drawn, but gives a hidden enemy no rim" {
+  var scene = yard()
+  _ = add_rimmed(edit scene, with_speck(each(Side.enemy, Side.neutral)))
+  expect count(edit scene, yellow) == 0
+  expect colors(edit scene, [(126, 120)]) == [0xff01_0000]
+}
+
+test "a faint pixel makes no difference to a party member's rim" {
+  var scene = yard()
+  _ = add_rimmed(edit scene, with_speck(:party))
+  expect count(edit scene, yellow) == 96
+}
+
+test "a shadow that sticks out gives someone who is hidden no rim" {
+  pixels = List.filled_by(16 * 42, i => if i < 16 * 40 { red } else { 0x4000_0000 })
+  sprite = Sprite(Picture { width: 16, height: 42, pixels }, at(8, 39))
+  var scene = yard()
+  _ = add_rimmed(edit scene, Character { sprite, feet: at(40, 99), side: :neutral })
+  expect count(edit scene, yellow) == 0
+}
+
+test "an enemy's hand that sticks out gets a rim, and its hidden body doesn't" {
   var scene = yard(), picture = Picture.filled(17, 40, red)
-  for y in 0..40 { picture.pixels[y * 17] = 0 }
-  picture.pixels[0] = 0x01ff_0000
+  for y in 0..40 {
+    if y != 20 { picture.pixels[y * 17] = 0 }
+  }
+
   _ = add_rimmed(edit scene, Character {
-    ..someone(:enemy, 118, 120),
     sprite: Sprite(picture, at(9, 39)),
+    feet: at(118, 120),
+    side: :enemy,
   })
 
-  expect count(edit scene, yellow) == 80
+  expect count(edit scene, yellow) == 3
+  expect colors(edit scene, [(108, 101), (109, 100), (109, 102)]) == [yellow; 3]
 }
 
 test "a door takes away all of the rim of an enemy that it hides, and gives it back" {
