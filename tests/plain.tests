@@ -15,14 +15,13 @@ pub fn render(location: Location, actors: [Actor], doors: Map<Text, DoorState>) 
   )
   patches = poses.filter_map(pose => pose.patch)
   var picture = copy location.painting
-  back_to_front = actors
-    .sorted_by(actor => actor.feet.y)
-    .filter(actor => actor.side is :party or actor.sticks_out(location.painting, outlines))
+  back_to_front = actors.sorted_by(actor => actor.feet.y)
   for y in 0..picture.height {
     for x in 0..picture.width {
       var ghosts = List<u32>(), bodies = List<u32>()
       for actor in back_to_front {
-        color = actor.rim_at(location.painting, x, y) else actor.sprite_at(x, y) else continue
+        color =
+          actor.rim_at(location.painting, outlines, x, y) else actor.sprite_at(x, y) else continue
         if not is_hidden(outlines, actor.feet, x, y) {
           bodies.push(color)
         } else if actor.side is :party and (x + y) % 2 == 0 {
@@ -43,32 +42,19 @@ fn Actor.sprite_at(self, x: Int, y: Int) -> u32? {
   pixel(@picture, x - @feet.x + @anchor.x, y - @feet.y + @anchor.y)
 }
 
-// Whether any pixel of the sprite is in view. If none is, only a party member leaves any pixels.
-fn Actor.sticks_out(self, painting: Picture, outlines: [Outline]) -> Bool {
-  for i, color in @picture.pixels {
-    x = @feet.x - @anchor.x + i % @picture.width
-    y = @feet.y - @anchor.y + i / @picture.width
-    if color >> 24 != 0
-        and pixel(painting, x, y) is not none
-        and not is_hidden(outlines, @feet, x, y) {
-      return true
-    }
-  }
-
-  false
-}
-
 fn Actor.is_solid(self, painting: Picture, x: Int, y: Int) -> Bool {
   pixel(painting, x, y) is not none and @sprite_at(x, y) is some(color) and color >> 24 >= 128
 }
 
-fn Actor.rim_at(self, painting: Picture, x: Int, y: Int) -> u32? {
+// Anyone but a party member only has a rim beside the solid pixels that are in view.
+fn Actor.rim_at(self, painting: Picture, outlines: [Outline], x: Int, y: Int) -> u32? {
   color = try @rim
   neighbors = [(x - 1, y), (x + 1, y), (x, y - 1), (x, y + 1)]
-  if @is_solid(painting, x, y) or not neighbors.any(((u, v)) => @is_solid(painting, u, v)) {
-    return none
-  }
+  is_beside = neighbors.any(((u, v)) => {
+    @is_solid(painting, u, v) and (@side is :party or not is_hidden(outlines, @feet, u, v))
+  })
 
+  if @is_solid(painting, x, y) or not is_beside { return none }
   0xff00_0000 + color % 0x0100_0000
 }
 

@@ -23,6 +23,26 @@ pub proof fn hidden_enemy_leaves_no_rim(view: View, at: Int, x: Int, y: Int) {
   same_color(view, view.figures.without(at), x, y)
 }
 
+// An enemy's rim only shows beside its solid pixels that are in view. Anywhere else, the picture is
+// the same as if it had no rim.
+pub proof fn rim_gives_nothing_away(view: View, at: Int, x: Int, y: Int) {
+  require 0 <= at < view.figures.size, view.figures[at].character.side is not :party
+  require every u: Int, v: Int {
+    if (u - x).abs() + (v - y).abs() == 1 {
+      not view.figures[at].character.has_in_view(view.occluders, u, v)
+    }
+  }
+
+  spec bare =
+    view.figures[..at] + [Figure { ..view.figures[at], rim: none }] + view.figures[at + 1..]
+
+  claim view.color(x, y) == View { ..view, figures: bare }.color(x, y)
+
+  haunted = with_figures(bare, view.occluders, :stipple, x, y, view.ground(x, y))
+  same_paint(view.figures, bare, view.occluders, :stipple, x, y, view.ground(x, y))
+  same_paint(view.figures, bare, view.occluders, :solid, x, y, haunted)
+}
+
 // Where someone solid or a rim is in plain view, the picture is the same as if no ghost were drawn.
 pub proof fn ghost_covers_nobody(view: View, seen: Figure, x: Int, y: Int) {
   require view.figures.has(seen), seen.is_opaque_at(view.occluders, x, y)

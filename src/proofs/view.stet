@@ -144,6 +144,47 @@ proof fn same_color(view: View, figures: [Figure], x: Int, y: Int) {
   same_figures(view.figures, view.occluders, figures, view.occluders, :solid, x, y, haunted)
 }
 
+// A figure can be swapped for one that has the same depth, and paints the pixel the same way.
+proof fn same_paint(
+  a: [Figure],
+  b: [Figure],
+  occluders: Occluders,
+  fill: Fill,
+  x: Int,
+  y: Int,
+  under: Color,
+) {
+  require have_same_depths(a, b)
+  require every i in 0..a.size {
+    every color: Color {
+      a[i].paint(occluders, fill, x, y, color) == b[i].paint(occluders, fill, x, y, color)
+    }
+  }
+
+  claim with_figures(a, occluders, fill, x, y, under)
+    == with_figures(b, occluders, fill, x, y, under)
+  decreases a.size
+
+  if a.size > 0 {
+    same_nearest(a, b)
+    same_paint(a.without(nearest(a)), b.without(nearest(a)), occluders, fill, x, y, under)
+  }
+}
+
+spec fn have_same_depths(a: [Figure], b: [Figure]) -> Bool {
+  a.size == b.size and every i in 0..a.size {
+    a[i].character.feet.y == b[i].character.feet.y and a[i].serial == b[i].serial
+  }
+}
+
+proof fn same_nearest(a: [Figure], b: [Figure]) {
+  require a.size > 0, have_same_depths(a, b)
+  claim nearest(a) == nearest(b)
+  decreases a.size
+
+  if a.size > 1 { same_nearest(a[..a.size - 1], b[..b.size - 1]) }
+}
+
 // Nothing shows through an opaque pixel.
 proof fn covers_all(
   figures: [Figure],
