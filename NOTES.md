@@ -1,7 +1,7 @@
 # Notes
 
 ## Open questions
-- **Should a rim show when scenery hides all of an enemy?** A rim is a pixel wider than its sprite, so it can stick out when nothing else does. In the rim ticket's location, an enemy at (40, 99) would leave a yellow line along the foot of the wall, and one at (118, 120) a line down each side of the pillar. The ticket's words draw those lines, but SPEC.md says that hidden enemies leave no pixels at all. For now rule 2 wins: an enemy or a neutral character shows no rim while scenery hides every pixel of its sprite. Once any pixel sticks out, even a faint one, its rim is just as the ticket says.
+None.
 
 ## Rules that must always hold
 1. Scenery hides a character when the character's feet are behind its baseline at that position, and only then.
@@ -17,6 +17,8 @@
 11. Asking any of those changes no picture, nor the areas that any draw returns.
 12. Once a rim is taken off, the next draw leaves no trace of it.
 13. A rim changes no answer to pointing, dragging or exposure.
+14. An enemy or a neutral character shows no rim but beside its solid pixels that are in view.
+15. A game that imports the package can be proved and released, whichever of its calls it uses.
 
 ## Other rules
 - "Hidden" goes pixel by pixel, and means hidden by scenery.

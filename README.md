@@ -108,7 +108,7 @@ A character starts with no rim, and keeps the one it's given when it's moved or 
 - **It's opaque,** whatever its color's alpha, and covers the character's own faint pixels.
 - **It's drawn with its character,** in the same place in the order, so someone nearer covers it.
 - **Scenery cuts it as it cuts the sprite,** by the character's feet. What's cut from a party member's rim is stippled, as part of the ghost.
-- **It doesn't give away someone who is all hidden.** While no pixel of its sprite is in view, not even a faint one, an enemy or a neutral character shows none of its rim, even where that would stick out from the scenery.
+- **It doesn't give away what's hidden.** An enemy's or a neutral character's rim grows only from its solid pixels that are in view. So a hand that sticks out gets a rim, and the hidden body doesn't, even where its rim would stick out from the scenery.
 - **It changes no answer** to pointing, dragging or exposure. Once it's taken off, the next draw leaves no trace of it.
 
 ## Tracing a location
@@ -137,7 +137,7 @@ These hold for any scene, after any calls in any order, provided that the calls 
 
 - **A draw gives the picture that a fresh draw would.** Each pixel is the painting, then the doors' patches, then the ghosts, and then the characters in view, from back to front. Each character is drawn with its present rim, so a rim that was taken off leaves no trace. The areas that `draw` returns are inside the picture, don't overlap, and include every pixel that changed. `View.color` in src/view.stet is the definition.
 - **Scenery hides just what it should.** A pixel of a character or its rim is hidden exactly when it's in a standing outline, and the character's feet are behind that outline's baseline. The standing outlines are the fixed ones, and those of each door's present pose. The feet are compared with the baseline in their own column, with no rounding.
-- **A hidden enemy or neutral character leaves nothing.** Where it's hidden, the picture is the same as if it weren't in the scene. If every pixel of its sprite is hidden, none of its rim shows either. Faint pixels count here, so a shadow that sticks out lets the rim show, even when `exposure` finds nothing in view.
+- **A hidden enemy or neutral character leaves nothing.** Where it's hidden, the picture is the same as if it weren't in the scene. Its rim only shows beside its solid pixels that are in view, and anywhere else the picture is the same as if it had no rim.
 - **A hidden party member is a stippled ghost,** and no ghost changes a pixel where someone opaque or a rim is in view.
 - **Each call does what it's asked.** `add`, `move`, `replace`, `remove`, `set_rim` and `set_door` change just that one character or door. They fail only if the character, door or pose doesn't exist. A character starts with no rim, and only `set_rim` changes that.
 - **Pointing, dragging and exposure follow the rules above exactly,** whether or not the scene has been drawn. src/proofs/pointing.stet and `Exposure.describes` in src/figure.stet are the definitions. The three calls can only read the scene, so asking changes nothing.

@@ -48,10 +48,6 @@ internal spec fn Character.is_seen(self, occluders: Occluders, x: Int, y: Int) -
   @covers(occluders.clip, x, y) and not occluders.hides(@feet, x, y)
 }
 
-internal spec fn Character.is_partly_seen(self, occluders: Occluders) -> Bool {
-  any x: Int, y: Int { @is_seen(occluders, x, y) }
-}
-
 // Whether the character is in the party and has this pixel, and the scenery hides it.
 internal spec fn Character.is_ghost(self, occluders: Occluders, x: Int, y: Int) -> Bool {
   @side is :party and @covers(occluders.clip, x, y) and occluders.hides(@feet, x, y)
@@ -74,14 +70,15 @@ internal spec fn Character.has_showing(self, occluders: Occluders, x: Int, y: In
   @has_in_view(occluders, x, y) or (@side is :party and @has_solid(occluders, x, y))
 }
 
-// Whether a rim would have this pixel, before the scenery cuts it.
+// Whether a rim would have this pixel, before the scenery cuts it. It grows from what shows, so it
+// can't give away an enemy's hidden parts.
 internal spec fn Character.borders(self, occluders: Occluders, x: Int, y: Int) -> Bool {
   occluders.clip.has(x, y)
-    and not @has_solid(occluders, x, y)
-    and (@has_solid(occluders, x - 1, y)
-      or @has_solid(occluders, x + 1, y)
-      or @has_solid(occluders, x, y - 1)
-      or @has_solid(occluders, x, y + 1))
+    and not @has_showing(occluders, x, y)
+    and (@has_showing(occluders, x - 1, y)
+      or @has_showing(occluders, x + 1, y)
+      or @has_showing(occluders, x, y - 1)
+      or @has_showing(occluders, x, y + 1))
 }
 
 // Whether a solid pixel in `area` is in view, or is part of the character's ghost.
@@ -166,10 +163,9 @@ pub proof fn stays_cut(figure: Figure, before: Occluders, now: Occluders) {
   claim figure.is_cut_by(now)
 
   prove every x: Int, y: Int {
-    figure.character.is_seen(before, x, y) == figure.character.is_seen(now, x, y)
+    figure.character.has_showing(before, x, y) == figure.character.has_showing(now, x, y)
   }
 
-  prove figure.character.is_partly_seen(before) == figure.character.is_partly_seen(now)
   prove every fill: Fill, x: Int, y: Int {
     figure.shows_rim(before, fill, x, y) == figure.shows_rim(now, fill, x, y)
   }
@@ -198,7 +194,6 @@ pub fn Figure.cut(edit self, occluders: Occluders, edit spare: List<Span>) {
 
 // The rim is found afresh for each position, since the painting's edges change its shape.
 fn Figure.cut_rim(edit self, occluders: Occluders, edit spare: List<Span>) {
-  proved require is_ordered(@visible)
   proved require every y: Int, x: Int { has(@visible, y, x) == @character.is_seen(occluders, x, y) }
   claim @is_rim_cut_by(occluders)
   claim self == Figure { ..old self, visible_rim: @visible_rim, ghost_rim: @ghost_rim }
@@ -206,15 +201,15 @@ fn Figure.cut_rim(edit self, occluders: Occluders, edit spare: List<Span>) {
   Character { sprite, feet, side } = @character
   @visible_rim.clear()
   @ghost_rim.clear()
-  if @rim is none { return }
+  if @rim is none or (@visible.is_empty() and not side.has_ghost) { return }
 
-  prove if @visible.first() is some(span) { @character.is_seen(occluders, span.left, span.y) }
-  prove @visible.is_empty() != @character.is_partly_seen(occluders)
+  var showing = sprite.solid_spans(feet, occluders.clip)
+  if not side.has_ghost { _ = occluders.cut(feet, @bounds(), edit showing, edit spare) }
+  prove every y: Int, x: Int {
+    has(showing, y, x) == @character.has_showing(occluders, x, y)
+  }
 
-  // A rim can stick out when nothing else does, and that mustn't give away someone who is hidden.
-  if @visible.is_empty() and not side.has_ghost { return }
-
-  whole = around(sprite.solid_spans(feet, occluders.clip), occluders.clip)
+  whole = around(showing, occluders.clip)
   prove every y: Int, x: Int { has(whole, y, x) == @character.borders(occluders, x, y) }
   @visible_rim.extend(whole)
   is_cut = occluders.cut(feet, @bounds(), edit @visible_rim, edit spare)
@@ -299,7 +294,6 @@ spec fn Character.shows(self, occluders: Occluders, fill: Fill, x: Int, y: Int) 
 internal spec fn Figure.shows_rim(self, occluders: Occluders, fill: Fill, x: Int, y: Int) -> Bool {
   is_hidden = occluders.hides(@character.feet, x, y)
   @rim is not none
-    and (@character.side is :party or @character.is_partly_seen(occluders))
     and @character.borders(occluders, x, y)
     and if fill is :stipple { is_hidden and @character.side is :party } else { not is_hidden }
 }

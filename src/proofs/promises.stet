@@ -73,7 +73,6 @@ pub proof fn lone_rim_shows(view: View, figure: Figure, color: Color, x: Int, y:
   require are_distinct(view.figures), view.figures.has(figure)
   require every other in view.figures { other == figure or not other.reaches(view.occluders, x, y) }
   require figure.rim == color, figure.character.borders(view.occluders, x, y)
-  require figure.character.side is :party or figure.character.is_partly_seen(view.occluders)
 
   spec who = figure.character
   spec shows = not view.occluders.hides(who.feet, x, y) or (who.side is :party and (x + y) % 2 == 0)
