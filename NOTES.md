@@ -19,6 +19,7 @@ None.
 13. A rim changes no answer to pointing, dragging or exposure.
 14. An enemy or a neutral character shows no rim but beside its solid pixels that are in view.
 15. A game that imports the package can be proved and released, whichever of its calls it uses.
+16. A scene's memory goes by what's in it, and not by how many frames it has drawn.
 
 ## Other rules
 - "Hidden" goes pixel by pixel, and means hidden by scenery.

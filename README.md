@@ -128,7 +128,7 @@ For `buried`, a pixel is above the baseline if its center is, and a center on th
 The limit also refuses some low scenery, such as a wide dais with its baseline along the back. To get round that, trace only the part that stands above the baseline.
 
 ## Speed
-A draw only works on the 16-pixel tiles that changed. bench/ has a painting of 5120 by 3840, with 3,000 outlines and sprites of 48 by 80. On one core it loads in about 50 ms. A frame takes 0.03 ms when six characters walk, and 7 to 10 ms when a thousand do. Among that thousand, it takes under 0.1 ms when six with rims walk, and 15 to 20 ms when all have rims and walk. A scene keeps two copies of the painting. Loading compares each pair of outlines whose bounding boxes overlap, so 300 slanting walls that each run right across that painting take about 1 s, and 1,000 take 11 s. A slanting baseline with a point in every column adds about 5 ms to an outline that fills that painting.
+A draw only works on the 16-pixel tiles that changed. bench/ has a painting of 5120 by 3840, with 3,000 outlines and sprites of 48 by 80. On one core it loads in about 50 ms. A frame takes 0.03 ms when six characters walk, and 7 to 10 ms when a thousand do. Among that thousand, it takes under 0.1 ms when six with rims walk, and 15 to 20 ms when all have rims and walk. A scene keeps two copies of the painting, and its memory doesn't grow with the frames that it draws. Loading compares each pair of outlines whose bounding boxes overlap, so 300 slanting walls that each run right across that painting take about 1 s, and 1,000 take 11 s. A slanting baseline with a point in every column adds about 5 ms to an outline that fills that painting.
 
 Among the thousand characters, pointing and exposure each take under 0.01 ms, and a drag over the whole painting about 0.6 ms, whether or not the scene has been drawn.
 
@@ -152,6 +152,8 @@ These hold for any scene, after any calls in any order, provided that the calls 
 - **The details of the reports:** their order and wording, that none is repeated, which point `doubles_back` names, and that `crossing` names the first columns.
 - **Blending.** The proofs use the code's own `blend`, and only know that an opaque pixel replaces what's under it, and that a clear pixel's color is never mixed in. Tests compare the rest with plain arithmetic, on opaque and partly clear paintings.
 - **That loading, drawing and asking do little work,** and that no call panics or runs forever.
+- **That memory doesn't grow.** Random games run under a limit (tests/memory.tests), and a cloud of 640 by 480 drifts over a thousand characters for 1,200 frames in about 10 MB (test/cloud.stet).
+- **That a game can be proved and released.** Scripts do that in a new project, with the first sample above and with every call. slow/each_call.sh tries other sets of calls.
 - **That a tenth is enough to catch a slip of the hand.** Random walls of 40 to 79 pixels in height, with each point of the baseline up to 2 pixels off, load by their foot and are refused by their top.
 - **That a seam of several edges has no crack.**
 

@@ -156,8 +156,7 @@ fn ReadyPatch.new(patch: Patch, clip: Rect) -> ReadyPatch {
   claim result.fits(clip)
 
   sprite = Sprite(patch.picture, Point { x: 0, y: 0 })
-  var spans = List<Span>()
-  sprite.place(patch.at, clip, edit spans)
+  spans = sprite.place(patch.at, clip)
   ReadyPatch { sprite, at: patch.at, spans }
 }
 

@@ -86,9 +86,8 @@ internal fn Character.shows_in(self, occluders: Occluders, area: Rect) -> Bool {
   claim result == any x: Int, y: Int { area.has(x, y) and @has_showing(occluders, x, y) }
 
   clip = @sprite.bounds_at(@feet).intersection(area).intersection(occluders.clip)
-  var spans = List<Span>(), spare = List<Span>()
-  @sprite.place(@feet, clip, edit spans)
-  if not @side.has_ghost { _ = occluders.cut(@feet, clip, edit spans, edit spare) }
+  var spans = @sprite.place(@feet, clip)
+  if not @side.has_ghost { _ = occluders.cut(@feet, clip, edit spans) }
 
   // The solid pixels that are left are the ones that show, since a ghost has all that's hidden.
   prove every x: Int, y: Int {
@@ -117,8 +116,8 @@ internal fn Character.exposure(self, occluders: Occluders) -> Exposure {
   claim result.describes(self, occluders)
 
   solid = @sprite.solid_spans(@feet, occluders.clip)
-  var in_view = copy solid, spare = List<Span>()
-  _ = occluders.cut(@feet, @sprite.bounds_at(@feet), edit in_view, edit spare)
+  var in_view = copy solid
+  _ = occluders.cut(@feet, @sprite.bounds_at(@feet), edit in_view)
   proof counts_each_pixel(solid, occluders.clip, (x, y) => @has_solid(occluders, x, y))
   proof counts_each_pixel(in_view, occluders.clip, (x, y) => @has_in_view(occluders, x, y))
 
@@ -171,8 +170,9 @@ pub proof fn stays_cut(figure: Figure, before: Occluders, now: Occluders) {
   }
 }
 
-// Works out which spans are in view, and which are a ghost. `spare` only saves allocating a list.
-pub fn Figure.cut(edit self, occluders: Occluders, edit spare: List<Span>) {
+// Works out which spans are in view, and which are a ghost. Each list is made afresh, since one
+// that was used again would keep the room of the largest sprite that had ever been through it.
+pub fn Figure.cut(edit self, occluders: Occluders) {
   claim @is_cut_by(occluders) and not @is_stale
   claim identical(@character, old @character) and @serial == old @serial and @rim == old @rim
 
@@ -181,38 +181,37 @@ pub fn Figure.cut(edit self, occluders: Occluders, edit spare: List<Span>) {
 
   Character { sprite, feet, side } = @character
   @is_stale = false
-  @ghost.clear()
-  sprite.place(feet, occluders.clip, edit @visible)
-  is_cut = occluders.cut(feet, @bounds(), edit @visible, edit spare)
+  @ghost = []
+  @visible = sprite.place(feet, occluders.clip)
+  is_cut = occluders.cut(feet, @bounds(), edit @visible)
   if is_cut and side.has_ghost {
-    sprite.place(feet, occluders.clip, edit spare)
-    subtract(spare, @visible, edit @ghost)
+    subtract(sprite.place(feet, occluders.clip), @visible, edit @ghost)
   }
 
-  @cut_rim(occluders, edit spare)
+  @cut_rim(occluders)
 }
 
 // The rim is found afresh for each position, since the painting's edges change its shape.
-fn Figure.cut_rim(edit self, occluders: Occluders, edit spare: List<Span>) {
+fn Figure.cut_rim(edit self, occluders: Occluders) {
   proved require every y: Int, x: Int { has(@visible, y, x) == @character.is_seen(occluders, x, y) }
   claim @is_rim_cut_by(occluders)
   claim self == Figure { ..old self, visible_rim: @visible_rim, ghost_rim: @ghost_rim }
 
   Character { sprite, feet, side } = @character
-  @visible_rim.clear()
-  @ghost_rim.clear()
+  @visible_rim = []
+  @ghost_rim = []
   if @rim is none or (@visible.is_empty() and not side.has_ghost) { return }
 
   var showing = sprite.solid_spans(feet, occluders.clip)
-  if not side.has_ghost { _ = occluders.cut(feet, @bounds(), edit showing, edit spare) }
+  if not side.has_ghost { _ = occluders.cut(feet, @bounds(), edit showing) }
   prove every y: Int, x: Int {
     has(showing, y, x) == @character.has_showing(occluders, x, y)
   }
 
   whole = around(showing, occluders.clip)
   prove every y: Int, x: Int { has(whole, y, x) == @character.borders(occluders, x, y) }
-  @visible_rim.extend(whole)
-  is_cut = occluders.cut(feet, @bounds(), edit @visible_rim, edit spare)
+  @visible_rim = whole
+  is_cut = occluders.cut(feet, @bounds(), edit @visible_rim)
   if is_cut and side.has_ghost { subtract(whole, @visible_rim, edit @ghost_rim) }
 }
 

@@ -93,6 +93,7 @@ pub fn subtract(spans: [Span], cover: [Span], edit rest: List<Span>) {
   claim is_ordered(rest)
 
   rest.clear()
+  rest.reserve(spans.size)
   var next = 0
   for done, span in spans {
     invariant if done < spans.size {

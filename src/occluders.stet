@@ -172,14 +172,8 @@ pub spec fn Occluder.hides(self, feet: Point, x: Int, y: Int) -> Bool {
 }
 
 // Takes the pixels that are hidden from someone at `feet` out of `spans`, which lie within `area`.
-// It returns false if no outline was in the way. `spare` only saves allocating a list.
-pub fn Occluders.cut(
-  self,
-  feet: Point,
-  area: Rect,
-  edit spans: List<Span>,
-  edit spare: List<Span>,
-) -> Bool {
+// It returns false if no outline was in the way.
+pub fn Occluders.cut(self, feet: Point, area: Rect, edit spans: List<Span>) -> Bool {
   proved require is_ordered(spans)
   proved require every y: Int, x: Int {
     if has(spans, y, x) { area.has(x, y) and @clip.has(x, y) }
@@ -193,7 +187,7 @@ pub fn Occluders.cut(
   claim result or spans == old spans
 
   near = @grid.overlapping(area)
-  var is_cut = false
+  var is_cut = false, rest = List<Span>()
   for done, number in near {
     invariant every y: Int, x: Int {
       has(spans, y, x)
@@ -202,8 +196,8 @@ pub fn Occluders.cut(
 
     occluder = @all[number]
     if occluder.is_standing and occluder.baseline.is_in_front_of(feet) {
-      subtract(spans, occluder.mask.spans, edit spare)
-      swap(edit spans, edit spare)
+      subtract(spans, occluder.mask.spans, edit rest)
+      swap(edit spans, edit rest)
       is_cut = true
     }
   }

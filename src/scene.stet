@@ -13,7 +13,6 @@ import ./doorway { DoorState, Doorway, agree }
 import ./geometry { Point, Rect }
 import ./figure { Character, Exposure, Figure, stays_cut }
 import ./location { Location }
-import ./mask { Span }
 import ./occluders { Occluder, OccluderId, Occluders }
 import ./picture { Color, Picture }
 import ./repaint { repaint }
@@ -30,7 +29,6 @@ pub type Scene {
   damage: Damage,
   figures: IdMap<Figure> = IdMap(),
   added: Int = 0,
-  spare: List<Span> = [],
   // What the last call of `draw` showed.
   drawn: ProofOnly<View>,
 }
@@ -368,7 +366,7 @@ fn Scene.cut_stale_figures(edit self) {
   claim @has_same_scenery(old self) and every who: CharacterId { @is_unchanged(old self, who) }
 
   @figures.each((_, edit figure) => if figure.is_stale {
-    figure.cut(@occluders, edit @spare)
+    figure.cut(@occluders)
     @damage.add(figure.bounds())
   })
 }

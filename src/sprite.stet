@@ -79,12 +79,20 @@ internal fn Sprite.is_solid_in(self, feet: Point, spans: [Span]) -> Bool {
   false
 }
 
-// Sets `out` to the spans that the sprite has inside `clip`, when it stands at `feet`.
-internal fn Sprite.place(self, feet: Point, clip: Rect, edit out: List<Span>) {
-  claim is_ordered(out)
-  claim every y: Int, x: Int { has(out, y, x) == (clip.has(x, y) and @covers(feet, x, y)) }
+// Returns the spans that the sprite has inside `clip`, when it stands at `feet`.
+internal fn Sprite.place(self, feet: Point, clip: Rect) -> List<Span> {
+  claim is_ordered(result)
+  claim every y: Int, x: Int {
+    has(result, y, x) == (clip.has(x, y) and @covers(feet, x, y))
+  }
 
-  out.clear()
+  // Most sprites have about one span in each row.
+  area = @bounds_at(feet).intersection(clip)
+  var out = List<Span>()
+  if not area.is_empty() {
+    out.reserve(min(area.bottom - area.top, @art.shape.spans.size))
+  }
+
   (dx, dy) = @offset(feet)
   for done, span in @art.shape.spans {
     invariant every piece in out {
@@ -104,6 +112,8 @@ internal fn Sprite.place(self, feet: Point, clip: Rect, edit out: List<Span>) {
       out.push(Span { y: i32(y), left: i32(left), right: i32(right) })
     }
   }
+
+  out
 }
 
 // Returns the solid pixels that the sprite has inside `clip`, when it stands at `feet`. A sprite
