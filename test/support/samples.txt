@@ -1,6 +1,7 @@
 // test/samples.sh makes this the tests of a game that has README.md's samples.
 
 import mods/scenery { Character, Color, Location, Outline, Picture, Side, Sprite }
+import random { Rng }
 
 const green_rim: Color = 0xff00_ff00
 const yellow_rim: Color = 0xffff_ff00
@@ -69,4 +70,40 @@ test "a click on the ground passes over someone who has been removed" {
   game.scene.remove(hero)
   expect game.press() succeeds
   expect game.point(5, 5) == (0, 0) and game.scene.picture == Game().scene.picture
+}
+
+type Step = add | remove | walk | point | press | drag
+
+fn anywhere(edit rng: Rng) -> Point { at(20 + rng.below(120), 80 + rng.below(60)) }
+
+test "whatever the player does, only the hovered and the selected have rims" (seed: Int) {
+  var rng = random.new(seed), game = Game(), everyone = List<CharacterId>()
+  for _ in 0..30 {
+    for _ in 0..3 {
+      i = rng.below(max(everyone.size, 1))
+      match Step.all[rng.below(Step.all.size)] {
+        :add => for _ in 0..2 {
+          everyone.push(game.scene.add(someone(Side.all[rng.below(3)], anywhere(edit rng))))
+        }
+        :point => game.pointer = anywhere(edit rng)
+        :press => expect game.press() succeeds
+        :drag => game.selected = game.scene.characters_in(game.pointer, anywhere(edit rng))
+        _ if everyone.is_empty() => {}
+        :remove => game.scene.remove(everyone.remove(i))
+        :walk => game.scene.move(everyone[i], anywhere(edit rng))
+      }
+    }
+
+    game.draw()
+    var expected = copy game.scene
+    target = expected.target_at(game.pointer)
+    for who in everyone {
+      expected.set_rim(who, none)
+      if game.selected.has(who) { expected.set_rim(who, green_rim) }
+      if target == :character(who) or target == :ghost(who) { expected.set_rim(who, yellow_rim) }
+    }
+
+    expected.draw()
+    expect game.scene.picture == expected.picture
+  }
 }
