@@ -57,7 +57,10 @@ fn click(edit scene: Scene, edit selected: List<CharacterId>, pixel: Point) {
     :character(who) | :ghost(who) => selected = [who]
     :door(name) => scene.set_door(name, if scene.door(name) == :shut { :open } else { :shut })
     :scenery(name) => Console.print("That's the {name}.")
-    :ground => for who in selected { scene.move(who, pixel) }
+    :ground => for who in selected {
+      // Someone may have been removed since they were selected.
+      if scene.character(who) is not none { scene.move(who, pixel) }
+    }
     :nothing => {}
   }
 }
@@ -83,22 +86,34 @@ The nearest outline is the one whose baseline has the greatest y in that column,
 **`exposure(who)`** returns an `Exposure`, for judging cover or placing a health bar. `in_view` and `solid` count the character's pixels, and `bounds` is the smallest rectangle around those that show, or none if none does. Like a draw's areas, it doesn't include its right and bottom edges. It fails for a removed character, as `move` does.
 
 ## Rims
-This puts a yellow rim on whoever is under the pointer. Call it before each draw.
+This puts a yellow rim on whoever is under the pointer, a green one on anyone else who is selected, and none on the rest. Call it just before each draw, with the same `selected` as `click` above.
 
 ```stet
 import mods/scenery { CharacterId, Point, Scene }
 
-// `hovered` is whoever had the pointer last time, and starts as none.
-fn hover(edit scene: Scene, edit hovered: CharacterId?, pixel: Point) {
-  now: CharacterId? = match scene.target_at(pixel) {
+// `rimmed` is whoever was given a rim last time, and starts empty.
+fn hover(edit scene: Scene, edit rimmed: List<CharacterId>, selected: [CharacterId], pixel: Point) {
+  hovered: CharacterId? = match scene.target_at(pixel) {
     :character(who) | :ghost(who) => who
     else => none
   }
 
-  if now == hovered { return }
-  if hovered is some(who) and scene.character(who) is not none { scene.set_rim(who, none) }
-  if now is some(who) { scene.set_rim(who, 0xffff_ff00) }
-  hovered = now
+  var now = copy selected
+  if hovered is some(who) { now.push(who) }
+
+  // Giving someone the rim that they already have draws nothing again.
+  for who in rimmed + now {
+    if scene.character(who) is none { continue }
+    if hovered == who {
+      scene.set_rim(who, 0xffff_ff00)
+    } else if selected.has(who) {
+      scene.set_rim(who, 0xff00_ff00)
+    } else {
+      scene.set_rim(who, none)
+    }
+  }
+
+  rimmed = now
 }
 ```
 
@@ -154,6 +169,7 @@ These hold for any scene, after any calls in any order, provided that the calls 
 - **That loading, drawing and asking do little work,** and that no call panics or runs forever.
 - **That memory doesn't grow.** Random games run under a limit (tests/memory.tests), and a cloud of 640 by 480 drifts over a thousand characters for 1,200 frames in about 10 MB (test/cloud.stet).
 - **That a game can be proved and released.** Scripts do that in a new project, with the first sample above and with every call. slow/each_call.sh tries other sets of calls.
+- **That the `click` and `hover` samples work together,** in random games (test/samples.sh).
 - **That a tenth is enough to catch a slip of the hand.** Random walls of 40 to 79 pixels in height, with each point of the baseline up to 2 pixels off, load by their foot and are refused by their top.
 - **That a seam of several edges has no crack.**
 

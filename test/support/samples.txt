@@ -20,7 +20,7 @@ type Game {
   scene: Scene,
   pointer: Point = Point { x: 0, y: 0 },
   selected: List<CharacterId> = [],
-  hovered: CharacterId? = none,
+  rimmed: List<CharacterId> = [],
 }
 
 fn Game.new() -> Game {
@@ -38,7 +38,7 @@ fn Game.new() -> Game {
 fn Game.press(edit self) { click(edit @scene, edit @selected, @pointer) }
 
 fn Game.draw(edit self) {
-  hover(edit @scene, edit @hovered, @pointer)
+  hover(edit @scene, edit @rimmed, @selected, @pointer)
   @scene.draw()
 }
 
