@@ -73,7 +73,8 @@ test "a door's buried outline is refused, and an editor still draws by it" {
   door = Door { shut: Pose {}, open: Pose { outlines: [level_wall(41)] } }
   location = Location { painting, doors: Map.of_pairs([("gate", door)]) }
   var (scene, found) = Scene.despite_contradictions(location)
-  expect found.map(report => report.text()) == ["less than a tenth of wall is above its baseline"]
+  expect found.map(report => report.text())
+    == ["less than a tenth of wall (gate, open) is above its baseline"]
   expect Scene(location) fails Contradictions { found: refused } and refused == found
 
   red: u32 = 0xffff_0000

@@ -1,5 +1,7 @@
 import random
-import scenery { Character, Contradictions, Door, Location, Outline, Picture, Pose, Scene, Sprite }
+import scenery {
+  Character, Contradiction, Contradictions, Door, Location, Outline, Picture, Pose, Scene, Sprite,
+}
 import /src/helpers { at, box, picture_of, points, text_of }
 import ./generated { any_location }
 import ./plain_reports
@@ -90,13 +92,20 @@ test "a door's poses are compared with walls and other doors, but not with each 
   (down, up) = (Pose { outlines: [falling] }, Pose { outlines: [rising] })
   expect report([], [("gate", Door { shut: down, open: up })]) == ""
 
-  crossed = report([falling, rising])
   opens_up = Door { shut: Pose {}, open: up }
-  expect report([falling], [("gate", opens_up)]) == crossed
-  expect report([], [("hatch", Door { shut: down, open: Pose {} }), ("gate", opens_up)]) == crossed
+  expect report([falling], [("gate", opens_up)]) == crossed("falling", "rising (gate, open)")
+  expect report([], [("hatch", Door { shut: down, open: Pose {} }), ("gate", opens_up)])
+    == crossed("falling (hatch, shut)", "rising (gate, open)")
   expect report([], [("gate", Door { shut: Pose {}, open: Pose { outlines: [falling, rising] } })])
-    == crossed
+    == crossed("falling (gate, open)", "rising (gate, open)")
 }
+
+// The report on `falling` and `rising`, by these names.
+fn crossed(first: Str, second: Str) -> Text {
+  "{first} is in front of {second} at x = 22, but behind it at x = 1"
+}
+
+const pose_names: List<Text> = ["shut", "swinging 0", "swinging 1", "open"]
 
 // A door with `outlines` in one of its four poses, and nothing in the others.
 fn door_with(position: Int, outlines: [Outline]) -> Door {
@@ -112,18 +121,63 @@ test "a door's outline that contradicts itself is reported, in any pose" {
     Outline { ..rising, name: "leaf", baseline: points([(0, 30), (40, 10)]) },
   ]
 
-  expect report([], [("gate", door_with(each(0..4), outlines))])
+  position = each(0..4)
+  pose = pose_names[position]
+  expect report([], [("gate", door_with(position, outlines))])
     == [
-      "latch has no baseline",
-      "the baseline of bar doubles back at (4, 9)",
-      "less than a tenth of leaf is above its baseline",
+      "latch (gate, {pose}) has no baseline",
+      "the baseline of bar (gate, {pose}) doubles back at (4, 9)",
+      "less than a tenth of leaf (gate, {pose}) is above its baseline",
     ].join("; ")
 }
 
 test "each pose of a door is compared with each pose of another" {
-  (hatch, gate) = (door_with(each(0..4), [falling]), door_with(each(0..4), [rising]))
-  expect report([], [("hatch", hatch), ("gate", gate)])
-    == "falling is in front of rising at x = 22, but behind it at x = 1"
+  (i, j) = (each(0..4), each(0..4))
+  expect report([], [("hatch", door_with(i, [falling])), ("gate", door_with(j, [rising]))])
+    == crossed("falling (hatch, {pose_names[i]})", "rising (gate, {pose_names[j]})")
+}
+
+fn reports_on(take outlines: List<Outline>, take doors: List<(Text, Door)>) -> List<Contradiction> {
+  painting = Picture.filled(160, 160, 0xff00_0000)
+  Scene.despite_contradictions(Location { painting, outlines, doors: Map.of_pairs(doors) }).1
+}
+
+fn leaf_on(row: Int) -> Pose {
+  baseline = points([(20, row), (40, row)])
+  Pose { outlines: [Outline { name: "leaf", corners: box(20, 20, 40, 100), baseline }] }
+}
+
+test "a report says which of six outlines with one name is wrong" {
+  (sound, buried) = (leaf_on(100), leaf_on(21))
+  found = reports_on(
+    [],
+    [
+      ("north", Door { shut: sound, swinging: [buried], open: sound }),
+      ("south", Door { shut: sound, swinging: [sound], open: buried }),
+    ],
+  )
+
+  expect found.map(one => one.text()) == [
+    "less than a tenth of leaf (north, swinging 0) is above its baseline",
+    "less than a tenth of leaf (south, open) is above its baseline",
+  ]
+}
+
+fn reports_on_gate(foot: [(Int, Int)]) -> List<Contradiction> {
+  fixed = Outline {
+    name: "wall",
+    corners: box(20, 20, 140, 100),
+    baseline: points([(20, 100), (140, 100)]),
+  }
+
+  leaf = Outline { name: "leaf", corners: box(40, 30, 120, 90), baseline: points(foot) }
+  reports_on([fixed], [("gate", Door { shut: Pose {}, open: Pose { outlines: [leaf] } })])
+}
+
+test "a report only gives a door and a pose for a door's outline" {
+  expect reports_on_gate([(40, 90), (120, 110)]).map(one => one.text())
+    == ["wall is in front of leaf (gate, open) at x = 40, but behind it at x = 85"]
+  expect reports_on_gate([]).map(one => one.text()) == ["leaf (gate, open) has no baseline"]
 }
 
 test "an outline with no pixel in the painting isn't buried, though it needs a baseline" {
