@@ -243,3 +243,21 @@ test "the reports are those that a search of every pixel finds" (seed: Int) {
     expect Scene(location) fails Contradictions { found } and found == expected
   }
 }
+
+// Each of these outlines has a name of its own, so a message that has the name is about it.
+test "every message that names a door's outline gives its door and its pose" (seed: Int) {
+  var rng = random.new(seed)
+  location = any_location(edit rng)
+  messages = Contradictions { found: Scene.despite_contradictions(location).1 }.text()
+  for outline in location.outlines { expect not messages.contains("{outline.name} (") }
+  for name, door in location.doors {
+    var poses: List<(Text, Pose)> = [("shut", door.shut), ("open", door.open)]
+    for step, pose in door.swinging { poses.push(("swinging {step}", pose)) }
+    for (pose_name, pose) in poses {
+      for outline in pose.outlines {
+        expect messages.count(outline.name)
+          == messages.count("{outline.name} ({name}, {pose_name})")
+      }
+    }
+  }
+}
