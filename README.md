@@ -138,6 +138,8 @@ A character starts with no rim, and keeps the one it's given when it's moved or 
 | `buried` | Less than a tenth of the outline's pixels are above its baseline, as when that was traced near a wall's top. Exactly a tenth is accepted. |
 | `crossing` | Two outlines overlap in the painting, and each is at least two rows in front of the other somewhere in the overlap. Only the columns between the ends of both baselines count, so a baseline of one point never crosses. Two poses of one door aren't compared with each other. If the walls really do cross, split one there, and end both of its baselines at the crossing. |
 
+A report gives each outline as an `OutlineName`, which has its `name` and, for a door's outline, an `owner`. That has the `door` and the `pose`, which an editor can pass to `set_door` to show what's wrong. A message gives them as "leaf (gate, shut)", "leaf (gate, swinging 0)" or "leaf (gate, open)".
+
 For `buried`, a pixel is above the baseline if its center is, and a center on the line isn't. Only pixels in the painting and outside the holes count, so an outline with none is never `buried`. Nor is one with a corner that's above both the painting's top edge and its own baseline, since the part that stands up is out of sight.
 
 The limit also refuses some low scenery, such as a wide dais with its baseline along the back. To get round that, trace only the part that stands above the baseline.
@@ -164,7 +166,7 @@ These hold for any scene, after any calls in any order, provided that the calls 
 ## What's only tested
 - **Loading a location.** Tests check that `Scene(location)` takes in the painting and every outline and patch, each in the right place and with the right door and pose. They also check that it keeps their order, which settles a tie in pointing, and that it passes on every report.
 - **That a removed character's id is never given to a new one.**
-- **The details of the reports:** their order and wording, that none is repeated, which point `doubles_back` names, and that `crossing` names the first columns.
+- **The details of the reports:** their order and wording, that a door's outline is given its own door and pose, that none is repeated, which point `doubles_back` names, and that `crossing` names the first columns.
 - **Blending.** The proofs use the code's own `blend`, and only know that an opaque pixel replaces what's under it, and that a clear pixel's color is never mixed in. Tests compare the rest with plain arithmetic, on opaque and partly clear paintings.
 - **That loading, drawing and asking do little work,** and that no call panics or runs forever.
 - **That memory doesn't grow.** Random games run under a limit (tests/memory.tests), and a cloud of 640 by 480 drifts over a thousand characters for 1,200 frames in about 10 MB (test/cloud.stet).

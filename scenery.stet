@@ -3,7 +3,6 @@
 pub module
 
 import ./src/contradiction
-import ./src/doorway
 import ./src/figure
 import ./src/geometry
 import ./src/location
@@ -31,12 +30,14 @@ pub type Scene = scene.Scene
 pub type Character = figure.Character
 pub type Side = figure.Side
 pub type CharacterId = scene.CharacterId
-pub type DoorState = doorway.DoorState
+pub type DoorState = location.DoorState
 pub type Target = scene.Target
 pub type Exposure = figure.Exposure
 
 // What can go wrong.
 pub type Contradiction = contradiction.Contradiction
 pub type Contradictions = contradiction.Contradictions
+pub type OutlineName = contradiction.OutlineName
+pub type Owner = location.Owner
 pub type NoSuchCharacter = scene.NoSuchCharacter
 pub type DoorError = scene.DoorError

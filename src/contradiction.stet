@@ -1,16 +1,31 @@
-// What can be wrong with a location's baselines. Outlines are given by name.
+// What can be wrong with a location's baselines.
 
 import ./geometry { Point }
+import ./location { Owner }
+
+// The outline that a report is about. Only a door's outline has an owner.
+pub data OutlineName { name: Text, owner: Owner? = none }
+
+OutlineName is Shown {
+  fn text(self) -> Text {
+    owner = @owner else return @name
+    match owner.pose {
+      :shut => "{@name} ({owner.door}, shut)"
+      :swinging(step) => "{@name} ({owner.door}, swinging {step})"
+      :open => "{@name} ({owner.door}, open)"
+    }
+  }
+}
 
 pub type Contradiction =
-  | no_baseline(outline: Text)
+  | no_baseline(outline: OutlineName)
   // The baseline turns around or runs straight up at this point, so a column has two heights.
-  | doubles_back(outline: Text, at: Point)
+  | doubles_back(outline: OutlineName, at: Point)
   // Too little of the outline is above the baseline, as when that was traced near a wall's top.
-  | buried(outline: Text)
+  | buried(outline: OutlineName)
   // The outlines overlap, and the first is in front of the second in one column and behind it in
   // another. If two walls really do cross, split one of them there.
-  | crossing(first: Text, second: Text, in_front_at: Int, behind_at: Int)
+  | crossing(first: OutlineName, second: OutlineName, in_front_at: Int, behind_at: Int)
 
 Contradiction is Shown {
   fn text(self) -> Text {

@@ -77,7 +77,7 @@ fn crossing(first: Occluder, second: Occluder) -> Contradiction? {
     if lead < -slack { behind_at = behind_at else x }
   }
 
-  :crossing(first.name, second.name, try in_front_at, try behind_at)
+  :crossing(first.full_name(), second.full_name(), try in_front_at, try behind_at)
 }
 
 fn can_stand_together(first: Occluder, second: Occluder) -> Bool {
@@ -160,8 +160,10 @@ spec fn share_column(a: Mask, b: Mask, x: Int) -> Bool {
 
 spec fn describes(report: Contradiction, a: Occluder, b: Occluder) -> Bool {
   report is :crossing(first, second, in_front_at, behind_at)
-    and first == a.name
-    and second == b.name
+    and first.name == a.name
+    and first.owner == a.owner
+    and second.name == b.name
+    and second.owner == b.owner
     and not are_alternatives(a, b)
     and leads(a, b, in_front_at)
     and leads(b, a, behind_at)

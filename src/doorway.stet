@@ -3,14 +3,11 @@
 import ./contradiction { Contradiction }
 import ./damage { Damage }
 import ./geometry { Point, Rect }
-import ./location { Door, Patch }
+import ./location { Door, DoorState, Owner, Patch, Pose }
 import ./mask { Span, has, is_ordered }
-import ./occluders { Owner, Occluders, OccluderId }
+import ./occluders { Occluders, OccluderId }
 import ./picture { Color, Picture }
 import ./sprite { Sprite }
-
-// The number is a position in the door's `swinging` poses.
-pub type DoorState = shut | swinging(Int) | open
 
 // The poses run from shut to open.
 pub data Doorway { poses: List<ReadyPose>, current: Size = 0 }
@@ -26,8 +23,8 @@ pub spec fn agree(doorways: Map<Text, Doorway>, occluders: Occluders) -> Bool {
       match occluder.owner {
         none => occluder.is_standing
         some(owner) => doorways.get(owner.door) is some(doorway)
-          and doorway.lists(owner.pose, number)
-          and occluder.is_standing == (owner.pose == doorway.current)
+          and doorway.lists(number)
+          and occluder.is_standing == (owner.pose == doorway.state())
       }
     }
 }
@@ -35,18 +32,22 @@ pub spec fn agree(doorways: Map<Text, Doorway>, occluders: Occluders) -> Bool {
 // Whether each pose lists only outlines of its own.
 spec fn Doorway.owns(self, name: Str, occluders: Occluders) -> Bool {
   @poses.size >= 2 and every position, pose in @poses {
-    every id in pose.occluders {
-      Int(id) < occluders.all.size
-        and occluders.all[id].owner is some(owner)
-        and owner.door == name
-        and owner.pose == position
-    }
+    pose.is_owned_by(name, state_at(position, @poses.size), occluders)
   }
 }
 
-spec fn Doorway.lists(self, position: Int, number: Int) -> Bool {
-  0 <= position < @poses.size and @poses[position].occluders.any(id => Int(id) == number)
+spec fn ReadyPose.is_owned_by(self, door: Str, state: DoorState, occluders: Occluders) -> Bool {
+  every id in @occluders {
+    Int(id) < occluders.all.size
+      and occluders.all[id].owner is some(owner)
+      and owner.door == door
+      and owner.pose == state
+  }
 }
+
+spec fn Doorway.lists(self, number: Int) -> Bool { @poses.any(pose => pose.lists(number)) }
+
+spec fn ReadyPose.lists(self, number: Int) -> Bool { @occluders.any(id => Int(id) == number) }
 
 // Adds the outlines of all the poses to `occluders`. The door starts shut.
 pub fn Doorway.new(
@@ -60,28 +61,59 @@ pub fn Doorway.new(
   claim every number in old occluders.all.size..occluders.all.size {
     occluders.all[number].owner is some(owner)
       and owner.door == name
-      and result.lists(owner.pose, number)
-      and occluders.all[number].is_standing == (owner.pose == 0)
+      and result.lists(number)
+      and occluders.all[number].is_standing == (owner.pose is :shut)
   }
 
   var poses = List<ReadyPose>()
-  for position, pose in [door.shut] + door.swinging + [door.open] {
-    owner = Owner { door: name, pose: position }
-    ids = pose.outlines.filter_map(outline => occluders.add(outline, owner, edit found))
-    patch = pose.patch.map(patch => ReadyPatch(patch, occluders.clip))
-    poses.push(ReadyPose { patch, occluders: ids })
+  all = [door.shut] + door.swinging + [door.open]
+  for position, pose in all {
+    invariant poses.size == position and Doorway { poses }.fits(occluders.clip)
+    invariant occluders.clip == old occluders.clip
+      and (old occluders.all).is_prefix_of(occluders.all)
+    invariant every at, ready in poses {
+      ready.is_owned_by(name, state_at(at, all.size), occluders)
+    }
+
+    invariant every number in old occluders.all.size..occluders.all.size {
+      Doorway { poses }.lists(number)
+        and occluders.all[number].is_standing == (occluders.all[number].owner?.pose == :shut)
+    }
+
+    owner = Owner { door: name, pose: state_at(position, all.size) }
+    poses.push(ReadyPose(pose, owner, edit occluders, edit found))
   }
 
   Doorway { poses }
 }
 
-pub fn Doorway.state(self) -> DoorState {
-  if @current == 0 {
+fn ReadyPose.new(
+  pose: Pose,
+  owner: Owner,
+  edit occluders: Occluders,
+  edit found: List<Contradiction>,
+) -> ReadyPose {
+  claim result.is_owned_by(owner.door, owner.pose, occluders)
+  claim if result.patch is some(patch) { patch.fits(occluders.clip) }
+  claim occluders.clip == old occluders.clip and (old occluders.all).is_prefix_of(occluders.all)
+  claim every number in old occluders.all.size..occluders.all.size {
+    result.lists(number) and occluders.all[number].is_standing == (owner.pose is :shut)
+  }
+
+  ids = pose.outlines.filter_map(outline => occluders.add(outline, owner, edit found))
+  ReadyPose { patch: pose.patch.map(patch => ReadyPatch(patch, occluders.clip)), occluders: ids }
+}
+
+pub fn Doorway.state(self) -> DoorState { state_at(@current, @poses.size) }
+
+// Names the pose at this position, in a door that has `count` of them.
+fn state_at(position: Size, count: Size) -> DoorState {
+  if position == 0 {
     :shut
-  } else if @current == @poses.size - 1 {
+  } else if position == count - 1 {
     :open
   } else {
-    :swinging(@current - 1)
+    :swinging(position - 1)
   }
 }
 

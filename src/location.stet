@@ -24,6 +24,12 @@ pub data Outline {
 // Scenery that moves. `swinging` has any poses that it goes through between shut and open.
 pub data Door { shut: Pose, open: Pose, swinging: List<Pose> = [] }
 
+// The number is a position in the door's `swinging` poses.
+pub type DoorState = shut | swinging(Int) | open
+
+// The door and the pose that an outline belongs to. It only stands while the door is in that pose.
+pub data Owner { door: Text, pose: DoorState }
+
 // How a door looks in one position, and what it hides there. A pose that's already in the painting
 // needs no patch.
 pub data Pose { patch: Patch? = none, outlines: List<Outline> = [] }

@@ -1,17 +1,16 @@
 // A location's outlines, made ready for the question "what stands in front of this character?"
 
 import ./baseline { Baseline, is_usable }
-import ./contradiction { Contradiction }
+import ./contradiction { Contradiction, OutlineName }
 import ./geometry { Bounds, Point, Rect }
 import ./grid { Grid }
-import ./location { Outline }
+import ./location { Outline, Owner }
 import ./mask { Mask, Span, count_pixels, has, is_ordered, subtract }
 import ./polygon
 
 pub data Occluder { name: Text, mask: Mask, baseline: Baseline, owner: Owner?, is_standing: Bool }
 
-// An outline of a door only stands while the door is in this pose. A door starts in pose 0.
-pub data Owner { door: Text, pose: Int }
+pub fn Occluder.full_name(self) -> OutlineName { OutlineName { name: @name, owner: @owner } }
 
 pub type OccluderId = index of Occluders.all
 
@@ -43,27 +42,29 @@ pub fn Occluders.add(
   claim if result is some(id) {
     Int(id) == old @all.size
       and @all[id].owner == owner
-      and @all[id].is_standing == (owner is none or owner?.pose == 0)
+      and @all[id].is_standing == (owner is none or owner?.pose == :shut)
   }
 
   claim (result is not none) == is_usable(outline.baseline)
   claim if result is some(id) { @all[id].is_made_from(outline, @clip) }
 
-  // It's reported if and only if it contradicts itself, whoever owns it.
+  // It's reported if and only if it contradicts itself, whoever owns it, and the report says who.
+  spec reported = OutlineName { name: outline.name, owner: old owner }
+
   claim if outline.baseline.is_empty() {
-    found == old found + [Contradiction.no_baseline(outline.name)]
+    found == old found + [Contradiction.no_baseline(reported)]
   }
 
   claim if result is none and not outline.baseline.is_empty() {
     any at: Point {
-      found == old found + [Contradiction.doubles_back(outline.name, at)]
+      found == old found + [Contradiction.doubles_back(reported, at)]
     }
   }
 
   claim if result is some(id) {
     found
       == if @all[id].buries(outline.corners) {
-        old found + [Contradiction.buried(outline.name)]
+        old found + [Contradiction.buried(reported)]
       } else {
         old found
       }
@@ -72,10 +73,11 @@ pub fn Occluders.add(
   // However small it is, an outline that's all above its baseline is accepted.
   claim if result is some(id) and @all[id].is_all_above() { found == old found }
 
+  full_name = OutlineName { name: outline.name, owner }
   baseline = Baseline(outline.baseline) catch flaw {
     found.push(match flaw {
-      :missing => :no_baseline(outline.name)
-      :doubles_back(at) => :doubles_back(outline.name, at)
+      :missing => :no_baseline(full_name)
+      :doubles_back(at) => :doubles_back(full_name, at)
     })
 
     return none
@@ -85,10 +87,10 @@ pub fn Occluders.add(
   rises_out_of_sight =
     outline.corners.any(corner => corner.y < 0 and baseline.is_in_front_of(corner))
   if not rises_out_of_sight and is_under_a_tenth_above(mask.spans, baseline) {
-    found.push(:buried(outline.name))
+    found.push(:buried(full_name))
   }
 
-  is_standing = owner is none or owner?.pose == 0
+  is_standing = owner is none or owner?.pose == :shut
   @grid.add(mask.bounds)
   @all.push(Occluder { name: outline.name, mask, baseline, owner, is_standing })
   OccluderId.at(@all, @all.size - 1)

@@ -9,10 +9,10 @@ import idmap { Id, IdMap }
 import ./contradiction { Contradiction, Contradictions }
 import ./crossing
 import ./damage { Damage, parts_at }
-import ./doorway { DoorState, Doorway, agree }
+import ./doorway { Doorway, agree }
 import ./geometry { Point, Rect }
 import ./figure { Character, Exposure, Figure, stays_cut }
-import ./location { Location }
+import ./location { DoorState, Location }
 import ./occluders { Occluder, OccluderId, Occluders }
 import ./picture { Color, Picture }
 import ./repaint { repaint }

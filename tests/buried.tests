@@ -2,7 +2,8 @@
 
 import random { Rng }
 import scenery {
-  Character, Contradictions, Door, Location, Outline, Picture, Point, Pose, Scene, Sprite,
+  Character, Contradictions, Door, Location, Outline, OutlineName, Picture, Point, Pose, Scene,
+  Sprite,
 }
 import /src/helpers { at, box, points }
 
@@ -10,7 +11,7 @@ const painting = Picture.filled(160, 160, 0xff00_0000)
 
 fn is_buried(outline: Outline) -> Bool {
   found = Scene.despite_contradictions(Location { painting, outlines: [outline] }).1
-  expect found == [] or found == [:buried(outline.name)]
+  expect found == [] or found == [:buried(OutlineName { name: outline.name })]
   not found.is_empty()
 }
 

@@ -1,6 +1,7 @@
 import random
 import scenery {
-  Character, Contradiction, Contradictions, Door, Location, Outline, Picture, Pose, Scene, Sprite,
+  Character, Contradiction, Contradictions, Door, Location, Outline, OutlineName, Owner, Picture,
+  Pose, Scene, Sprite,
 }
 import /src/helpers { at, box, picture_of, points, text_of }
 import ./generated { any_location }
@@ -28,6 +29,8 @@ fn report(outlines: [Outline], doors: [(Text, Door)] = []) -> Text {
 
   ""
 }
+
+fn named(name: Str) -> OutlineName { OutlineName { name } }
 
 const falling = wall("falling", [(0, 30), (40, 50)])
 const rising = wall("rising", [(0, 50), (40, 30)])
@@ -161,6 +164,12 @@ test "a report says which of six outlines with one name is wrong" {
     "less than a tenth of leaf (north, swinging 0) is above its baseline",
     "less than a tenth of leaf (south, open) is above its baseline",
   ]
+
+  // An editor needn't read those.
+  expect found == [
+    :buried(OutlineName { name: "leaf", owner: Owner { door: "north", pose: :swinging(0) } }),
+    :buried(OutlineName { name: "leaf", owner: Owner { door: "south", pose: :open } }),
+  ]
 }
 
 fn reports_on_gate(foot: [(Int, Int)]) -> List<Contradiction> {
@@ -211,10 +220,10 @@ test "crossings come last, in the order of the outlines and not of their places"
 
   location = Location { painting: Picture.filled(400, 100, 0), outlines }
   expect Scene.despite_contradictions(location).1 == [
-    :no_baseline("well"),
-    :crossing("long", "east", 300, 323),
-    :crossing("long", "west", 0, 23),
-    :crossing("long", "middle", 150, 173),
+    :no_baseline(named("well")),
+    :crossing(named("long"), named("east"), 300, 323),
+    :crossing(named("long"), named("west"), 0, 23),
+    :crossing(named("long"), named("middle"), 150, 173),
   ]
 }
 
@@ -229,7 +238,7 @@ test "an editor can draw a location whose baseline is missing" {
   })
 
   scene.draw()
-  expect text_of(scene.picture) == ["a#"] and found == [:no_baseline("well")]
+  expect text_of(scene.picture) == ["a#"] and found == [:no_baseline(named("well"))]
 }
 
 test "the reports are those that a search of every pixel finds" (seed: Int) {

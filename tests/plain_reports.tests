@@ -1,39 +1,48 @@
 // A slow search for contradictions that's written from the words of README.md and NOTES.md. It
 // looks at every pair of outlines and at every pixel.
 
-import scenery { Contradiction, Location, Outline, Picture }
+import scenery { Contradiction, DoorState, Location, Outline, OutlineName, Owner, Picture }
 import /src/helpers { at }
-import ./plain { covers, is_behind, is_usable }
+import ./plain { covers, is_behind, is_usable, pose_of }
 
-// An outline, with its door's name and the position of its pose if it has them.
-data Piece { outline: Outline, pose: (Text, Int)? }
+// An outline, with its door and its pose if it has them.
+data Piece { outline: Outline, owner: Owner? }
+
+fn Piece.name(self) -> OutlineName { OutlineName { name: @outline.name, owner: @owner } }
 
 pub fn contradictions(location: Location) -> List<Contradiction> {
-  var pieces = location.outlines.map(outline => Piece { outline, pose: none })
+  var pieces = location.outlines.map(outline => Piece { outline, owner: none })
   for name, door in location.doors {
-    for position, pose in [door.shut] + door.swinging + [door.open] {
-      for outline in pose.outlines { pieces.push(Piece { outline, pose: (name, position) }) }
+    swinging = List.filled_by(door.swinging.size, step => DoorState.swinging(step))
+    for pose in [DoorState.shut] + swinging + [DoorState.open] {
+      for outline in pose_of(door, pose).outlines {
+        pieces.push(Piece { outline, owner: Owner { door: name, pose } })
+      }
     }
   }
 
-  var found = pieces.filter_map(piece => own_fault(piece.outline, location.painting))
+  var found = pieces.filter_map(piece => own_fault(piece, location.painting))
   usable = pieces.filter(piece => is_usable(piece.outline.baseline))
   for i, a in usable {
     for b in usable[i + 1..] {
-      if a.pose is some(p) and b.pose is some(q) and p.0 == q.0 and p.1 != q.1 { continue }
+      if a.owner is some(p) and b.owner is some(q) and p.door == q.door and p.pose != q.pose {
+        continue
+      }
+
       in_front_at = first_lead(a.outline, b.outline, location.painting) else continue
       behind_at = first_lead(b.outline, a.outline, location.painting) else continue
-      found.push(:crossing(a.outline.name, b.outline.name, in_front_at, behind_at))
+      found.push(:crossing(a.name(), b.name(), in_front_at, behind_at))
     }
   }
 
   found
 }
 
-fn own_fault(outline: Outline, painting: Picture) -> Contradiction? {
-  if outline.baseline.is_empty() { return :no_baseline(outline.name) }
+fn own_fault(piece: Piece, painting: Picture) -> Contradiction? {
+  outline = piece.outline
+  if outline.baseline.is_empty() { return :no_baseline(piece.name()) }
   for i, point in outline.baseline {
-    if not is_usable(outline.baseline[..i + 1]) { return :doubles_back(outline.name, point) }
+    if not is_usable(outline.baseline[..i + 1]) { return :doubles_back(piece.name(), point) }
   }
 
   if outline.corners.any(corner => corner.y < 0 and is_behind(outline.baseline, corner)) {
@@ -51,7 +60,7 @@ fn own_fault(outline: Outline, painting: Picture) -> Contradiction? {
     }
   }
 
-  if 10 * above < pixels { :buried(outline.name) } else { none }
+  if 10 * above < pixels { :buried(piece.name()) } else { none }
 }
 
 // The first column where the outlines share a pixel, and two rows of ground are behind `near` but

@@ -56,7 +56,7 @@ proof fn still_agree(
   prove every number, occluder in up.all {
     swung.all[number].is_standing
       == if occluder.owner is some(owner) and owner.door == name {
-        owner.pose == next
+        owner.pose == Doorway { ..door, current: next }.state()
       } else {
         occluder.is_standing
       }
