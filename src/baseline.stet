@@ -100,6 +100,7 @@ pub fn Baseline.count_above(self, span: Span) -> Int {
   proved require span.left <= span.right
   claim result == range_list(span.left, span.right).count(x => @is_below_pixel(x, span.y))
 
+  // A row that's clear of the line's points is all on one side of it.
   prove every x in span.left..span.right {
     (span.y >= @top or @is_below_pixel(x, span.y))
       and (span.y < @bottom or not @is_below_pixel(x, span.y))
@@ -115,18 +116,20 @@ pub fn Baseline.count_above(self, span: Span) -> Int {
   var from = Int(span.left)
   var count = 0
   while from < span.right {
-    invariant span.left <= from <= span.right
     invariant if from < span.right {
       0 <= next <= @points.size
         and (next == 0 or @points[next - 1].x <= from)
         and (next == @points.size or from < @points[next].x)
     }
 
+    // `count` is the answer for the columns that are done.
     invariant count == range_list(span.left, from).count(x => @is_below_pixel(x, span.y))
 
     to = if next < @points.size { min(@points[next].x, Int(span.right)) } else { Int(span.right) }
     (left, right) = (@points[max(next - 1, 0)], @points[min(next, @points.size - 1)])
     (start, end) = columns_above(left, right, span.y, from, to)
+
+    // The line is straight here, so the pixels above it are one run.
     prove every x in from..to { @is_below_pixel(x, span.y) == (start <= x < end) }
     proof count_run(span.left, from, to, start, end, x => @is_below_pixel(x, span.y))
     count += end - start

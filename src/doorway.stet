@@ -69,12 +69,13 @@ pub fn Doorway.new(
   all = [door.shut] + door.swinging + [door.open]
   for position, pose in all {
     invariant poses.size == position and Doorway { poses }.fits(occluders.clip)
-    invariant occluders.clip == old occluders.clip
-      and (old occluders.all).is_prefix_of(occluders.all)
+
+    // Each outline that has been added is in just the pose that owns it.
     invariant every at, ready in poses {
       ready.is_owned_by(name, state_at(at, all.size), occluders)
     }
 
+    // None is left out, and just those of the shut pose stand.
     invariant every number in old occluders.all.size..occluders.all.size {
       Doorway { poses }.lists(number)
         and occluders.all[number].is_standing == (occluders.all[number].owner?.pose == :shut)

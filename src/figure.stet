@@ -204,9 +204,6 @@ fn Figure.cut_rim(edit self, occluders: Occluders) {
 
   var showing = sprite.solid_spans(feet, occluders.clip)
   if not side.has_ghost { _ = occluders.cut(feet, @bounds(), edit showing) }
-  prove every y: Int, x: Int {
-    has(showing, y, x) == @character.has_showing(occluders, x, y)
-  }
 
   whole = around(showing, occluders.clip)
   prove every y: Int, x: Int { has(whole, y, x) == @character.borders(occluders, x, y) }

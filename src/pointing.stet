@@ -154,13 +154,7 @@ fn positions_front_to_back(figures: [Figure], area: Rect) -> List<Int> {
     if figure.bounds().overlaps(area) { found.push(at) }
   }
 
-  spec unsorted = found
-  prove every at, figure in figures {
-    if figure.bounds().overlaps(area) { unsorted.has(at) }
-  }
-
   found.sort_by(at => figures[at].depth())
-  prove every at in unsorted { found.has(at) }
   prove every at in found { found.reversed().has(at) }
   found.reversed()
 }

@@ -183,7 +183,7 @@ fn draw_figures(
 
   spec order: [Figure] = touched
   for done, figure in touched {
-    invariant frame.bounds() == old frame.bounds()
+    // The damaged tiles have the figures that are done.
     invariant every x: Int, y: Int {
       frame.at(x, y)
         == if damage.has(x, y) {
@@ -193,7 +193,6 @@ fn draw_figures(
         }
     }
 
-    prove order[done] == figure
     figure.draw(fill, proof_only(view.occluders), damage, edit frame)
     prove every x: Int, y: Int {
       frame.at(x, y)

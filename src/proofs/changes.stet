@@ -12,11 +12,6 @@ proof fn others_remain(before: IdMap<Figure>, now: IdMap<Figure>, id: Id<Figure>
 
   prove every at in 0..now.values.size { before.get(now.id_at(at)) == now.values[at] }
   prove every at in 0..before.values.size { before.get(before.id_at(at)) == before.values[at] }
-  prove every i in 0..now.values.size {
-    every j in 0..i {
-      before.position_of(now.id_at(j)) != before.position_of(now.id_at(i))
-    }
-  }
 }
 
 // Whether `now` is `before`, except that the door `name` is in the pose `next`.

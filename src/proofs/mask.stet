@@ -48,8 +48,6 @@ proof fn by_rows(spans: [Span], clip: Bounds) {
       y => row_count(spans, y, clip.right),
       y => row_count(rest, y, clip.right),
     )
-  } else {
-    prove every y in 0..clip.bottom { row_count(spans, y, clip.right) == 0 }
   }
 }
 

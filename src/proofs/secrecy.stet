@@ -94,10 +94,5 @@ proof fn one_target(one: Scene, other: Scene, pixel: Point, a: Target, b: Target
 
   claim a == b
 
-  prove one.has_someone(pixel) == other.has_someone(pixel)
-  prove one.has_patch(pixel) == other.has_patch(pixel)
-  prove one.has_outline(pixel) == other.has_outline(pixel)
   prove if one.is_top_character(pixel, a) and other.is_top_character(pixel, b) { a == b }
-  prove if one.is_top_patch(pixel, a) and other.is_top_patch(pixel, b) { a == b }
-  prove if one.is_nearest_outline(pixel, a) and other.is_nearest_outline(pixel, b) { a == b }
 }
