@@ -175,6 +175,6 @@ These hold for any scene, after any calls in any order, provided that the calls 
 - **That a tenth is enough to catch a slip of the hand.** Random walls of 40 to 79 pixels in height, with each point of the baseline up to 2 pixels off, load by their foot and are refused by their top.
 - **That a seam of several edges has no crack.**
 
-Random scenes go through random moves, changes of rim and door swings, and each frame is compared with a slow renderer that draws every pixel afresh (tests/plain.tests). Their reports are compared with a search of every pair of outlines and every pixel (tests/plain_reports.tests), and their answers to the three questions with ones worked out a pixel at a time (tests/plain_answers.tests). Those scenes have doors, and baselines that are missing or double back.
+Random scenes go through random moves, changes of rim and door swings, and each frame is compared with a slow renderer that draws every pixel afresh (tests/models/renderer.tests). Their reports are compared with a search of every pair of outlines and every pixel (tests/models/reports.tests), and their answers to the three questions with ones worked out a pixel at a time (tests/models/answers.tests). Those scenes have doors, and baselines that are missing or double back.
 
 Coordinates go up to 100,000,000 either way. That, a picture's size and the indexes that aren't proved are checked at run time, and panic if they're wrong. For numbers from a file, `Point.of` and `Picture.of` return none instead.

@@ -4,8 +4,8 @@ import scenery {
   Pose, Scene, Sprite,
 }
 import /src/helpers { at, box, picture_of, points, text_of }
-import ./generated { any_location }
-import ./plain_reports
+import ./support/generated { any_location }
+import ./models/reports
 
 // It's 20 pixels tall.
 fn wall(name: Str, foot: [(Int, Int)]) -> Outline {
@@ -244,7 +244,7 @@ test "an editor can draw a location whose baseline is missing" {
 test "the reports are those that a search of every pixel finds" (seed: Int) {
   var rng = random.new(seed)
   location = any_location(edit rng)
-  expected = plain_reports.contradictions(location)
+  expected = reports.contradictions(location)
   expect Scene.despite_contradictions(location).1 == expected
   if expected.is_empty() {
     expect Scene(location) succeeds

@@ -1,5 +1,5 @@
 import scenery { Side }
-import ./gateway { Gateway, someone }
+import ./support/gateway { Gateway, someone }
 
 test "a drag doesn't find an enemy behind the gate until it opens" {
   var game = Gateway()

@@ -1,9 +1,9 @@
 import scenery { Door, Location, Outline, Patch, Picture, Pose, Scene }
 import /src/geometry { max_coordinate }
 import /src/helpers { at, box, picture_of, points, text_of }
-import ./generated { character_of }
-import ./plain { Actor }
-import ./plain_answers { Facts }
+import ./support/generated { character_of }
+import ./models/renderer { Actor }
+import ./models/answers { Facts }
 
 const far = max_coordinate
 
@@ -23,7 +23,7 @@ test "the farthest coordinates are drawn and answered exactly" {
   who = scene.add(character_of(actor))
   scene.set_rim(who, rim)
   scene.draw()
-  expect scene.picture == plain.render(location, [actor], Map())
+  expect scene.picture == renderer.render(location, [actor], Map())
 
   (actors, ids) = ([actor], [who])
   facts = Facts(location, Map(), actors, ids)

@@ -1,6 +1,6 @@
 import scenery { Door, Location, Outline, Patch, Picture, Pose, Scene, Side }
 import /src/helpers { at, box, points }
-import ./gateway { Gateway, someone }
+import ./support/gateway { Gateway, someone }
 
 test "with nobody there, pointing finds scenery, a door, the ground or nothing" {
   var game = Gateway()

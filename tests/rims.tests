@@ -3,7 +3,7 @@ import scenery {
   Sprite,
 }
 import /src/helpers { at, box }
-import ./gateway { empty_scene, exposed, someone }
+import ./support/gateway { empty_scene, exposed, someone }
 
 const black: Color = 0xff00_0000
 const red: Color = 0xffff_0000

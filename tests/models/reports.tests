@@ -3,7 +3,7 @@
 
 import scenery { Contradiction, DoorState, Location, Outline, OutlineName, Owner, Picture }
 import /src/helpers { at }
-import ./plain { covers, is_behind, is_usable, pose_of }
+import ./renderer { covers, is_behind, is_usable, pose_of }
 
 // An outline, with its door and its pose if it has them.
 data Piece { outline: Outline, owner: Owner? }

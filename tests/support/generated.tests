@@ -3,7 +3,7 @@
 import random { Rng }
 import scenery { Character, Door, Location, Outline, Patch, Picture, Point, Pose, Side, Sprite }
 import /src/helpers { at }
-import ./plain { Actor }
+import ../models/renderer { Actor }
 
 pub fn any_location(edit rng: Rng) -> Location {
   // Some are large enough to have several cells in the index of outlines.

@@ -3,7 +3,7 @@
 import scenery { CharacterId, DoorState, Exposure, Location, Outline, Picture, Point, Rect, Target }
 import /src/geometry { max_coordinate }
 import /src/helpers { at }
-import ./plain { Actor }
+import ./renderer { Actor }
 
 // A scene as it stands. The actors are in the order that they were added, and `ids` are theirs.
 pub type Facts {
@@ -33,7 +33,7 @@ pub fn Facts.new(
 
   for outline in location.outlines { facts.stand(outline, :scenery(outline.name)) }
   for name, door in location.doors {
-    pose = plain.pose_of(door, doors.get(name) else :shut)
+    pose = renderer.pose_of(door, doors.get(name) else :shut)
     for outline in pose.outlines { facts.stand(outline, :door(name)) }
     if pose.patch is some(patch) { facts.patches.push((name, patch.picture, patch.at)) }
   }
@@ -42,7 +42,7 @@ pub fn Facts.new(
 }
 
 fn Facts.stand(edit self, outline: Outline, take target: Target) {
-  if not plain.is_usable(outline.baseline) { return }
+  if not renderer.is_usable(outline.baseline) { return }
   @outlines.push(outline)
   @targets.push(target)
 }
@@ -65,7 +65,7 @@ pub fn Facts.target_at(self, x: Int, y: Int) -> Target {
 
   var target = Target.ground, nearest = Int.min_value()
   for i, outline in @outlines {
-    if not plain.covers(outline, x, y) { continue }
+    if not renderer.covers(outline, x, y) { continue }
     row = first_row_in_front(outline.baseline, x)
     if row >= nearest { (target, nearest) = (@targets[i], row) }
   }
@@ -106,7 +106,7 @@ fn first_row_in_front(baseline: [Point], x: Int) -> Int {
   var low: Int = -max_coordinate, high: Int = max_coordinate
   while low < high {
     middle = low + (high - low) / 2
-    if plain.is_behind(baseline, at(x, middle)) { low = middle + 1 } else { high = middle }
+    if renderer.is_behind(baseline, at(x, middle)) { low = middle + 1 } else { high = middle }
   }
 
   low
@@ -121,7 +121,7 @@ fn Facts.is_inside(self, x: Int, y: Int) -> Bool { 0 <= x < @width and 0 <= y < 
 
 fn Facts.is_solid(self, picture: Picture, left: Int, top: Int, x: Int, y: Int) -> Bool {
   @is_inside(x, y)
-    and plain.pixel(picture, x - left, y - top) is some(color)
+    and renderer.pixel(picture, x - left, y - top) is some(color)
     and color >= 0x8000_0000
 }
 
@@ -138,7 +138,7 @@ fn Facts.solid_pixels(self, actor: Actor) -> List<(Int, Int)> {
 }
 
 fn Facts.is_in_view(self, actor: Actor, x: Int, y: Int) -> Bool {
-  @has_solid(actor, x, y) and not plain.is_hidden(@outlines, actor.feet, x, y)
+  @has_solid(actor, x, y) and not renderer.is_hidden(@outlines, actor.feet, x, y)
 }
 
 fn Facts.shows(self, actor: Actor, x: Int, y: Int) -> Bool {

@@ -1,9 +1,11 @@
+// Plays random games, and compares each picture and answer with those of the slow models.
+
 import random { Rng }
 import scenery { CharacterId, DoorState, Location, Picture, Rect, Scene }
 import /src/helpers { at }
-import ./generated { any_actor, any_location, any_point, character_of }
-import ./plain { Actor }
-import ./plain_answers { Facts }
+import ./support/generated { any_actor, any_location, any_point, character_of }
+import ./models/renderer { Actor }
+import ./models/answers { Facts }
 
 test "a first draw agrees with the plain renderer" (seed: Int) {
   var rng = random.new(seed)
@@ -12,7 +14,7 @@ test "a first draw agrees with the plain renderer" (seed: Int) {
   var scene = Scene.despite_contradictions(location).0
   for actor in actors { _ = scene.add(character_of(actor)) }
   scene.draw()
-  expect scene.picture == plain.render(location, actors, Map())
+  expect scene.picture == renderer.render(location, actors, Map())
 }
 
 type Step = add | nudge | jump | replace | rim | remove | swing | draw
@@ -90,7 +92,7 @@ fn Game.draw(edit self) {
     }
   }
 
-  expect @scene.picture == plain.render(@location, @actors, @doors)
+  expect @scene.picture == renderer.render(@location, @actors, @doors)
   expect @screen == @scene.picture
 }
 
