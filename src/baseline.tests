@@ -1,5 +1,5 @@
 import ./geometry { max_coordinate }
-import ./helpers { at, points }
+import /tests/support/shapes { at, points }
 
 test "a sloping baseline is judged in the column of the feet" {
   line = Baseline(points([(0, 10), (20, 20)]))

@@ -1,5 +1,6 @@
 import ./geometry { Rect, max_coordinate }
-import ./helpers { at, box, pixels_of, points }
+import ./helpers { pixels_of }
+import /tests/support/shapes { at, box, points }
 
 const clip = Rect { left: 0, top: 0, right: 8, bottom: 8 }
 

@@ -1,4 +1,5 @@
-import ./helpers { at, picture_of, text_of }
+import ./helpers { picture_of, text_of }
+import /tests/support/shapes { at }
 
 fn drawn(feet: Point, clip: Rect) -> List<Text> {
   sprite = Sprite(picture_of([" a ", "bcd", "e f"]), at(1, 2))

@@ -1,5 +1,5 @@
 import scenery { Character, Color, Location, Picture, Scene, Sprite }
-import /src/helpers { at }
+import ./support/shapes { at }
 
 fn drawn(sprite_color: Color, on: Color) -> Color {
   var scene = Scene(Location { painting: Picture.filled(1, 1, on) })

@@ -1,11 +1,9 @@
 // Which outlines have too little above their baselines.
 
 import random { Rng }
-import scenery {
-  Character, Contradictions, Door, Location, Outline, OutlineName, Picture, Point, Pose, Scene,
-  Sprite,
-}
-import /src/helpers { at, box, points }
+import scenery { Contradictions, Door, Location, Outline, OutlineName, Picture, Point, Pose, Scene }
+import ./support/shapes { at, box, points }
+import ./support/yard { count, red, someone }
 
 const painting = Picture.filled(160, 160, 0xff00_0000)
 
@@ -78,17 +76,13 @@ test "a door's buried outline is refused, and an editor still draws by it" {
     == ["less than a tenth of wall (gate, open) is above its baseline"]
   expect Scene(location) fails Contradictions { found: refused } and refused == found
 
-  red: u32 = 0xffff_0000
-  sprite = Sprite(Picture.filled(16, 40, red), feet: at(8, 39))
-  orc = scene.add(Character { sprite, feet: at(70, 100), side: :enemy })
+  orc = scene.add(someone(:enemy, 70, 100))
   scene.set_door("gate", :open)
-  scene.draw()
-  expect scene.picture.pixels.count(color => color == red) == 640
+  expect count(edit scene, red) == 640
 
   // Behind the baseline, its last row is in the wall.
   scene.move(orc, at(70, 40))
-  scene.draw()
-  expect scene.picture.pixels.count(color => color == red) == 640 - 16
+  expect count(edit scene, red) == 640 - 16
 }
 
 // Each point is up to 2 pixels off, either way.

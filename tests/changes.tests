@@ -1,5 +1,5 @@
 import scenery { Character, Location, NoSuchCharacter, Picture, Rect, Scene, Sprite }
-import /src/helpers { at }
+import ./support/shapes { at }
 
 fn hero() -> Character {
   Character {

@@ -3,9 +3,10 @@ import scenery {
   Character, Contradiction, Contradictions, Door, Location, Outline, OutlineName, Owner, Picture,
   Pose, Scene, Sprite,
 }
-import /src/helpers { at, box, picture_of, points, text_of }
+import /src/helpers { picture_of, text_of }
 import ./support/generated { any_location }
 import ./models/reports
+import ./support/shapes { at, box, points }
 
 // It's 20 pixels tall.
 fn wall(name: Str, foot: [(Int, Int)]) -> Outline {

@@ -1,5 +1,6 @@
 import scenery { Character, Location, Outline, Scene, Side, Sprite }
-import /src/helpers { at, box, picture_of, points, text_of }
+import /src/helpers { picture_of, text_of }
+import ./support/shapes { at, box, points }
 
 fn figure(letter: Str, x: Int, y: Int, side: Side = :enemy) -> Character {
   row = letter.repeat(3)

@@ -1,7 +1,8 @@
 import scenery {
   Character, Door, DoorError, DoorState, Location, Outline, Patch, Pose, Scene, Sprite,
 }
-import /src/helpers { at, box, picture_of, text_of }
+import /src/helpers { picture_of, text_of }
+import ./support/shapes { at, box }
 
 fn leaf(width: Int) -> Pose {
   row = "=".repeat(width)

@@ -1,5 +1,6 @@
 import scenery { Side }
-import ./support/gateway { Gateway, someone }
+import ./support/gateway { Gateway }
+import ./support/yard { someone }
 
 test "a drag doesn't find an enemy behind the gate until it opens" {
   var game = Gateway()

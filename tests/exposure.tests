@@ -1,6 +1,7 @@
 import scenery { Character, Exposure, NoSuchCharacter, Picture, Side, Sprite }
-import /src/helpers { at }
-import ./support/gateway { Gateway, empty_scene, exposed, someone }
+import ./support/gateway { Gateway, empty_scene, exposed }
+import ./support/shapes { at }
+import ./support/yard { someone }
 
 test "an enemy behind the gate is exposed when it opens, and has no exposure once it's removed" {
   var game = Gateway()

@@ -1,9 +1,10 @@
 import scenery { Door, Location, Outline, Patch, Picture, Pose, Scene }
 import /src/geometry { max_coordinate }
-import /src/helpers { at, box, picture_of, points, text_of }
+import /src/helpers { picture_of, text_of }
 import ./support/generated { character_of }
 import ./models/renderer { Actor }
 import ./models/answers { Facts }
+import ./support/shapes { at, box, points }
 
 const far = max_coordinate
 

@@ -4,7 +4,8 @@
 import scenery {
   Character, Door, Exposure, Location, Outline, Picture, Point, Pose, Scene, Sprite, Target,
 }
-import /src/helpers { at, box, picture_of }
+import /src/helpers { picture_of }
+import ./support/shapes { at, box }
 
 type Long = outlines | corners | holes | baseline | doors | poses | pose_outlines | characters
 

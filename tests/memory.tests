@@ -6,7 +6,7 @@ import scenery {
 }
 import sim
 import tasks
-import /src/helpers { at, box }
+import ./support/shapes { at, box }
 
 const size = 64
 

@@ -1,6 +1,7 @@
 import scenery { Door, Location, Outline, Patch, Picture, Pose, Scene, Side }
-import /src/helpers { at, box, points }
-import ./support/gateway { Gateway, someone }
+import ./support/gateway { Gateway }
+import ./support/shapes { at, box, points }
+import ./support/yard { someone }
 
 test "with nobody there, pointing finds scenery, a door, the ground or nothing" {
   var game = Gateway()

@@ -2,10 +2,10 @@
 
 import random { Rng }
 import scenery { CharacterId, DoorState, Location, Picture, Rect, Scene }
-import /src/helpers { at }
 import ./support/generated { any_actor, any_location, any_point, character_of }
 import ./models/renderer { Actor }
 import ./models/answers { Facts }
+import ./support/shapes { at }
 
 test "a first draw agrees with the plain renderer" (seed: Int) {
   var rng = random.new(seed)

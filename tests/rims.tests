@@ -1,47 +1,12 @@
-import scenery {
-  Character, CharacterId, Color, Location, NoSuchCharacter, Outline, Picture, Rect, Scene, Side,
-  Sprite,
-}
-import /src/helpers { at, box }
-import ./support/gateway { empty_scene, exposed, someone }
-
-const black: Color = 0xff00_0000
-const red: Color = 0xffff_0000
-const green: Color = 0xff00_ff00
-const blue: Color = 0xff00_00ff
-const yellow: Color = 0xffff_ff00
-
-fn yard() -> Scene {
-  pillar = Outline { name: "pillar", corners: box(110, 40, 126, 130), baseline: [at(118, 130)] }
-  wall = Outline {
-    name: "wall",
-    corners: box(20, 20, 140, 100),
-    baseline: [at(20, 100), at(140, 100)],
-  }
-
-  Scene(Location { painting: Picture.filled(160, 160, black), outlines: [pillar, wall] })
-}
+import scenery { Character, CharacterId, Color, NoSuchCharacter, Picture, Scene, Side, Sprite }
+import ./support/gateway { empty_scene, exposed }
+import ./support/shapes { at }
+import ./support/yard { black, blue, colors, count, green, red, someone, yard, yellow }
 
 fn add_rimmed(edit scene: Scene, character: Character) -> CharacterId {
   who = scene.add(character)
   scene.set_rim(who, yellow)
   who
-}
-
-fn blue_neutral(x: Int, y: Int) -> Character {
-  sprite = Sprite(Picture.filled(16, 40, blue), at(8, 39))
-  Character { sprite, feet: at(x, y), side: :neutral }
-}
-
-// This and `colors` draw first.
-fn count(edit scene: Scene, color: Color) -> Int {
-  scene.draw()
-  scene.picture.pixels.count(pixel => pixel == color)
-}
-
-fn colors(edit scene: Scene, pixels: [(Int, Int)]) -> List<Color> {
-  scene.draw()
-  pixels.map(((x, y)) => scene.picture.color_at(x, y))
 }
 
 test "a rim goes around a character without its corners, and changes no answer" {
@@ -95,14 +60,14 @@ test "someone in view covers a ghost's rim" {
   var scene = yard()
   _ = add_rimmed(edit scene, someone(:party, 40, 95))
   expect count(edit scene, yellow) == 56 and colors(edit scene, [(32, 96)]) == [yellow]
-  _ = scene.add(blue_neutral(40, 110))
+  _ = scene.add(someone(:neutral, 40, 110, blue))
   expect count(edit scene, yellow) == 48 and colors(edit scene, [(32, 96)]) == [blue]
 }
 
 test "a rim has its character's place in the order" {
   var scene = yard()
   _ = add_rimmed(edit scene, someone(:enemy, 40, 140))
-  monk = scene.add(blue_neutral(50, 141))
+  monk = scene.add(someone(:neutral, 50, 141, blue))
   expect colors(edit scene, [(48, 120)]) == [blue]
   scene.move(monk, at(50, 139))
   expect colors(edit scene, [(48, 120)]) == [yellow]
@@ -151,7 +116,7 @@ test "a rim leaves no trace when it's taken off, or its character is removed" {
 test "setting the rim that a character already has draws nothing again" {
   var scene = yard()
   orc = add_rimmed(edit scene, someone(:enemy, 40, 110))
-  monk = scene.add(blue_neutral(80, 140))
+  monk = scene.add(someone(:neutral, 80, 140, blue))
   scene.draw()
   scene.set_rim(orc, yellow)
   scene.set_rim(monk, none)

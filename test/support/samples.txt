@@ -1,20 +1,9 @@
 // test/samples.sh makes this the tests of a game that has README.md's samples.
 
-import mods/scenery { Character, Color, Location, Outline, Picture, Side, Sprite }
+import mods/scenery { Side }
 import random { Rng }
-
-const green_rim: Color = 0xff00_ff00
-const yellow_rim: Color = 0xffff_ff00
-
-fn at(x: Int, y: Int) -> Point { Point { x, y } }
-
-fn box(left: Int, top: Int, right: Int, bottom: Int) -> List<Point> {
-  [at(left, top), at(right, top), at(right, bottom), at(left, bottom)]
-}
-
-fn someone(side: Side, feet: Point) -> Character {
-  Character { sprite: Sprite(Picture.filled(16, 40, 0xffff_0000), at(8, 39)), feet, side }
-}
+import ./shapes { at }
+import ./yard { count, green, someone, yard, yellow }
 
 type Game {
   scene: Scene,
@@ -23,17 +12,7 @@ type Game {
   rimmed: List<CharacterId> = [],
 }
 
-fn Game.new() -> Game {
-  pillar = Outline { name: "pillar", corners: box(110, 40, 126, 130), baseline: [at(118, 130)] }
-  wall = Outline {
-    name: "wall",
-    corners: box(20, 20, 140, 100),
-    baseline: [at(20, 100), at(140, 100)],
-  }
-
-  painting = Picture.filled(160, 160, 0xff00_0000)
-  Game { scene: Scene(Location { painting, outlines: [pillar, wall] }) }
-}
+fn Game.new() -> Game { Game { scene: yard() } }
 
 fn Game.press(edit self) { click(edit @scene, edit @selected, @pointer) }
 
@@ -46,13 +25,12 @@ fn Game.draw(edit self) {
 fn Game.point(edit self, x: Int, y: Int) -> (Int, Int) {
   @pointer = at(x, y)
   @draw()
-  pixels = @scene.picture.pixels
-  (pixels.count(color => color == yellow_rim), pixels.count(color => color == green_rim))
+  (count(edit @scene, yellow), count(edit @scene, green))
 }
 
 test "a selection's green rim comes back when the pointer leaves" {
   var game = Game()
-  _ = game.scene.add(someone(:party, at(40, 110)))
+  _ = game.scene.add(someone(:party, 40, 110))
   expect game.point(40, 100) == (112, 0)
   game.press()
   for _ in 0..2 {
@@ -63,7 +41,7 @@ test "a selection's green rim comes back when the pointer leaves" {
 
 test "a click on the ground passes over someone who has been removed" {
   var game = Game()
-  hero = game.scene.add(someone(:party, at(40, 110)))
+  hero = game.scene.add(someone(:party, 40, 110))
   _ = game.point(40, 100)
   game.press()
   _ = game.point(5, 5)
@@ -83,7 +61,8 @@ test "whatever the player does, only the hovered and the selected have rims" (se
       i = rng.below(max(everyone.size, 1))
       match Step.all[rng.below(Step.all.size)] {
         :add => for _ in 0..2 {
-          everyone.push(game.scene.add(someone(Side.all[rng.below(3)], anywhere(edit rng))))
+          (side, feet) = (Side.all[rng.below(3)], anywhere(edit rng))
+          everyone.push(game.scene.add(someone(side, feet.x, feet.y)))
         }
         :point => game.pointer = anywhere(edit rng)
         :press => expect game.press() succeeds
@@ -99,8 +78,8 @@ test "whatever the player does, only the hovered and the selected have rims" (se
     target = expected.target_at(game.pointer)
     for who in everyone {
       expected.set_rim(who, none)
-      if game.selected.has(who) { expected.set_rim(who, green_rim) }
-      if target == :character(who) or target == :ghost(who) { expected.set_rim(who, yellow_rim) }
+      if game.selected.has(who) { expected.set_rim(who, green) }
+      if target == :character(who) or target == :ghost(who) { expected.set_rim(who, yellow) }
     }
 
     expected.draw()

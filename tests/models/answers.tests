@@ -2,8 +2,8 @@
 
 import scenery { CharacterId, DoorState, Exposure, Location, Outline, Picture, Point, Rect, Target }
 import /src/geometry { max_coordinate }
-import /src/helpers { at }
 import ./renderer { Actor }
+import ../support/shapes { at }
 
 // A scene as it stands. The actors are in the order that they were added, and `ids` are theirs.
 pub type Facts {

@@ -2,8 +2,8 @@
 // looks at every pair of outlines and at every pixel.
 
 import scenery { Contradiction, DoorState, Location, Outline, OutlineName, Owner, Picture }
-import /src/helpers { at }
 import ./renderer { covers, is_behind, is_usable, pose_of }
+import ../support/shapes { at }
 
 // An outline, with its door and its pose if it has them.
 data Piece { outline: Outline, owner: Owner? }

@@ -1,10 +1,10 @@
-// A wall with a gate and a pillar, for the tests of what a game can ask.
+// The yard with a gate in its wall, for the tests of what a game can ask.
 
 import scenery {
-  Character, CharacterId, Door, Exposure, Location, Outline, Patch, Picture, Pose, Rect, Scene,
-  Side, Sprite, Target,
+  CharacterId, Door, Exposure, Outline, Patch, Picture, Pose, Rect, Scene, Side, Target,
 }
-import /src/helpers { at, box }
+import ./shapes { at, box }
+import ./yard { location_of, pillar, someone, wall }
 
 pub data Gateway { scene: Scene, draws_first: Bool }
 
@@ -14,14 +14,6 @@ pub fn Gateway.new() -> Gateway {
 }
 
 pub fn empty_scene() -> Scene {
-  pillar = Outline { name: "pillar", corners: box(110, 40, 126, 130), baseline: [at(118, 130)] }
-  wall = Outline {
-    name: "wall",
-    corners: box(20, 20, 140, 100),
-    baseline: [at(20, 100), at(140, 100)],
-    holes: [box(60, 50, 90, 100)],
-  }
-
   leaf = Outline {
     name: "leaf",
     corners: box(58, 48, 92, 100),
@@ -30,20 +22,12 @@ pub fn empty_scene() -> Scene {
 
   patch = Patch { picture: Picture.filled(6, 60, 0xff80_5020), at: at(54, 50) }
   gate = Door { shut: Pose { outlines: [leaf] }, open: Pose { patch } }
-  Scene(Location {
-    painting: Picture.filled(160, 160, 0xff40_6040),
-    outlines: [pillar, wall],
-    doors: Map.of_pairs([("gate", gate)]),
-  })
-}
-
-pub fn someone(side: Side, x: Int, y: Int, alpha: u8 = 255) -> Character {
-  picture = Picture.filled(16, 40, (u32(alpha) << 24) | 0xff_0000)
-  Character { sprite: Sprite(picture, at(8, 39)), feet: at(x, y), side }
+  pierced = Outline { ..wall, holes: [box(60, 50, 90, 100)] }
+  Scene(location_of([pillar, pierced], [("gate", gate)]))
 }
 
 pub fn Gateway.add(edit self, side: Side, x: Int, y: Int, alpha: u8 = 255) -> CharacterId {
-  @scene.add(someone(side, x, y, alpha))
+  @scene.add(someone(side, x, y, (u32(alpha) << 24) | 0xff_0000))
 }
 
 // Adds a party member behind the wall, and then an enemy and a neutral character on one spot in

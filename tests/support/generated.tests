@@ -2,8 +2,8 @@
 
 import random { Rng }
 import scenery { Character, Door, Location, Outline, Patch, Picture, Point, Pose, Side, Sprite }
-import /src/helpers { at }
 import ../models/renderer { Actor }
+import ./shapes { at }
 
 pub fn any_location(edit rng: Rng) -> Location {
   // Some are large enough to have several cells in the index of outlines.
