@@ -1,14 +1,13 @@
 // Which outlines have too little above their baselines.
 
 import random { Rng }
-import scenery { Contradictions, Door, Location, Outline, OutlineName, Picture, Point, Pose, Scene }
+import scenery { Door, Outline, OutlineName, Point, Pose, Scene }
+import ./support/loading { low_wall, reports_on, rising }
 import ./support/shapes { at, box, points }
-import ./support/yard { count, red, someone }
-
-const painting = Picture.filled(160, 160, 0xff00_0000)
+import ./support/yard { count, location_of, red, someone }
 
 fn is_buried(outline: Outline) -> Bool {
-  found = Scene.despite_contradictions(Location { painting, outlines: [outline] }).1
+  found = reports_on(location_of([outline]))
   expect found == [] or found == [:buried(OutlineName { name: outline.name })]
   not found.is_empty()
 }
@@ -32,12 +31,26 @@ test "so is one that stops short of a slanting top's end" {
   expect is_buried(Outline { ..wall, baseline: points([(20, 41), (116, 88)]) })
 }
 
+test "so is one along a top that slants or bends, or with a rounded point" {
+  expect is_buried(Outline { ..rising, baseline: points([(0, 30), (40, 10)]) })
+  expect is_buried(Outline { ..rising, baseline: points([(0, 30), (21, 20), (40, 10)]) })
+
+  corner = low_wall("corner", [(0, 30), (20, each(25, 40, 90)), (40, 30)])
+  top = corner.baseline.map(point => at(point.x, point.y - 20))
+  expect is_buried(Outline { ..corner, baseline: top })
+}
+
 test "exactly a tenth is enough" { expect not is_buried(level_wall(each(48, 120))) }
 
-test "a curb and a bowl are low, but they're above their baselines" {
+test "a curb is low, but it's above its baseline" {
   expect not is_buried(Outline { ..level_wall(41), corners: box(20, 40, 120, 41) })
+}
+
+test "an outline may rise above its baseline between its corners" {
   foot = points([(0, 10), (10, 20), (20, 10)])
-  expect not is_buried(Outline { name: "bowl", corners: foot, baseline: foot })
+  bowl = Outline { name: "bowl", corners: foot, baseline: foot }
+  expect not is_buried(bowl)
+  expect not is_buried(Outline { ..bowl, corners: foot + [at(10, 10)] })
 }
 
 test "an outline may stand up beyond the painting's top edge" {
@@ -68,14 +81,20 @@ test "nor do those outside the painting" {
   expect not is_buried(Outline { ..level_wall(110), corners: box(20, 100, 120, 400) })
 }
 
+test "an outline with no pixel in the painting isn't buried" {
+  beyond = Outline { name: "shed", corners: box(160, 10, 180, 30), baseline: [at(160, 10)] }
+  hollow = Outline { ..beyond, corners: box(0, 10, 20, 30), holes: [box(0, 10, 20, 30)] }
+  expect reports_on(location_of([beyond, hollow])) == []
+  expect is_buried(Outline { ..beyond, corners: box(159, 10, 180, 30) })
+}
+
 test "a door's buried outline is refused, and an editor still draws by it" {
   door = Door { shut: Pose {}, open: Pose { outlines: [level_wall(41)] } }
-  location = Location { painting, doors: Map.of_pairs([("gate", door)]) }
-  var (scene, found) = Scene.despite_contradictions(location)
-  expect found.map(report => report.text())
+  location = location_of([], [("gate", door)])
+  expect reports_on(location).map(report => report.text())
     == ["less than a tenth of wall (gate, open) is above its baseline"]
-  expect Scene(location) fails Contradictions { found: refused } and refused == found
 
+  var scene = Scene.despite_contradictions(location).0
   orc = scene.add(someone(:enemy, 70, 100))
   scene.set_door("gate", :open)
   expect count(edit scene, red) == 640

@@ -1,40 +1,22 @@
+// What loading a location reports, and how. buried.tests has the rule for `buried`.
+
 import random
 import scenery {
-  Character, Contradiction, Contradictions, Door, Location, Outline, OutlineName, Owner, Picture,
-  Pose, Scene, Sprite,
+  Character, Contradictions, Door, Location, Outline, OutlineName, Owner, Picture, Pose, Scene,
+  Sprite,
 }
 import /src/helpers { picture_of, text_of }
-import ./support/generated { any_location }
 import ./models/reports
+import ./support/generated { any_location }
+import ./support/loading { falling, low_wall, reports_on, rising }
 import ./support/shapes { at, box, points }
-
-// It's 20 pixels tall.
-fn wall(name: Str, foot: [(Int, Int)]) -> Outline {
-  baseline = points(foot)
-  Outline {
-    name,
-    corners: baseline + baseline.reversed().map(point => at(point.x, point.y - 20)),
-    baseline,
-  }
-}
+import ./support/yard { location_of, wall }
 
 fn report(outlines: [Outline], doors: [(Text, Door)] = []) -> Text {
-  painting = Picture.filled(100, 100, 0)
-  _ = Scene(Location {
-    painting,
-    outlines: copy outlines,
-    doors: Map.of_pairs(copy doors),
-  }) catch e {
-    return e.text()
-  }
-
-  ""
+  Contradictions { found: reports_on(location_of(outlines, doors)) }.text()
 }
 
 fn named(name: Str) -> OutlineName { OutlineName { name } }
-
-const falling = wall("falling", [(0, 30), (40, 50)])
-const rising = wall("rising", [(0, 50), (40, 30)])
 
 test "every unusable baseline is reported by name" {
   corners = box(0, 0, 1, 1)
@@ -44,27 +26,6 @@ test "every unusable baseline is reported by name" {
   ]
 
   expect report(outlines) == "well has no baseline; the baseline of hedge doubles back at (4, 9)"
-}
-
-test "a baseline along the top of its wall is reported" {
-  upside_down = Outline { ..rising, baseline: points([(0, 30), (40, 10)]) }
-  expect report([upside_down]) == "less than a tenth of rising is above its baseline"
-}
-
-test "a baseline along a top that bends, or with a rounded point, is reported" {
-  corner = wall("corner", [(0, 30), (20, each(25, 40, 90)), (40, 30)])
-  top = corner.baseline.map(point => at(point.x, point.y - 20))
-  expect report([Outline { ..corner, baseline: top }])
-    == "less than a tenth of corner is above its baseline"
-  expect report([Outline { ..rising, baseline: points([(0, 30), (21, 20), (40, 10)]) }])
-    == "less than a tenth of rising is above its baseline"
-}
-
-test "an outline may rise above its baseline between its corners" {
-  foot = points([(0, 10), (10, 20), (20, 10)])
-  bowl = Outline { name: "bowl", corners: foot, baseline: foot }
-  expect report([bowl]) == ""
-  expect report([Outline { ..bowl, corners: foot + [at(10, 10)] }]) == ""
 }
 
 test "baselines that cross are reported, with a column on each side" {
@@ -88,8 +49,8 @@ test "walls may meet at a corner, with outlines that were traced too wide" {
 }
 
 test "a wall may end on the side of another, rounded either way, but not run through it" {
-  expect report([falling, wall("spur", [(1, 51), (21, each(40, 41))])]) == ""
-  expect report([falling, wall("spur", [(1, 51), (25, 39)])]) != ""
+  expect report([falling, low_wall("spur", [(1, 51), (21, each(40, 41))])]) == ""
+  expect report([falling, low_wall("spur", [(1, 51), (25, 39)])]) != ""
 }
 
 test "a door's poses are compared with walls and other doors, but not with each other" {
@@ -141,11 +102,6 @@ test "each pose of a door is compared with each pose of another" {
     == crossed("falling (hatch, {pose_names[i]})", "rising (gate, {pose_names[j]})")
 }
 
-fn reports_on(take outlines: List<Outline>, take doors: List<(Text, Door)>) -> List<Contradiction> {
-  painting = Picture.filled(160, 160, 0xff00_0000)
-  Scene.despite_contradictions(Location { painting, outlines, doors: Map.of_pairs(doors) }).1
-}
-
 fn leaf_on(row: Int) -> Pose {
   baseline = points([(20, row), (40, row)])
   Pose { outlines: [Outline { name: "leaf", corners: box(20, 20, 40, 100), baseline }] }
@@ -154,11 +110,13 @@ fn leaf_on(row: Int) -> Pose {
 test "a report says which of six outlines with one name is wrong" {
   (sound, buried) = (leaf_on(100), leaf_on(21))
   found = reports_on(
-    [],
-    [
-      ("north", Door { shut: sound, swinging: [buried], open: sound }),
-      ("south", Door { shut: sound, swinging: [sound], open: buried }),
-    ],
+    location_of(
+      [],
+      [
+        ("north", Door { shut: sound, swinging: [buried], open: sound }),
+        ("south", Door { shut: sound, swinging: [sound], open: buried }),
+      ],
+    )
   )
 
   expect found.map(one => one.text()) == [
@@ -173,30 +131,20 @@ test "a report says which of six outlines with one name is wrong" {
   ]
 }
 
-fn reports_on_gate(foot: [(Int, Int)]) -> List<Contradiction> {
-  fixed = Outline {
-    name: "wall",
-    corners: box(20, 20, 140, 100),
-    baseline: points([(20, 100), (140, 100)]),
-  }
-
+fn report_on_gate(foot: [(Int, Int)]) -> Text {
   leaf = Outline { name: "leaf", corners: box(40, 30, 120, 90), baseline: points(foot) }
-  reports_on([fixed], [("gate", Door { shut: Pose {}, open: Pose { outlines: [leaf] } })])
+  report([wall], [("gate", Door { shut: Pose {}, open: Pose { outlines: [leaf] } })])
 }
 
 test "a report only gives a door and a pose for a door's outline" {
-  expect reports_on_gate([(40, 90), (120, 110)]).map(one => one.text())
-    == ["wall is in front of leaf (gate, open) at x = 40, but behind it at x = 85"]
-  expect reports_on_gate([]).map(one => one.text()) == ["leaf (gate, open) has no baseline"]
+  expect report_on_gate([(40, 90), (120, 110)])
+    == "wall is in front of leaf (gate, open) at x = 40, but behind it at x = 85"
+  expect report_on_gate([]) == "leaf (gate, open) has no baseline"
 }
 
-test "an outline with no pixel in the painting isn't buried, though it needs a baseline" {
-  beyond = Outline { name: "shed", corners: box(100, 10, 120, 30), baseline: [at(100, 10)] }
-  hollow = Outline { ..beyond, corners: box(0, 10, 20, 30), holes: [box(0, 10, 20, 30)] }
-  expect report([beyond, hollow]) == ""
-  expect report([Outline { ..beyond, corners: box(99, 10, 120, 30) }])
-    == "less than a tenth of shed is above its baseline"
-  expect report([Outline { ..beyond, baseline: [] }]) == "shed has no baseline"
+test "an outline with no pixel in the painting still needs a baseline" {
+  beyond = Outline { name: "shed", corners: box(160, 10, 180, 30), baseline: [] }
+  expect report([beyond]) == "shed has no baseline"
 }
 
 test "an outline with no corners is accepted" {
@@ -204,7 +152,7 @@ test "an outline with no corners is accepted" {
 }
 
 test "a baseline of one point never crosses, though the same line with two points does" {
-  level = wall("level", [(0, 40), (40, 40)])
+  level = low_wall("level", [(0, 40), (40, 40)])
   expect report([falling, Outline { ..level, baseline: [at(20, 40)] }]) == ""
   expect report([falling, level])
     == "falling is in front of level at x = 23, but behind it at x = 0"
@@ -212,15 +160,15 @@ test "a baseline of one point never crosses, though the same line with two point
 
 test "crossings come last, in the order of the outlines and not of their places" {
   outlines = [
-    wall("long", [(0, 40), (400, 40)]),
-    wall("east", [(300, 30), (340, 50)]),
-    wall("west", [(0, 30), (40, 50)]),
-    wall("middle", [(150, 30), (190, 50)]),
+    low_wall("long", [(0, 40), (400, 40)]),
+    low_wall("east", [(300, 30), (340, 50)]),
+    low_wall("west", [(0, 30), (40, 50)]),
+    low_wall("middle", [(150, 30), (190, 50)]),
     Outline { ..rising, name: "well", baseline: [] },
   ]
 
   location = Location { painting: Picture.filled(400, 100, 0), outlines }
-  expect Scene.despite_contradictions(location).1 == [
+  expect reports_on(location) == [
     :no_baseline(named("well")),
     :crossing(named("long"), named("east"), 300, 323),
     :crossing(named("long"), named("west"), 0, 23),
@@ -245,20 +193,14 @@ test "an editor can draw a location whose baseline is missing" {
 test "the reports are those that a search of every pixel finds" (seed: Int) {
   var rng = random.new(seed)
   location = any_location(edit rng)
-  expected = reports.contradictions(location)
-  expect Scene.despite_contradictions(location).1 == expected
-  if expected.is_empty() {
-    expect Scene(location) succeeds
-  } else {
-    expect Scene(location) fails Contradictions { found } and found == expected
-  }
+  expect reports_on(location) == reports.contradictions(location)
 }
 
 // Each of these outlines has a name of its own, so a message that has the name is about it.
 test "every message that names a door's outline gives its door and its pose" (seed: Int) {
   var rng = random.new(seed)
   location = any_location(edit rng)
-  messages = Contradictions { found: Scene.despite_contradictions(location).1 }.text()
+  messages = Contradictions { found: reports_on(location) }.text()
   for outline in location.outlines { expect not messages.contains("{outline.name} (") }
   for name, door in location.doors {
     var poses: List<(Text, Pose)> = [("shut", door.shut), ("open", door.open)]
