@@ -1,5 +1,6 @@
 import scenery { Character, Location, NoSuchCharacter, Picture, Rect, Scene, Sprite }
 import ./support/shapes { at }
+import ./support/yard { blue, colors, red, someone, yard }
 
 fn hero() -> Character {
   Character {
@@ -36,6 +37,21 @@ test "a removed character's id doesn't reach the one that's added next" {
   expect scene.replace(gone, hero()) fails NoSuchCharacter {}
   expect scene.remove(gone) fails NoSuchCharacter {}
   expect scene.character(gone) is none and scene.character(next)?.feet == at(20, 20)
+}
+
+test "a move or a replacement keeps a character's place in a tie, and adding it again doesn't" {
+  var scene = yard()
+  first = scene.add(someone(:enemy, 40, 150))
+  _ = scene.add(someone(:neutral, 48, 150, blue))
+  expect colors(edit scene, [(44, 130)]) == [blue]
+  scene.move(first, at(41, 150))
+  expect colors(edit scene, [(44, 130)]) == [blue]
+  scene.replace(first, someone(:party, 42, 150))
+  expect colors(edit scene, [(44, 130)]) == [blue]
+
+  scene.remove(first)
+  _ = scene.add(someone(:party, 42, 150))
+  expect colors(edit scene, [(44, 130)]) == [red]
 }
 
 test "a painting may be empty" {

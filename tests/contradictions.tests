@@ -176,6 +176,15 @@ test "crossings come last, in the order of the outlines and not of their places"
   ]
 }
 
+test "an outline may be buried and cross another too" {
+  baseline = points([(40, 90), (120, 110)])
+  step = Outline { name: "step", corners: box(40, 98, 120, 150), baseline }
+  expect reports_on(location_of([wall, step])).map(one => one.text()) == [
+    "less than a tenth of step is above its baseline",
+    "wall is in front of step at x = 40, but behind it at x = 85",
+  ]
+}
+
 test "an editor can draw a location whose baseline is missing" {
   outline = Outline { name: "well", corners: box(0, 0, 2, 1), baseline: [] }
   var (scene, found) =

@@ -1,6 +1,7 @@
-import scenery { Character, Location, Outline, Scene, Side, Sprite }
+import scenery { Character, Location, Outline, Picture, Scene, Side, Sprite }
 import /src/helpers { picture_of, text_of }
 import ./support/shapes { at, box, points }
+import ./support/yard { blue, colors, count, location_of, red, someone, yard }
 
 fn figure(letter: Str, x: Int, y: Int, side: Side = :enemy) -> Character {
   row = letter.repeat(3)
@@ -71,4 +72,31 @@ test "a hidden enemy leaves no hole in the ghost behind it" {
 test "a ghost doesn't cover someone in view, even one whose feet are higher up" {
   expect by_slanting_wall([figure("h", 1, 3, :party), figure("e", 3, 2)])
     == ["##eee", "#heee", "h#eee", "#h###"]
+}
+
+test "the stipple is fixed to the painting, so a dithered ghost comes and goes as it walks" {
+  pixels = List.filled_by(16 * 40, i => if (i % 16 + i / 16) % 2 == 0 { red } else { 0 })
+  sprite = Sprite(Picture { width: 16, height: 40, pixels }, at(8, 39))
+  var scene = yard()
+  hero = scene.add(Character { sprite, feet: at(60, 80), side: :party })
+  expect count(edit scene, red) == 0
+  scene.move(hero, at(61, 80))
+  expect count(edit scene, red) == 320
+  scene.move(hero, at(62, 80))
+  expect count(edit scene, red) == 0
+}
+
+test "someone behind a low slanting fence covers, above it, someone in front of it" {
+  fence = Outline {
+    name: "fence",
+    corners: points([(0, 60), (160, 140), (160, 130), (0, 50)]),
+    baseline: points([(0, 60), (160, 140)]),
+  }
+
+  var scene = Scene(location_of([fence]))
+  hero = scene.add(someone(:party, 70, 96, blue))
+  orc = scene.add(someone(:enemy, 78, 98))
+  expect colors(edit scene, [(74, 70), (74, 92)]) == [red, blue]
+  expect scene.target_at(at(74, 70)) == :character(orc)
+  expect scene.target_at(at(74, 92)) == :character(hero)
 }

@@ -1,8 +1,10 @@
 import scenery {
-  Character, Door, DoorError, DoorState, Location, Outline, Patch, Pose, Scene, Sprite,
+  Character, Color, Door, DoorError, DoorState, Location, Outline, Patch, Picture, Pose, Scene,
+  Sprite,
 }
 import /src/helpers { picture_of, text_of }
 import ./support/shapes { at, box }
+import ./support/yard { blue, colors, count, green, someone, yard }
 
 fn leaf(width: Int) -> Pose {
   row = "=".repeat(width)
@@ -56,4 +58,27 @@ test "a refusal names the door" {
   expect DoorError.no_such_door("hatch").text() == "there's no door named hatch"
   expect DoorError.no_such_pose("gate", :swinging(2)).text()
     == "the door gate has no pose swinging(2)"
+}
+
+// It has no outlines, and only has a patch when it's shut.
+fn trapdoor(color: Color, left: Int) -> Door {
+  patch = Patch { picture: Picture.filled(20, 10, color), at: at(left, 110) }
+  Door { shut: Pose { patch }, open: Pose {} }
+}
+
+test "a patch covers an earlier door's patch, and painted scenery too" {
+  var scene = yard([("first", trapdoor(green, 100)), ("second", trapdoor(blue, 105))])
+  expect count(edit scene, green) == 50 and count(edit scene, blue) == 200
+  expect colors(edit scene, [(115, 115)]) == [blue]
+  scene.set_door("second", :open)
+  expect count(edit scene, green) == 200 and count(edit scene, blue) == 0
+}
+
+test "putting a door or a character where it already is draws nothing again" {
+  var scene = yard([("first", trapdoor(green, 100))])
+  orc = scene.add(someone(:enemy, 40, 150))
+  scene.draw()
+  scene.move(orc, at(40, 150))
+  scene.set_door("first", :shut)
+  expect scene.draw() == []
 }

@@ -138,6 +138,16 @@ test "a party member who is all hidden keeps the rim that sticks out" {
   expect colors(edit scene, [(32, 100), (33, 100)]) == [yellow, yellow]
 }
 
+test "a hidden character's ghost and rim come and go with its side" {
+  var scene = yard()
+  who = add_rimmed(edit scene, someone(:enemy, 118, 120))
+  expect count(edit scene, red) == 0 and count(edit scene, yellow) == 0
+  scene.replace(who, someone(:party, 118, 120))
+  expect count(edit scene, red) == 320 and count(edit scene, yellow) == 96
+  scene.replace(who, someone(:neutral, 118, 120))
+  expect count(edit scene, red) == 0 and count(edit scene, yellow) == 0
+}
+
 // It's the plain sprite with a 17th column, which is clear but for one pixel of alpha 1.
 fn with_speck(side: Side) -> Character {
   pixels = List.filled_by(17 * 40, i => if i % 17 < 16 { red } else { 0 })
