@@ -140,23 +140,23 @@ pub fn Doorway.draw(self, damage: Damage, edit frame: Picture) {
   }
 
   patch = @poses[@current].patch else return
-  patch.sprite.redraw(patch.at, patch.spans, damage, :solid, edit frame)
+  patch.sprite.redraw(patch.at, patch.spans, damage, :in_view, edit frame)
 }
 
-pub fn Doorway.has_solid_patch(self, pixel: Point) -> Bool {
-  claim result == @is_solid_at(pixel)
+pub fn Doorway.is_solid(self, pixel: Point) -> Bool {
+  claim result == @has_solid(pixel)
 
   @poses[@current].patch is some(patch) and patch.sprite.is_solid(patch.at, pixel.x, pixel.y)
 }
 
-pub spec fn Doorway.is_solid_at(self, pixel: Point) -> Bool {
+pub spec fn Doorway.has_solid(self, pixel: Point) -> Bool {
   @poses.get(@current)?.patch is some(patch) and patch.sprite.has_solid(patch.at, pixel.x, pixel.y)
 }
 
 // What the door's patch turns `under` into at (x, y).
 pub spec fn Doorway.paint(self, x: Int, y: Int, under: Color) -> Color {
   if @poses.get(@current)?.patch is some(patch) and patch.sprite.covers(patch.at, x, y) {
-    patch.sprite.paint(patch.at, :solid, x, y, under)
+    patch.sprite.paint(patch.at, :in_view, x, y, under)
   } else {
     under
   }

@@ -8,9 +8,10 @@ import ./mask {
 import ./occluders { Occluders }
 import ./picture { Color, Picture }
 import ./rim
-import ./sprite { Fill, Sprite }
+import ./sprite { Sprite }
+import ./layer { Layer }
 
-// Where scenery hides a character, it shows as a stippled ghost or not at all.
+// Where scenery hides a character, it's drawn as a stippled ghost or not at all.
 pub table Side | has_ghost: Bool {
   party        | true
   neutral      | false
@@ -24,9 +25,9 @@ pub data Figure {
   character: Character,
   serial: Int,
   rim: Color? = none,
-  visible: List<Span> = [],
+  in_view: List<Span> = [],
   ghost: List<Span> = [],
-  visible_rim: List<Span> = [],
+  in_view_rim: List<Span> = [],
   ghost_rim: List<Span> = [],
   // Whether the character, its rim or the scenery has changed since those spans were worked out.
   is_stale: Bool = true,
@@ -43,18 +44,25 @@ pub fn Figure.bounds(self) -> Rect {
 // Sorts from back to front. A tie mustn't depend on who moved last, or figures would flicker.
 pub fn Figure.depth(self) -> (Int, Int) { (@character.feet.y, @serial) }
 
-// Whether the character has this pixel, and the scenery doesn't hide it.
-internal spec fn Character.is_seen(self, occluders: Occluders, x: Int, y: Int) -> Bool {
-  @covers(occluders.clip, x, y) and not occluders.hides(@feet, x, y)
+// Whether a pixel of the character's sprite or rim at (x, y) belongs to this layer. One that's
+// hidden belongs to neither, unless the character is in the party.
+spec fn Character.falls_in(self, occluders: Occluders, layer: Layer, x: Int, y: Int) -> Bool {
+  is_hidden = occluders.hides(@feet, x, y)
+  match layer {
+    :ghost => is_hidden and @side is :party
+    :in_view => not is_hidden
+  }
 }
 
-// Whether the character is in the party and has this pixel, and the scenery hides it.
-internal spec fn Character.is_ghost(self, occluders: Occluders, x: Int, y: Int) -> Bool {
-  @side is :party and @covers(occluders.clip, x, y) and occluders.hides(@feet, x, y)
-}
-
-spec fn Character.covers(self, clip: Rect, x: Int, y: Int) -> Bool {
-  clip.has(x, y) and @sprite.covers(@feet, x, y)
+// Whether the sprite has a pixel in this layer, however faint.
+internal spec fn Character.has_sprite_in(
+  self,
+  occluders: Occluders,
+  layer: Layer,
+  x: Int,
+  y: Int,
+) -> Bool {
+  occluders.clip.has(x, y) and @sprite.covers(@feet, x, y) and @falls_in(occluders, layer, x, y)
 }
 
 // The answers to a game's questions only count solid pixels, which are inside the painting.
@@ -62,28 +70,29 @@ spec fn Character.has_solid(self, occluders: Occluders, x: Int, y: Int) -> Bool 
   occluders.clip.has(x, y) and @sprite.has_solid(@feet, x, y)
 }
 
-internal spec fn Character.has_in_view(self, occluders: Occluders, x: Int, y: Int) -> Bool {
+internal spec fn Character.has_solid_in_view(self, occluders: Occluders, x: Int, y: Int) -> Bool {
   @has_solid(occluders, x, y) and not occluders.hides(@feet, x, y)
 }
 
-internal spec fn Character.has_showing(self, occluders: Occluders, x: Int, y: Int) -> Bool {
-  @has_in_view(occluders, x, y) or (@side is :party and @has_solid(occluders, x, y))
+// A solid pixel shows if it's in view or belongs to a party member, even in a gap of the stipple.
+internal spec fn Character.shows(self, occluders: Occluders, x: Int, y: Int) -> Bool {
+  @has_solid_in_view(occluders, x, y) or (@side is :party and @has_solid(occluders, x, y))
 }
 
 // Whether a rim would have this pixel, before the scenery cuts it. It grows from what shows, so it
 // can't give away an enemy's hidden parts.
 internal spec fn Character.borders(self, occluders: Occluders, x: Int, y: Int) -> Bool {
   occluders.clip.has(x, y)
-    and not @has_showing(occluders, x, y)
-    and (@has_showing(occluders, x - 1, y)
-      or @has_showing(occluders, x + 1, y)
-      or @has_showing(occluders, x, y - 1)
-      or @has_showing(occluders, x, y + 1))
+    and not @shows(occluders, x, y)
+    and (@shows(occluders, x - 1, y)
+      or @shows(occluders, x + 1, y)
+      or @shows(occluders, x, y - 1)
+      or @shows(occluders, x, y + 1))
 }
 
-// Whether a solid pixel in `area` is in view, or is part of the character's ghost.
+// Whether any pixel in `area` shows.
 internal fn Character.shows_in(self, occluders: Occluders, area: Rect) -> Bool {
-  claim result == any x: Int, y: Int { area.has(x, y) and @has_showing(occluders, x, y) }
+  claim result == any x: Int, y: Int { area.has(x, y) and @shows(occluders, x, y) }
 
   clip = @sprite.bounds_at(@feet).intersection(area).intersection(occluders.clip)
   var spans = @sprite.place(@feet, clip)
@@ -92,23 +101,23 @@ internal fn Character.shows_in(self, occluders: Occluders, area: Rect) -> Bool {
   // The solid pixels that are left are the ones that show, since a ghost has all that's hidden.
   prove every x: Int, y: Int {
     (has(spans, y, x) and @sprite.has_solid(@feet, x, y))
-      == (area.has(x, y) and @has_showing(occluders, x, y))
+      == (area.has(x, y) and @shows(occluders, x, y))
   }
 
   @sprite.is_solid_in(@feet, spans)
 }
 
-// How much of a character can be seen. `solid` counts its pixels that are in the painting and have
+// How much of a character is in view. `solid` counts its pixels that are in the painting and have
 // an alpha of 128 or more, and `in_view` those of them that no scenery hides. `bounds` is the
 // smallest rectangle around the ones that are in view or in its ghost, if there are any.
 pub data Exposure { in_view: Int, solid: Int, bounds: Rect? }
 
 internal spec fn Exposure.describes(self, character: Character, occluders: Occluders) -> Bool {
-  @in_view == pixels_where(occluders.clip, (x, y) => character.has_in_view(occluders, x, y))
+  @in_view == pixels_where(occluders.clip, (x, y) => character.has_solid_in_view(occluders, x, y))
     and @solid == pixels_where(occluders.clip, (x, y) => character.has_solid(occluders, x, y))
     and match @bounds {
-      some(bounds) => bounds.is_smallest_around((x, y) => character.has_showing(occluders, x, y))
-      none => every x: Int, y: Int { not character.has_showing(occluders, x, y) }
+      some(bounds) => bounds.is_smallest_around((x, y) => character.shows(occluders, x, y))
+      none => every x: Int, y: Int { not character.shows(occluders, x, y) }
     }
 }
 
@@ -119,10 +128,10 @@ internal fn Character.exposure(self, occluders: Occluders) -> Exposure {
   var in_view = copy solid
   _ = occluders.cut(@feet, @sprite.bounds_at(@feet), edit in_view)
   proof counts_each_pixel(solid, occluders.clip, (x, y) => @has_solid(occluders, x, y))
-  proof counts_each_pixel(in_view, occluders.clip, (x, y) => @has_in_view(occluders, x, y))
+  proof counts_each_pixel(in_view, occluders.clip, (x, y) => @has_solid_in_view(occluders, x, y))
 
   showing = if @side.has_ghost { solid } else { in_view }
-  prove every y: Int, x: Int { has(showing, y, x) == @has_showing(occluders, x, y) }
+  prove every y: Int, x: Int { has(showing, y, x) == @shows(occluders, x, y) }
   Exposure {
     in_view: count_pixels(in_view),
     solid: count_pixels(solid),
@@ -132,21 +141,25 @@ internal fn Character.exposure(self, occluders: Occluders) -> Exposure {
 
 // Whether the spans are right for this scenery.
 pub spec fn Figure.is_cut_by(self, occluders: Occluders) -> Bool {
-  is_ordered(@visible)
+  is_ordered(@in_view)
     and is_ordered(@ghost)
-    and (every y: Int, x: Int { has(@visible, y, x) == @character.is_seen(occluders, x, y) })
-    and (every y: Int, x: Int { has(@ghost, y, x) == @character.is_ghost(occluders, x, y) })
+    and (every y: Int, x: Int {
+      has(@in_view, y, x) == @character.has_sprite_in(occluders, :in_view, x, y)
+    })
+    and (every y: Int, x: Int {
+      has(@ghost, y, x) == @character.has_sprite_in(occluders, :ghost, x, y)
+    })
     and @is_rim_cut_by(occluders)
 }
 
 spec fn Figure.is_rim_cut_by(self, occluders: Occluders) -> Bool {
-  is_ordered(@visible_rim)
+  is_ordered(@in_view_rim)
     and is_ordered(@ghost_rim)
     and (every y: Int, x: Int {
-      has(@visible_rim, y, x) == @shows_rim(occluders, :solid, x, y)
+      has(@in_view_rim, y, x) == @has_rim_in(occluders, :in_view, x, y)
     })
     and (every y: Int, x: Int {
-      has(@ghost_rim, y, x) == @shows_rim(occluders, :stipple, x, y)
+      has(@ghost_rim, y, x) == @has_rim_in(occluders, :ghost, x, y)
     })
 }
 
@@ -162,11 +175,11 @@ pub proof fn stays_cut(figure: Figure, before: Occluders, now: Occluders) {
   claim figure.is_cut_by(now)
 
   prove every x: Int, y: Int {
-    figure.character.has_showing(before, x, y) == figure.character.has_showing(now, x, y)
+    figure.character.shows(before, x, y) == figure.character.shows(now, x, y)
   }
 
-  prove every fill: Fill, x: Int, y: Int {
-    figure.shows_rim(before, fill, x, y) == figure.shows_rim(now, fill, x, y)
+  prove every layer: Layer, x: Int, y: Int {
+    figure.has_rim_in(before, layer, x, y) == figure.has_rim_in(now, layer, x, y)
   }
 }
 
@@ -182,10 +195,10 @@ pub fn Figure.cut(edit self, occluders: Occluders) {
   Character { sprite, feet, side } = @character
   @is_stale = false
   @ghost = []
-  @visible = sprite.place(feet, occluders.clip)
-  is_cut = occluders.cut(feet, @bounds(), edit @visible)
+  @in_view = sprite.place(feet, occluders.clip)
+  is_cut = occluders.cut(feet, @bounds(), edit @in_view)
   if is_cut and side.has_ghost {
-    subtract(sprite.place(feet, occluders.clip), @visible, edit @ghost)
+    subtract(sprite.place(feet, occluders.clip), @in_view, edit @ghost)
   }
 
   @cut_rim(occluders)
@@ -193,29 +206,32 @@ pub fn Figure.cut(edit self, occluders: Occluders) {
 
 // The rim is found afresh for each position, since the painting's edges change its shape.
 fn Figure.cut_rim(edit self, occluders: Occluders) {
-  proved require every y: Int, x: Int { has(@visible, y, x) == @character.is_seen(occluders, x, y) }
+  proved require every y: Int, x: Int {
+    has(@in_view, y, x) == @character.has_sprite_in(occluders, :in_view, x, y)
+  }
+
   claim @is_rim_cut_by(occluders)
-  claim self == Figure { ..old self, visible_rim: @visible_rim, ghost_rim: @ghost_rim }
+  claim self == Figure { ..old self, in_view_rim: @in_view_rim, ghost_rim: @ghost_rim }
 
   Character { sprite, feet, side } = @character
-  @visible_rim = []
+  @in_view_rim = []
   @ghost_rim = []
-  if @rim is none or (@visible.is_empty() and not side.has_ghost) { return }
+  if @rim is none or (@in_view.is_empty() and not side.has_ghost) { return }
 
   var showing = sprite.solid_spans(feet, occluders.clip)
   if not side.has_ghost { _ = occluders.cut(feet, @bounds(), edit showing) }
 
   whole = around(showing, occluders.clip)
   prove every y: Int, x: Int { has(whole, y, x) == @character.borders(occluders, x, y) }
-  @visible_rim = whole
-  is_cut = occluders.cut(feet, @bounds(), edit @visible_rim)
-  if is_cut and side.has_ghost { subtract(whole, @visible_rim, edit @ghost_rim) }
+  @in_view_rim = whole
+  is_cut = occluders.cut(feet, @bounds(), edit @in_view_rim)
+  if is_cut and side.has_ghost { subtract(whole, @in_view_rim, edit @ghost_rim) }
 }
 
-// Draws the ghost if `fill` is a stipple, and otherwise the part that's in view.
+// Draws what the figure has in one layer.
 pub fn Figure.draw(
   self,
-  fill: Fill,
+  layer: Layer,
   occluders: ProofOnly<Occluders>,
   damage: Damage,
   edit frame: Picture,
@@ -226,7 +242,7 @@ pub fn Figure.draw(
   claim every x: Int, y: Int {
     frame.at(x, y)
       == if damage.has(x, y) {
-        @paint(occluders, fill, x, y, (old frame).at(x, y))
+        @paint(occluders, layer, x, y, (old frame).at(x, y))
       } else {
         (old frame).at(x, y)
       }
@@ -239,27 +255,27 @@ pub fn Figure.draw(
     }
   }
 
-  spans = if fill is :stipple { @ghost[..] } else { @visible[..] }
-  @character.sprite.redraw(@character.feet, spans, damage, fill, edit frame)
+  spans = if layer is :ghost { @ghost[..] } else { @in_view[..] }
+  @character.sprite.redraw(@character.feet, spans, damage, layer, edit frame)
   if @rim is some(color) {
-    rim_spans = if fill is :stipple { @ghost_rim[..] } else { @visible_rim[..] }
-    rim.redraw(color, rim_spans, @bounds(), damage, fill, edit frame)
+    rim_spans = if layer is :ghost { @ghost_rim[..] } else { @in_view_rim[..] }
+    rim.redraw(color, rim_spans, @bounds(), damage, layer, edit frame)
   }
 }
 
-// What the figure's ghost, or else the part that's in view, turns `under` into at (x, y).
+// What one layer of the figure turns `under` into at (x, y).
 internal spec fn Figure.paint(
   self,
   occluders: Occluders,
-  fill: Fill,
+  layer: Layer,
   x: Int,
   y: Int,
   under: Color,
 ) -> Color {
-  if @rim is some(color) and @shows_rim(occluders, fill, x, y) {
-    rim.paint(color, fill, x, y, under)
-  } else if @character.shows(occluders, fill, x, y) {
-    @character.sprite.paint(@character.feet, fill, x, y, under)
+  if @rim is some(color) and @has_rim_in(occluders, layer, x, y) {
+    rim.paint(color, layer, x, y, under)
+  } else if @character.has_sprite_in(occluders, layer, x, y) {
+    @character.sprite.paint(@character.feet, layer, x, y, under)
   } else {
     under
   }
@@ -273,23 +289,30 @@ internal spec fn Figure.reaches(self, occluders: Occluders, x: Int, y: Int) -> B
 
 // Whether an opaque pixel of the sprite, or a pixel of the rim, is in view here.
 internal spec fn Figure.is_opaque_at(self, occluders: Occluders, x: Int, y: Int) -> Bool {
-  @shows_rim(occluders, :solid, x, y)
-    or (@character.is_seen(occluders, x, y)
+  @has_rim_in(occluders, :in_view, x, y)
+    or (@character.has_sprite_in(occluders, :in_view, x, y)
       and @character.sprite.color(@character.feet, x, y) >> 24 == 255)
 }
 
-internal spec fn Figure.shows(self, occluders: Occluders, fill: Fill, x: Int, y: Int) -> Bool {
-  @character.shows(occluders, fill, x, y) or @shows_rim(occluders, fill, x, y)
+// Whether the sprite or the rim has a pixel in this layer.
+internal spec fn Figure.has_pixel_in(
+  self,
+  occluders: Occluders,
+  layer: Layer,
+  x: Int,
+  y: Int,
+) -> Bool {
+  @character.has_sprite_in(occluders, layer, x, y) or @has_rim_in(occluders, layer, x, y)
 }
 
-spec fn Character.shows(self, occluders: Occluders, fill: Fill, x: Int, y: Int) -> Bool {
-  if fill is :stipple { @is_ghost(occluders, x, y) } else { @is_seen(occluders, x, y) }
-}
-
-// Whether the figure has a rim, and this pixel of it is in the ghost, or else is in view.
-internal spec fn Figure.shows_rim(self, occluders: Occluders, fill: Fill, x: Int, y: Int) -> Bool {
-  is_hidden = occluders.hides(@character.feet, x, y)
+internal spec fn Figure.has_rim_in(
+  self,
+  occluders: Occluders,
+  layer: Layer,
+  x: Int,
+  y: Int,
+) -> Bool {
   @rim is not none
     and @character.borders(occluders, x, y)
-    and if fill is :stipple { is_hidden and @character.side is :party } else { not is_hidden }
+    and @character.falls_in(occluders, layer, x, y)
 }

@@ -48,7 +48,7 @@ internal spec fn Picture.at(self, x: Int, y: Int) -> Color {
 }
 
 // Whether the picture has a pixel at (x, y) that isn't clear.
-internal spec fn Picture.shows(self, x: Int, y: Int) -> Bool { @at(x, y) >> 24 != 0 }
+internal spec fn Picture.covers(self, x: Int, y: Int) -> Bool { @at(x, y) >> 24 != 0 }
 
 // Copies an area from another picture of the same size.
 internal fn Picture.restore(edit self, original: Picture, area: Rect) {
@@ -130,7 +130,7 @@ internal spec fn Brush.paint(self, x: Int, y: Int, over: Color, under: Color) ->
 pub fn blend(over: Color, under: Color) -> Color {
   claim if over >> 24 == 255 { result == over }
 
-  // The color that a clear pixel happens to hold never shows.
+  // The color that a clear pixel happens to hold is never mixed in.
   claim if over >> 24 == 0 { result == under }
   claim if over >> 24 != 0 and under >> 24 == 0 { result == over }
 

@@ -1,4 +1,4 @@
-// What a game can ask of a scene: what's under the mouse, and how much of someone can be seen.
+// What a game can ask of a scene: what's under the mouse, and how much of someone is in view.
 //
 // The answers come from the characters and the scenery themselves. The picture and a figure's spans
 // won't do, since they're out of date between a change and the next draw.
@@ -40,7 +40,7 @@ fn Scene.someone_at(self, pixel: Point, standing: [Int]) -> Target? {
   }
 
   for done, who in near {
-    invariant every other in near[..done] { not @is_in_view(other, pixel) }
+    invariant every other in near[..done] { not @has_solid_in_view(other, pixel) }
     invariant if ghost is some(top) {
       @shows(top, pixel) and every other in near {
         if other != top and @shows(other, pixel) { @is_over(top, other) }
@@ -65,9 +65,7 @@ fn Scene.patch_at(self, pixel: Point) -> Target? {
   claim if result is some(target) { @is_top_patch(pixel, target) }
 
   for position in reverse 0..@doorways.size {
-    if @doorways.value_at(position).has_solid_patch(pixel) {
-      return :door(@doorways.key_at(position))
-    }
+    if @doorways.value_at(position).is_solid(pixel) { return :door(@doorways.key_at(position)) }
   }
 
   none

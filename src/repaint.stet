@@ -4,10 +4,10 @@ import ./damage { Damage, parts_at }
 import ./doorway { Doorway }
 import ./figure { Figure }
 import ./geometry { Rect }
+import ./layer { Layer }
 import ./picture { Picture }
-import ./sprite { Fill }
 import ./view {
-  View, are_distinct, is_nearer, one_more, same_figures, shows_too, with_doors, with_figures,
+  View, are_distinct, is_nearer, one_more, same_figures, is_drawn_too, with_doors, with_figures,
 }
 
 // Returns the areas that it drew.
@@ -41,8 +41,8 @@ pub fn repaint(
   // Ghosts go first. Whoever is in view on the same pixel is in front of the scenery that hides the
   // ghost, even if a slanting wall has put their feet higher in the picture.
   touched = back_to_front(figures, damage)
-  draw_figures(touched, view, :stipple, damage, edit frame)
-  draw_figures(touched, view, :solid, damage, edit frame)
+  draw_figures(touched, view, :ghost, damage, edit frame)
+  draw_figures(touched, view, :in_view, damage, edit frame)
   drawn
 }
 
@@ -125,24 +125,24 @@ spec fn is_draw_order(touched: [Figure], figures: [Figure], damage: Damage) -> B
     and every figure in figures { touched.has(figure) or damage.misses(figure.bounds()) }
 }
 
-// Whoever shows in a damaged tile is among the figures that are drawn.
+// Whoever has a pixel in a damaged tile is among the figures that are drawn.
 proof fn touched_are_enough(
   touched: [Figure],
   view: View,
-  fill: Fill,
+  layer: Layer,
   damage: Damage,
   x: Int,
   y: Int,
 ) {
   require is_draw_order(touched, view.figures, damage), damage.has(x, y)
-  claim shows_too(view.figures, view.occluders, touched, view.occluders, fill, x, y)
-  claim shows_too(touched, view.occluders, view.figures, view.occluders, fill, x, y)
+  claim is_drawn_too(view.figures, view.occluders, touched, view.occluders, layer, x, y)
+  claim is_drawn_too(touched, view.occluders, view.figures, view.occluders, layer, x, y)
 }
 
 fn draw_figures(
   touched: [read Figure],
   view: ProofOnly<View>,
-  fill: Fill,
+  layer: Layer,
   damage: Damage,
   edit frame: Picture,
 ) {
@@ -153,7 +153,7 @@ fn draw_figures(
   claim every x: Int, y: Int {
     frame.at(x, y)
       == if damage.has(x, y) {
-        with_figures(view.figures, view.occluders, fill, x, y, (old frame).at(x, y))
+        with_figures(view.figures, view.occluders, layer, x, y, (old frame).at(x, y))
       } else {
         (old frame).at(x, y)
       }
@@ -164,7 +164,7 @@ fn draw_figures(
         view.occluders,
         view.figures,
         view.occluders,
-        fill,
+        layer,
         x,
         y,
         (old frame).at(x, y),
@@ -174,11 +174,11 @@ fn draw_figures(
 
   prove every x: Int, y: Int {
     if damage.has(x, y) {
-      shows_too(view.figures, view.occluders, touched, view.occluders, fill, x, y)
-        and shows_too(touched, view.occluders, view.figures, view.occluders, fill, x, y)
+      is_drawn_too(view.figures, view.occluders, touched, view.occluders, layer, x, y)
+        and is_drawn_too(touched, view.occluders, view.figures, view.occluders, layer, x, y)
     }
   } by {
-    touched_are_enough(touched, view, fill, damage, x, y)
+    touched_are_enough(touched, view, layer, damage, x, y)
   }
 
   spec order: [Figure] = touched
@@ -187,22 +187,22 @@ fn draw_figures(
     invariant every x: Int, y: Int {
       frame.at(x, y)
         == if damage.has(x, y) {
-          with_figures(order[..done], view.occluders, fill, x, y, (old frame).at(x, y))
+          with_figures(order[..done], view.occluders, layer, x, y, (old frame).at(x, y))
         } else {
           (old frame).at(x, y)
         }
     }
 
-    figure.draw(fill, proof_only(view.occluders), damage, edit frame)
+    figure.draw(layer, proof_only(view.occluders), damage, edit frame)
     prove every x: Int, y: Int {
       frame.at(x, y)
         == if damage.has(x, y) {
-          with_figures(order[..done + 1], view.occluders, fill, x, y, (old frame).at(x, y))
+          with_figures(order[..done + 1], view.occluders, layer, x, y, (old frame).at(x, y))
         } else {
           (old frame).at(x, y)
         }
     } by {
-      one_more(order, done, view.occluders, fill, x, y, (old frame).at(x, y))
+      one_more(order, done, view.occluders, layer, x, y, (old frame).at(x, y))
     }
   }
 }

@@ -2,13 +2,13 @@
 
 import ./damage { Damage, parts_at }
 import ./geometry { Rect }
+import ./layer { Layer }
 import ./mask { Span, has, is_ordered }
 import ./picture { Color, Picture }
-import ./sprite { Fill }
 
 // What a rim turns `under` into at (x, y), which is one of its pixels.
-pub spec fn paint(color: Color, fill: Fill, x: Int, y: Int, under: Color) -> Color {
-  if fill is :stipple and (x + y) % 2 != 0 { under } else { color | 0xff00_0000 }
+pub spec fn paint(color: Color, layer: Layer, x: Int, y: Int, under: Color) -> Color {
+  if layer is :ghost and (x + y) % 2 != 0 { under } else { color | 0xff00_0000 }
 }
 
 // Draws what `spans` have in the damaged tiles. They lie within `area`.
@@ -17,7 +17,7 @@ pub fn redraw(
   spans: [Span],
   area: Rect,
   damage: Damage,
-  fill: Fill,
+  layer: Layer,
   edit frame: Picture,
 ) {
   proved require is_ordered(spans) and damage.bounds == frame.bounds()
@@ -29,7 +29,7 @@ pub fn redraw(
   claim every x: Int, y: Int {
     frame.at(x, y)
       == if damage.has(x, y) and has(spans, y, x) {
-        paint(color, fill, x, y, (old frame).at(x, y))
+        paint(color, layer, x, y, (old frame).at(x, y))
       } else {
         (old frame).at(x, y)
       }
@@ -40,24 +40,24 @@ pub fn redraw(
     invariant every x: Int, y: Int {
       frame.at(x, y)
         == if parts_at(parts[..done], x, y) > 0 and has(spans, y, x) {
-          paint(color, fill, x, y, (old frame).at(x, y))
+          paint(color, layer, x, y, (old frame).at(x, y))
         } else {
           (old frame).at(x, y)
         }
     }
 
-    draw(color, spans, part, fill, edit frame)
+    draw(color, spans, part, layer, edit frame)
   }
 }
 
 // Draws what `spans` have inside `clip`.
-fn draw(color: Color, spans: [Span], clip: Rect, fill: Fill, edit frame: Picture) {
+fn draw(color: Color, spans: [Span], clip: Rect, layer: Layer, edit frame: Picture) {
   proved require is_ordered(spans) and clip.is_part_of(frame.bounds())
   claim frame.bounds() == old frame.bounds()
   claim every x: Int, y: Int {
     frame.at(x, y)
       == if clip.has(x, y) and has(spans, y, x) {
-        paint(color, fill, x, y, (old frame).at(x, y))
+        paint(color, layer, x, y, (old frame).at(x, y))
       } else {
         (old frame).at(x, y)
       }
@@ -67,7 +67,7 @@ fn draw(color: Color, spans: [Span], clip: Rect, fill: Fill, edit frame: Picture
     invariant every x: Int, y: Int {
       frame.at(x, y)
         == if clip.has(x, y) and has(spans[..at], y, x) {
-          paint(color, fill, x, y, (old frame).at(x, y))
+          paint(color, layer, x, y, (old frame).at(x, y))
         } else {
           (old frame).at(x, y)
         }
@@ -81,13 +81,13 @@ fn draw(color: Color, spans: [Span], clip: Rect, fill: Fill, edit frame: Picture
       invariant every x: Int, y: Int {
         frame.at(x, y)
           == if y == span.y and left <= x < column {
-            paint(color, fill, x, y, before.at(x, y))
+            paint(color, layer, x, y, before.at(x, y))
           } else {
             before.at(x, y)
           }
       }
 
-      if fill is :solid or (column + span.y) % 2 == 0 {
+      if layer is :in_view or (column + span.y) % 2 == 0 {
         frame.set(column, span.y, color | 0xff00_0000)
       }
     }

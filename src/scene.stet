@@ -29,7 +29,7 @@ pub type Scene {
   damage: Damage,
   figures: IdMap<Figure> = IdMap(),
   added: Int = 0,
-  // What the last call of `draw` showed.
+  // What the last call of `draw` drew.
   drawn: ProofOnly<View>,
 }
   // Outside the damaged tiles, that's still in the picture.

@@ -4,8 +4,10 @@ import ./damage { Damage, parts_at }
 import ./geometry { Point, Rect }
 import ./mask { Mask, Span, has, is_ordered }
 import ./picture { Brush, Color, Picture, blend }
+import ./layer { Layer }
 
-// A fainter pixel, such as a shadow's, is drawn but catches no clicks.
+// A pixel is solid from this alpha up. A fainter one, such as a shadow's, is drawn but catches no
+// clicks.
 const min_solid_alpha = 128
 
 // One pose of a character. A copy shares the pixels, so it's cheap to give one to a whole crowd.
@@ -13,7 +15,7 @@ pub type Sprite { art: Frozen<Art> }
 
 type Art { picture: Picture, feet: Point, shape: Mask, is_translucent: Bool }
   // The shape is the pixels that aren't clear.
-  claim every y: Int, x: Int { has(@shape.spans, y, x) == @picture.shows(x, y) }
+  claim every y: Int, x: Int { has(@shape.spans, y, x) == @picture.covers(x, y) }
   claim @is_translucent or every color in @picture.pixels { color >> 24 == 0 or color >> 24 == 255 }
 
 // `feet` is the pixel of the picture that the character stands on. It may lie outside the picture,
@@ -29,7 +31,7 @@ pub fn Sprite.new(take picture: Picture, feet: Point) -> Sprite {
       invariant is_ordered(spans)
       invariant every span in spans { span.y < y or (span.y == y and span.right <= x) }
       invariant every v: Int, u: Int {
-        has(spans, v, u) == ((v < y or (v == y and u < x)) and picture.shows(u, v))
+        has(spans, v, u) == ((v < y or (v == y and u < x)) and picture.covers(u, v))
       }
 
       left = x + gap
@@ -55,7 +57,7 @@ internal spec fn Sprite.color(self, feet: Point, x: Int, y: Int) -> Color {
   @art.picture.at(x - feet.x + @art.feet.x, y - feet.y + @art.feet.y)
 }
 
-// Whether the sprite's pixel at (x, y) is opaque enough to point at, when it stands at `feet`.
+// Whether the sprite's pixel at (x, y) is solid, when it stands at `feet`.
 internal fn Sprite.is_solid(self, feet: Point, x: Int, y: Int) -> Bool {
   claim result == @has_solid(feet, x, y)
 
@@ -165,16 +167,13 @@ internal fn Sprite.bounds_at(self, feet: Point) -> Rect {
 // Where the top left corner of the sprite's picture goes.
 fn Sprite.offset(self, feet: Point) -> (Int, Int) { (feet.x - @art.feet.x, feet.y - @art.feet.y) }
 
-// A stipple is every other pixel, like one color of a chessboard that's fixed to the frame.
-pub type Fill = solid | stipple
-
 // Draws what `spans` have inside `clip`.
 internal simd fn Sprite.draw(
   self,
   feet: Point,
   spans: [Span],
   clip: Rect,
-  fill: Fill,
+  layer: Layer,
   edit frame: Picture,
 ) {
   proved require @can_draw(feet, spans, frame.bounds())
@@ -182,16 +181,16 @@ internal simd fn Sprite.draw(
   claim every x: Int, y: Int {
     frame.at(x, y)
       == if clip.has(x, y) and has(spans, y, x) {
-        @paint(feet, fill, x, y, (old frame).at(x, y))
+        @paint(feet, layer, x, y, (old frame).at(x, y))
       } else {
         (old frame).at(x, y)
       }
   }
 
   (dx, dy) = @offset(feet)
-  brush: Brush = match fill {
-    :solid => if @art.is_translucent { :blend } else { :replace }
-    :stipple => :stipple
+  brush: Brush = match layer {
+    :in_view => if @art.is_translucent { :blend } else { :replace }
+    :ghost => :stipple
   }
 
   for at in spans.partition_point(span => span.y < clip.top)..spans.size {
@@ -199,7 +198,7 @@ internal simd fn Sprite.draw(
     invariant every x: Int, y: Int {
       frame.at(x, y)
         == if clip.has(x, y) and has(spans[..at], y, x) {
-          @paint(feet, fill, x, y, (old frame).at(x, y))
+          @paint(feet, layer, x, y, (old frame).at(x, y))
         } else {
           (old frame).at(x, y)
         }
@@ -222,7 +221,7 @@ internal fn Sprite.redraw(
   feet: Point,
   spans: [Span],
   damage: Damage,
-  fill: Fill,
+  layer: Layer,
   edit frame: Picture,
 ) {
   proved require @can_draw(feet, spans, frame.bounds())
@@ -230,7 +229,7 @@ internal fn Sprite.redraw(
   claim every x: Int, y: Int {
     frame.at(x, y)
       == if damage.has(x, y) and has(spans, y, x) {
-        @paint(feet, fill, x, y, (old frame).at(x, y))
+        @paint(feet, layer, x, y, (old frame).at(x, y))
       } else {
         (old frame).at(x, y)
       }
@@ -241,13 +240,13 @@ internal fn Sprite.redraw(
     invariant every x: Int, y: Int {
       frame.at(x, y)
         == if parts_at(parts[..done], x, y) > 0 and has(spans, y, x) {
-          @paint(feet, fill, x, y, (old frame).at(x, y))
+          @paint(feet, layer, x, y, (old frame).at(x, y))
         } else {
           (old frame).at(x, y)
         }
     }
 
-    @draw(feet, spans, part, fill, edit frame)
+    @draw(feet, spans, part, layer, edit frame)
   }
 }
 
@@ -262,11 +261,11 @@ internal spec fn Sprite.can_draw(self, feet: Point, spans: [Span], clip: Rect) -
 internal spec fn Sprite.paint(
   self,
   feet: Point,
-  fill: Fill,
+  layer: Layer,
   x: Int,
   y: Int,
   under: Color,
 ) -> Color {
-  if fill is :stipple and (x + y) % 2 != 0 { return under }
+  if layer is :ghost and (x + y) % 2 != 0 { return under }
   blend(@color(feet, x, y), under)
 }

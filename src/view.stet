@@ -5,9 +5,9 @@ part proofs/promises, proofs/view
 import ./damage { Damage }
 import ./doorway { Doorway }
 import ./figure { Figure }
+import ./layer { Layer }
 import ./occluders { Occluders }
 import ./picture { Color, Picture }
-import ./sprite { Fill }
 
 pub spec data View {
   painting: Picture,
@@ -22,8 +22,8 @@ pub spec data View {
 pub spec fn View.color(self, x: Int, y: Int) -> Color {
   opaque
 
-  haunted = with_figures(@figures, @occluders, :stipple, x, y, @ground(x, y))
-  with_figures(@figures, @occluders, :solid, x, y, haunted)
+  haunted = with_figures(@figures, @occluders, :ghost, x, y, @ground(x, y))
+  with_figures(@figures, @occluders, :in_view, x, y, haunted)
 }
 
 spec fn View.ground(self, x: Int, y: Int) -> Color {
@@ -39,7 +39,7 @@ pub spec fn with_doors(doorways: [Doorway], x: Int, y: Int, under: Color) -> Col
 pub spec fn with_figures(
   figures: [Figure],
   occluders: Occluders,
-  fill: Fill,
+  layer: Layer,
   x: Int,
   y: Int,
   under: Color,
@@ -48,8 +48,8 @@ pub spec fn with_figures(
 
   if figures.size == 0 { return under }
   top = nearest(figures)
-  rest = with_figures(figures.without(top), occluders, fill, x, y, under)
-  figures[top].paint(occluders, fill, x, y, rest)
+  rest = with_figures(figures.without(top), occluders, layer, x, y, under)
+  figures[top].paint(occluders, layer, x, y, rest)
 }
 
 spec fn nearest(figures: [Figure]) -> Int {

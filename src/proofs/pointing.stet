@@ -24,23 +24,23 @@ spec fn Scene.has_someone(self, pixel: Point) -> Bool {
 // Whoever is in view comes before any ghost.
 spec fn Scene.is_top_character(self, pixel: Point, target: Target) -> Bool {
   match target {
-    :character(who) => @is_in_view(who, pixel) and every other: CharacterId {
-      if other != who and @is_in_view(other, pixel) { @is_over(who, other) }
+    :character(who) => @has_solid_in_view(who, pixel) and every other: CharacterId {
+      if other != who and @has_solid_in_view(other, pixel) { @is_over(who, other) }
     }
     :ghost(who) => @shows(who, pixel) and every other: CharacterId {
-      not @is_in_view(other, pixel)
+      not @has_solid_in_view(other, pixel)
         and if other != who and @shows(other, pixel) { @is_over(who, other) }
     }
     else => false
   }
 }
 
-spec fn Scene.is_in_view(self, who: CharacterId, pixel: Point) -> Bool {
-  @character(who) is some(character) and character.has_in_view(@occluders, pixel.x, pixel.y)
+spec fn Scene.has_solid_in_view(self, who: CharacterId, pixel: Point) -> Bool {
+  @character(who) is some(character) and character.has_solid_in_view(@occluders, pixel.x, pixel.y)
 }
 
 spec fn Scene.shows(self, who: CharacterId, pixel: Point) -> Bool {
-  @character(who) is some(character) and character.has_showing(@occluders, pixel.x, pixel.y)
+  @character(who) is some(character) and character.shows(@occluders, pixel.x, pixel.y)
 }
 
 // Whether `who` is drawn after `other`, by the same order that defines the picture.
@@ -55,16 +55,14 @@ spec fn Scene.is_front_to_back(self, ids: [CharacterId]) -> Bool {
 }
 
 spec fn Scene.has_patch(self, pixel: Point) -> Bool {
-  any position in 0..@doorways.size { @doorways.value_at(position).is_solid_at(pixel) }
+  any position in 0..@doorways.size { @doorways.value_at(position).has_solid(pixel) }
 }
 
 spec fn Scene.is_top_patch(self, pixel: Point, target: Target) -> Bool {
   target is :door(name) and any top in 0..@doorways.size {
     @doorways.key_at(top) == name
-      and @doorways.value_at(top).is_solid_at(pixel)
-      and every later in top + 1..@doorways.size {
-        not @doorways.value_at(later).is_solid_at(pixel)
-      }
+      and @doorways.value_at(top).has_solid(pixel)
+      and every later in top + 1..@doorways.size { not @doorways.value_at(later).has_solid(pixel) }
   }
 }
 
@@ -91,9 +89,8 @@ spec fn Target.names(self, occluder: Occluder) -> Bool {
 }
 
 spec fn Scene.is_caught(self, who: CharacterId, a: Point, b: Point) -> Bool {
-  @character(who) is some(character) and any x: Int, y: Int {
-    is_in_box(x, y, a, b) and character.has_showing(@occluders, x, y)
-  }
+  @character(who) is some(character)
+    and any x: Int, y: Int { is_in_box(x, y, a, b) and character.shows(@occluders, x, y) }
 }
 
 spec fn is_in_box(x: Int, y: Int, a: Point, b: Point) -> Bool {

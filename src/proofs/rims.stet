@@ -14,7 +14,7 @@ pub proof fn pointing_ignores_rims(scene: Scene, before: Scene, who: CharacterId
 
   prove every other: CharacterId {
     scene.shows(other, pixel) == before.shows(other, pixel)
-      and scene.is_in_view(other, pixel) == before.is_in_view(other, pixel)
+      and scene.has_solid_in_view(other, pixel) == before.has_solid_in_view(other, pixel)
   }
 
   prove every a: Target, b: Target {

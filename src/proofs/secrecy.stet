@@ -12,7 +12,7 @@ spec fn Scene.has_extra_stranger(self, who: CharacterId, without: Scene) -> Bool
 
 // Whether scenery hides whatever `who` has at (x, y).
 spec fn Scene.conceals(self, who: CharacterId, x: Int, y: Int) -> Bool {
-  @character(who) is some(character) and not character.is_seen(@occluders, x, y)
+  @character(who) is some(character) and not character.has_sprite_in(@occluders, :in_view, x, y)
 }
 
 pub proof fn pointing_misses_the_hidden(
@@ -26,7 +26,7 @@ pub proof fn pointing_misses_the_hidden(
 
   prove every other: CharacterId {
     scene.shows(other, pixel) == without.shows(other, pixel)
-      and scene.is_in_view(other, pixel) == without.is_in_view(other, pixel)
+      and scene.has_solid_in_view(other, pixel) == without.has_solid_in_view(other, pixel)
   }
 
   prove every a: Target, b: Target {
@@ -85,7 +85,7 @@ proof fn one_target(one: Scene, other: Scene, pixel: Point, a: Target, b: Target
   require one.has_same_scenery(other), one.is_target(pixel, a), other.is_target(pixel, b)
   require every who: CharacterId {
     one.shows(who, pixel) == other.shows(who, pixel)
-      and one.is_in_view(who, pixel) == other.is_in_view(who, pixel)
+      and one.has_solid_in_view(who, pixel) == other.has_solid_in_view(who, pixel)
   }
 
   require every p: CharacterId, q: CharacterId {

@@ -1,49 +1,50 @@
 part of view
 
-// Whether each figure of `a` that shows at a pixel is also in `b`, and shows the same there.
-pub spec fn shows_too(
+// Whether each figure of `a` that has this pixel in the layer is also in `b`, and has the same
+// there.
+pub spec fn is_drawn_too(
   a: [Figure],
   in_a: Occluders,
   b: [Figure],
   in_b: Occluders,
-  fill: Fill,
+  layer: Layer,
   x: Int,
   y: Int,
 ) -> Bool {
   every figure in a {
-    if figure.shows(in_a, fill, x, y) {
+    if figure.has_pixel_in(in_a, layer, x, y) {
       b.has(figure)
-        and figure.shows(in_b, fill, x, y)
-        and figure.shows_rim(in_a, fill, x, y) == figure.shows_rim(in_b, fill, x, y)
+        and figure.has_pixel_in(in_b, layer, x, y)
+        and figure.has_rim_in(in_a, layer, x, y) == figure.has_rim_in(in_b, layer, x, y)
     }
   }
 }
 
-// A pixel only depends on which figures show there, and not on the others or on the list's order.
+// A pixel only depends on which figures have it, and not on the others or on the list's order.
 pub proof fn same_figures(
   a: [Figure],
   in_a: Occluders,
   b: [Figure],
   in_b: Occluders,
-  fill: Fill,
+  layer: Layer,
   x: Int,
   y: Int,
   under: Color,
 ) {
   require are_distinct(a), are_distinct(b)
-  require shows_too(a, in_a, b, in_b, fill, x, y), shows_too(b, in_b, a, in_a, fill, x, y)
-  claim with_figures(a, in_a, fill, x, y, under) == with_figures(b, in_b, fill, x, y, under)
+  require is_drawn_too(a, in_a, b, in_b, layer, x, y), is_drawn_too(b, in_b, a, in_a, layer, x, y)
+  claim with_figures(a, in_a, layer, x, y, under) == with_figures(b, in_b, layer, x, y, under)
   decreases a.size + b.size
 
-  if a.size > 0 and not a[nearest(a)].shows(in_a, fill, x, y) {
-    same_figures(a.without(nearest(a)), in_a, b, in_b, fill, x, y, under)
-  } else if b.size > 0 and not b[nearest(b)].shows(in_b, fill, x, y) {
-    same_figures(a, in_a, b.without(nearest(b)), in_b, fill, x, y, under)
+  if a.size > 0 and not a[nearest(a)].has_pixel_in(in_a, layer, x, y) {
+    same_figures(a.without(nearest(a)), in_a, b, in_b, layer, x, y, under)
+  } else if b.size > 0 and not b[nearest(b)].has_pixel_in(in_b, layer, x, y) {
+    same_figures(a, in_a, b.without(nearest(b)), in_b, layer, x, y, under)
   } else if a.size > 0 and b.size > 0 {
     prove a[nearest(a)] == b[nearest(b)]
     others_stay(a, nearest(a))
     others_stay(b, nearest(b))
-    same_figures(a.without(nearest(a)), in_a, b.without(nearest(b)), in_b, fill, x, y, under)
+    same_figures(a.without(nearest(a)), in_a, b.without(nearest(b)), in_b, layer, x, y, under)
   }
 }
 
@@ -68,12 +69,12 @@ pub proof fn unmarked_is_same(drawn: View, now: View, damage: Damage, x: Int, y:
   claim drawn.color(x, y) == now.color(x, y)
 
   same_doors(drawn.doorways, now.doorways, damage, x, y, now.painting.at(x, y))
-  stays_in_sight(drawn, now, damage, x, y)
-  stays_in_sight(now, drawn, damage, x, y)
+  stays_drawn(drawn, now, damage, x, y)
+  stays_drawn(now, drawn, damage, x, y)
   ground = with_doors(now.doorways, x, y, now.painting.at(x, y))
-  haunted = with_figures(now.figures, now.occluders, :stipple, x, y, ground)
-  same_figures(drawn.figures, drawn.occluders, now.figures, now.occluders, :stipple, x, y, ground)
-  same_figures(drawn.figures, drawn.occluders, now.figures, now.occluders, :solid, x, y, haunted)
+  haunted = with_figures(now.figures, now.occluders, :ghost, x, y, ground)
+  same_figures(drawn.figures, drawn.occluders, now.figures, now.occluders, :ghost, x, y, ground)
+  same_figures(drawn.figures, drawn.occluders, now.figures, now.occluders, :in_view, x, y, haunted)
 }
 
 proof fn same_doors(a: [Doorway], b: [Doorway], damage: Damage, x: Int, y: Int, under: Color) {
@@ -86,8 +87,8 @@ proof fn same_doors(a: [Doorway], b: [Doorway], damage: Damage, x: Int, y: Int, 
   }
 }
 
-// Whoever shows at an unmarked pixel in one view shows the same there in the other.
-proof fn stays_in_sight(a: View, b: View, damage: Damage, x: Int, y: Int) {
+// Whoever is drawn at an unmarked pixel in one view is drawn the same way in the other.
+proof fn stays_drawn(a: View, b: View, damage: Damage, x: Int, y: Int) {
   require damage.bounds.has(x, y), not damage.has(x, y)
   require every figure in a.figures {
     figure.is_cut_by(a.occluders)
@@ -95,8 +96,8 @@ proof fn stays_in_sight(a: View, b: View, damage: Damage, x: Int, y: Int) {
         or (b.figures.has(figure) and figure.is_cut_by(b.occluders)))
   }
 
-  claim every fill: Fill {
-    shows_too(a.figures, a.occluders, b.figures, b.occluders, fill, x, y)
+  claim every layer: Layer {
+    is_drawn_too(a.figures, a.occluders, b.figures, b.occluders, layer, x, y)
   }
 }
 
@@ -105,43 +106,52 @@ pub proof fn one_more(
   figures: [Figure],
   done: Int,
   occluders: Occluders,
-  fill: Fill,
+  layer: Layer,
   x: Int,
   y: Int,
   under: Color,
 ) {
   require 0 <= done < figures.size
   require every i in 0..done { is_nearer(figures[done], figures[i]) }
-  claim with_figures(figures[..done + 1], occluders, fill, x, y, under) == figures[done].paint(
+  claim with_figures(figures[..done + 1], occluders, layer, x, y, under) == figures[done].paint(
     occluders,
-    fill,
+    layer,
     x,
     y,
-    with_figures(figures[..done], occluders, fill, x, y, under),
+    with_figures(figures[..done], occluders, layer, x, y, under),
   )
 }
 
 proof fn same_color(view: View, figures: [Figure], x: Int, y: Int) {
   require are_distinct(view.figures), are_distinct(figures)
-  require every fill: Fill {
-    shows_too(view.figures, view.occluders, figures, view.occluders, fill, x, y)
-      and shows_too(figures, view.occluders, view.figures, view.occluders, fill, x, y)
+  require every layer: Layer {
+    is_drawn_too(view.figures, view.occluders, figures, view.occluders, layer, x, y)
+      and is_drawn_too(figures, view.occluders, view.figures, view.occluders, layer, x, y)
   }
 
   claim view.color(x, y) == View { ..view, figures }.color(x, y)
 
-  haunted = with_figures(figures, view.occluders, :stipple, x, y, view.ground(x, y))
+  haunted = with_figures(figures, view.occluders, :ghost, x, y, view.ground(x, y))
   same_figures(
     view.figures,
     view.occluders,
     figures,
     view.occluders,
-    :stipple,
+    :ghost,
     x,
     y,
     view.ground(x, y),
   )
-  same_figures(view.figures, view.occluders, figures, view.occluders, :solid, x, y, haunted)
+  same_figures(view.figures, view.occluders, figures, view.occluders, :in_view, x, y, haunted)
+}
+
+// With just one figure, a pixel is its two layers on the ground.
+proof fn lone_color(view: View, x: Int, y: Int) {
+  require view.figures.size == 1
+
+  spec haunted = view.figures[0].paint(view.occluders, :ghost, x, y, view.ground(x, y))
+
+  claim view.color(x, y) == view.figures[0].paint(view.occluders, :in_view, x, y, haunted)
 }
 
 // A figure can be swapped for one that has the same depth, and paints the pixel the same way.
@@ -149,7 +159,7 @@ proof fn same_paint(
   a: [Figure],
   b: [Figure],
   occluders: Occluders,
-  fill: Fill,
+  layer: Layer,
   x: Int,
   y: Int,
   under: Color,
@@ -157,17 +167,17 @@ proof fn same_paint(
   require have_same_depths(a, b)
   require every i in 0..a.size {
     every color: Color {
-      a[i].paint(occluders, fill, x, y, color) == b[i].paint(occluders, fill, x, y, color)
+      a[i].paint(occluders, layer, x, y, color) == b[i].paint(occluders, layer, x, y, color)
     }
   }
 
-  claim with_figures(a, occluders, fill, x, y, under)
-    == with_figures(b, occluders, fill, x, y, under)
+  claim with_figures(a, occluders, layer, x, y, under)
+    == with_figures(b, occluders, layer, x, y, under)
   decreases a.size
 
   if a.size > 0 {
     same_nearest(a, b)
-    same_paint(a.without(nearest(a)), b.without(nearest(a)), occluders, fill, x, y, under)
+    same_paint(a.without(nearest(a)), b.without(nearest(a)), occluders, layer, x, y, under)
   }
 }
 
@@ -185,22 +195,22 @@ proof fn same_nearest(a: [Figure], b: [Figure]) {
   if a.size > 1 { same_nearest(a[..a.size - 1], b[..b.size - 1]) }
 }
 
-// Nothing shows through an opaque pixel.
+// What's under an opaque pixel makes no difference.
 proof fn covers_all(
   figures: [Figure],
   occluders: Occluders,
-  seen: Figure,
+  figure: Figure,
   x: Int,
   y: Int,
   under: Color,
 ) {
-  require figures.has(seen), seen.is_opaque_at(occluders, x, y)
-  claim with_figures(figures, occluders, :solid, x, y, under)
-    == with_figures(figures, occluders, :solid, x, y, 0)
+  require figures.has(figure), figure.is_opaque_at(occluders, x, y)
+  claim with_figures(figures, occluders, :in_view, x, y, under)
+    == with_figures(figures, occluders, :in_view, x, y, 0)
   decreases figures.size
 
   top = nearest(figures)
-  if figures[top] != seen {
-    covers_all(figures.without(top), occluders, seen, x, y, under)
+  if figures[top] != figure {
+    covers_all(figures.without(top), occluders, figure, x, y, under)
   }
 }
