@@ -157,7 +157,7 @@ These hold for any scene, after any calls in any order, provided that the calls 
 - **A hidden enemy or neutral character leaves nothing.** Where it's hidden, the picture is the same as if it weren't in the scene. Its rim only shows beside its solid pixels that are in view, and anywhere else the picture is the same as if it had no rim.
 - **A hidden party member is a stippled ghost,** and no ghost changes a pixel where someone opaque or a rim is in view.
 - **Each call does what it's asked.** `add`, `move`, `replace`, `remove`, `set_rim` and `set_door` change just that one character or door. They fail only if the character, door or pose doesn't exist. A character starts with no rim, and only `set_rim` changes that.
-- **Pointing, dragging and exposure follow the rules above exactly,** whether or not the scene has been drawn. src/proofs/pointing.stet and `Exposure.describes` in src/figure.stet are the definitions. The three calls can only read the scene, so asking changes nothing.
+- **Pointing, dragging and exposure follow the rules above exactly,** whether or not the scene has been drawn. src/proofs/pointing.stet and `Exposure.describes` in src/showing.stet are the definitions. The three calls can only read the scene, so asking changes nothing.
 - **The mouse gives nobody away.** Pointing at a hidden part of an enemy or a neutral character gives the same answer as if it had been removed. So does dragging a box that has only hidden parts of it.
 - **A rim changes no answer.** Pointing, dragging and exposure give the same answers after `set_rim` as before it.
 - **An outline has just the pixels whose centers are inside it** and outside its holes. If a polygon is cut in two along one straight edge, each of its pixels is in one half or the other, so there's no crack.

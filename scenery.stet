@@ -2,8 +2,8 @@
 
 pub module
 
+import ./src/character
 import ./src/contradiction
-import ./src/figure
 import ./src/geometry
 import ./src/location
 import ./src/picture
@@ -27,12 +27,12 @@ pub type Sprite = sprite.Sprite
 
 // What a game works with.
 pub type Scene = scene.Scene
-pub type Character = figure.Character
-pub type Side = figure.Side
+pub type Character = character.Character
+pub type Side = character.Side
 pub type CharacterId = scene.CharacterId
 pub type DoorState = location.DoorState
 pub type Target = scene.Target
-pub type Exposure = figure.Exposure
+pub type Exposure = character.Exposure
 
 // What can go wrong.
 pub type Contradiction = contradiction.Contradiction

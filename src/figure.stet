@@ -1,26 +1,15 @@
-// A character, and how the scenery cuts it.
+// A character in a scene: its spans as the scenery cuts them, and how they're drawn.
 
+import ./character { Character }
 import ./damage { Damage }
-import ./geometry { Point, Rect }
-import ./mask {
-  Mask, Span, around, count_pixels, counts_each_pixel, has, is_ordered, pixels_where, subtract,
-}
+import ./geometry { Rect }
+import ./layer { Layer }
+import ./mask { Span, around, has, is_ordered, subtract }
 import ./occluders { Occluders }
 import ./picture { Color, Picture }
 import ./rim
-import ./sprite { Sprite }
-import ./layer { Layer }
 
-// Where scenery hides a character, it's drawn as a stippled ghost or not at all.
-pub table Side | has_ghost: Bool {
-  party        | true
-  neutral      | false
-  enemy        | false
-}
-
-pub data Character { sprite: Sprite, feet: Point, side: Side }
-
-// A character in a scene. `serial` counts the characters that were added before it.
+// `serial` counts the characters that were added before this one.
 pub data Figure {
   character: Character,
   serial: Int,
@@ -43,101 +32,6 @@ pub fn Figure.bounds(self) -> Rect {
 
 // Sorts from back to front. A tie mustn't depend on who moved last, or figures would flicker.
 pub fn Figure.depth(self) -> (Int, Int) { (@character.feet.y, @serial) }
-
-// Whether a pixel of the character's sprite or rim at (x, y) belongs to this layer. One that's
-// hidden belongs to neither, unless the character is in the party.
-spec fn Character.falls_in(self, occluders: Occluders, layer: Layer, x: Int, y: Int) -> Bool {
-  is_hidden = occluders.hides(@feet, x, y)
-  match layer {
-    :ghost => is_hidden and @side is :party
-    :in_view => not is_hidden
-  }
-}
-
-// Whether the sprite has a pixel in this layer, however faint.
-internal spec fn Character.has_sprite_in(
-  self,
-  occluders: Occluders,
-  layer: Layer,
-  x: Int,
-  y: Int,
-) -> Bool {
-  occluders.clip.has(x, y) and @sprite.covers(@feet, x, y) and @falls_in(occluders, layer, x, y)
-}
-
-// The answers to a game's questions only count solid pixels, which are inside the painting.
-spec fn Character.has_solid(self, occluders: Occluders, x: Int, y: Int) -> Bool {
-  occluders.clip.has(x, y) and @sprite.has_solid(@feet, x, y)
-}
-
-internal spec fn Character.has_solid_in_view(self, occluders: Occluders, x: Int, y: Int) -> Bool {
-  @has_solid(occluders, x, y) and not occluders.hides(@feet, x, y)
-}
-
-// A solid pixel shows if it's in view or belongs to a party member, even in a gap of the stipple.
-internal spec fn Character.shows(self, occluders: Occluders, x: Int, y: Int) -> Bool {
-  @has_solid_in_view(occluders, x, y) or (@side is :party and @has_solid(occluders, x, y))
-}
-
-// Whether a rim would have this pixel, before the scenery cuts it. It grows from what shows, so it
-// can't give away an enemy's hidden parts.
-internal spec fn Character.borders(self, occluders: Occluders, x: Int, y: Int) -> Bool {
-  occluders.clip.has(x, y)
-    and not @shows(occluders, x, y)
-    and (@shows(occluders, x - 1, y)
-      or @shows(occluders, x + 1, y)
-      or @shows(occluders, x, y - 1)
-      or @shows(occluders, x, y + 1))
-}
-
-// Whether any pixel in `area` shows.
-internal fn Character.shows_in(self, occluders: Occluders, area: Rect) -> Bool {
-  claim result == any x: Int, y: Int { area.has(x, y) and @shows(occluders, x, y) }
-
-  clip = @sprite.bounds_at(@feet).intersection(area).intersection(occluders.clip)
-  var spans = @sprite.place(@feet, clip)
-  if not @side.has_ghost { _ = occluders.cut(@feet, clip, edit spans) }
-
-  // The solid pixels that are left are the ones that show, since a ghost has all that's hidden.
-  prove every x: Int, y: Int {
-    (has(spans, y, x) and @sprite.has_solid(@feet, x, y))
-      == (area.has(x, y) and @shows(occluders, x, y))
-  }
-
-  @sprite.is_solid_in(@feet, spans)
-}
-
-// How much of a character is in view. `solid` counts its pixels that are in the painting and have
-// an alpha of 128 or more, and `in_view` those of them that no scenery hides. `bounds` is the
-// smallest rectangle around the ones that are in view or in its ghost, if there are any.
-pub data Exposure { in_view: Int, solid: Int, bounds: Rect? }
-
-internal spec fn Exposure.describes(self, character: Character, occluders: Occluders) -> Bool {
-  @in_view == pixels_where(occluders.clip, (x, y) => character.has_solid_in_view(occluders, x, y))
-    and @solid == pixels_where(occluders.clip, (x, y) => character.has_solid(occluders, x, y))
-    and match @bounds {
-      some(bounds) => bounds.is_smallest_around((x, y) => character.shows(occluders, x, y))
-      none => every x: Int, y: Int { not character.shows(occluders, x, y) }
-    }
-}
-
-internal fn Character.exposure(self, occluders: Occluders) -> Exposure {
-  claim result.describes(self, occluders)
-
-  solid = @sprite.solid_spans(@feet, occluders.clip)
-  var in_view = copy solid
-  _ = occluders.cut(@feet, @sprite.bounds_at(@feet), edit in_view)
-  proof counts_each_pixel(solid, occluders.clip, (x, y) => @has_solid(occluders, x, y))
-  proof counts_each_pixel(in_view, occluders.clip, (x, y) => @has_solid_in_view(occluders, x, y))
-
-  showing = if @side.has_ghost { solid } else { in_view }
-  prove every y: Int, x: Int { has(showing, y, x) == @shows(occluders, x, y) }
-  Exposure {
-    in_view: count_pixels(in_view),
-    solid: count_pixels(solid),
-    bounds: if showing.is_empty() { none } else { Mask(showing).bounds },
-  }
-}
 
 // Whether the spans are right for this scenery.
 pub spec fn Figure.is_cut_by(self, occluders: Occluders) -> Bool {

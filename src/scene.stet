@@ -6,12 +6,13 @@
 part pointing, proofs/changes, proofs/pointing, proofs/rims, proofs/secrecy
 
 import idmap { Id, IdMap }
+import ./character { Character, Exposure }
 import ./contradiction { Contradiction, Contradictions }
 import ./crossing
 import ./damage { Damage, parts_at }
 import ./doorway { Doorway, agree }
+import ./figure { Figure, stays_cut }
 import ./geometry { Point, Rect }
-import ./figure { Character, Exposure, Figure, stays_cut }
 import ./location { DoorState, Location }
 import ./occluders { Occluder, OccluderId, Occluders }
 import ./picture { Color, Picture }
