@@ -3,8 +3,10 @@
 part showing
 
 import ./geometry { Point, Rect }
-import ./layer { Layer }
-import ./mask { Mask, count_pixels, counts_each_pixel, has, pixels_where }
+import ./layer { Layer, Layers }
+import ./mask {
+  Mask, Span, around, count_pixels, counts_each_pixel, has, is_ordered, pixels_where, subtract,
+}
 import ./occluders { Occluders }
 import ./sprite { Sprite }
 
@@ -67,4 +69,34 @@ internal spec fn Character.borders(self, occluders: Occluders, x: Int, y: Int) -
       or @shows(occluders, x + 1, y)
       or @shows(occluders, x, y - 1)
       or @shows(occluders, x, y + 1))
+}
+
+// Splits the spans of the sprite or the rim, which lie within `area`, between the two layers.
+internal fn Character.split(
+  self,
+  occluders: Occluders,
+  area: Rect,
+  take spans: List<Span>,
+) -> Layers {
+  proved require occluders.can_cut(spans, area)
+  claim every layer: Layer { is_ordered(result.spans(layer)) }
+  claim every layer: Layer, y: Int, x: Int {
+    has(result.spans(layer), y, x) == (has(spans, y, x) and @falls_in(occluders, layer, x, y))
+  }
+
+  in_view = occluders.cut(@feet, area, spans) else return Layers { in_view: spans }
+  var ghost = List<Span>()
+  if @side.has_ghost { subtract(spans, in_view, edit ghost) }
+  Layers { ghost, in_view }
+}
+
+// Returns the spans of a rim, before the scenery cuts it. It has to be found afresh after any
+// change, since both the painting's edges and the scenery that hides the character change its
+// shape.
+internal fn Character.rim_spans(self, occluders: Occluders) -> List<Span> {
+  claim is_ordered(result)
+  claim every y: Int, x: Int { has(result, y, x) == @borders(occluders, x, y) }
+
+  solid = @sprite.solid_spans(@feet, occluders.clip)
+  around(@cut_to_showing(occluders, @sprite.bounds_at(@feet), solid), occluders.clip)
 }

@@ -3,8 +3,8 @@
 import ./character { Character }
 import ./damage { Damage }
 import ./geometry { Rect }
-import ./layer { Layer }
-import ./mask { Span, around, has, is_ordered, subtract }
+import ./layer { Layer, Layers }
+import ./mask { has, is_ordered }
 import ./occluders { Occluders }
 import ./picture { Color, Picture }
 import ./rim
@@ -14,10 +14,8 @@ pub data Figure {
   character: Character,
   serial: Int,
   rim: Color? = none,
-  in_view: List<Span> = [],
-  ghost: List<Span> = [],
-  in_view_rim: List<Span> = [],
-  ghost_rim: List<Span> = [],
+  sprite_layers: Layers = Layers {},
+  rim_layers: Layers = Layers {},
   // Whether the character, its rim or the scenery has changed since those spans were worked out.
   is_stale: Bool = true,
 }
@@ -35,26 +33,13 @@ pub fn Figure.depth(self) -> (Int, Int) { (@character.feet.y, @serial) }
 
 // Whether the spans are right for this scenery.
 pub spec fn Figure.is_cut_by(self, occluders: Occluders) -> Bool {
-  is_ordered(@in_view)
-    and is_ordered(@ghost)
-    and (every y: Int, x: Int {
-      has(@in_view, y, x) == @character.has_sprite_in(occluders, :in_view, x, y)
-    })
-    and (every y: Int, x: Int {
-      has(@ghost, y, x) == @character.has_sprite_in(occluders, :ghost, x, y)
-    })
-    and @is_rim_cut_by(occluders)
-}
-
-spec fn Figure.is_rim_cut_by(self, occluders: Occluders) -> Bool {
-  is_ordered(@in_view_rim)
-    and is_ordered(@ghost_rim)
-    and (every y: Int, x: Int {
-      has(@in_view_rim, y, x) == @has_rim_in(occluders, :in_view, x, y)
-    })
-    and (every y: Int, x: Int {
-      has(@ghost_rim, y, x) == @has_rim_in(occluders, :ghost, x, y)
-    })
+  every layer: Layer {
+    (sprite_spans, rim_spans) = (@sprite_layers.spans(layer), @rim_layers.spans(layer))
+    is_ordered(sprite_spans) and is_ordered(rim_spans) and every y: Int, x: Int {
+      has(sprite_spans, y, x) == @character.has_sprite_in(occluders, layer, x, y)
+        and has(rim_spans, y, x) == @has_rim_in(occluders, layer, x, y)
+    }
+  }
 }
 
 // Only the scenery within a figure's bounds matters to it.
@@ -84,42 +69,22 @@ pub fn Figure.cut(edit self, occluders: Occluders) {
   claim identical(@character, old @character) and @serial == old @serial and @rim == old @rim
 
   // Whatever the scenery is, it can't give an enemy away.
-  claim if @character.side is :enemy { @ghost.is_empty() and @ghost_rim.is_empty() }
+  claim if @character.side is :enemy {
+    @sprite_layers.ghost.is_empty() and @rim_layers.ghost.is_empty()
+  }
 
-  Character { sprite, feet, side } = @character
+  area = @bounds()
+  placed = @character.sprite.place(@character.feet, occluders.clip)
+  @sprite_layers = @character.split(occluders, area, placed)
+
+  // A rim grows from what shows, so someone with no pixel to draw has none.
+  @rim_layers = if @rim is none or @sprite_layers.is_empty() {
+    Layers {}
+  } else {
+    @character.split(occluders, area, @character.rim_spans(occluders))
+  }
+
   @is_stale = false
-  @ghost = []
-  @in_view = sprite.place(feet, occluders.clip)
-  is_cut = occluders.cut(feet, @bounds(), edit @in_view)
-  if is_cut and side.has_ghost {
-    subtract(sprite.place(feet, occluders.clip), @in_view, edit @ghost)
-  }
-
-  @cut_rim(occluders)
-}
-
-// The rim is found afresh for each position, since the painting's edges change its shape.
-fn Figure.cut_rim(edit self, occluders: Occluders) {
-  proved require every y: Int, x: Int {
-    has(@in_view, y, x) == @character.has_sprite_in(occluders, :in_view, x, y)
-  }
-
-  claim @is_rim_cut_by(occluders)
-  claim self == Figure { ..old self, in_view_rim: @in_view_rim, ghost_rim: @ghost_rim }
-
-  Character { sprite, feet, side } = @character
-  @in_view_rim = []
-  @ghost_rim = []
-  if @rim is none or (@in_view.is_empty() and not side.has_ghost) { return }
-
-  var showing = sprite.solid_spans(feet, occluders.clip)
-  if not side.has_ghost { _ = occluders.cut(feet, @bounds(), edit showing) }
-
-  whole = around(showing, occluders.clip)
-  prove every y: Int, x: Int { has(whole, y, x) == @character.borders(occluders, x, y) }
-  @in_view_rim = whole
-  is_cut = occluders.cut(feet, @bounds(), edit @in_view_rim)
-  if is_cut and side.has_ghost { subtract(whole, @in_view_rim, edit @ghost_rim) }
 }
 
 // Draws what the figure has in one layer.
@@ -149,11 +114,9 @@ pub fn Figure.draw(
     }
   }
 
-  spans = if layer is :ghost { @ghost[..] } else { @in_view[..] }
-  @character.sprite.redraw(@character.feet, spans, damage, layer, edit frame)
+  @character.sprite.redraw(@character.feet, @sprite_layers.spans(layer), damage, layer, edit frame)
   if @rim is some(color) {
-    rim_spans = if layer is :ghost { @ghost_rim[..] } else { @in_view_rim[..] }
-    rim.redraw(color, rim_spans, @bounds(), damage, layer, edit frame)
+    rim.redraw(color, @rim_layers.spans(layer), @bounds(), damage, layer, edit frame)
   }
 }
 

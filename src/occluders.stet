@@ -173,38 +173,41 @@ pub spec fn Occluder.hides(self, feet: Point, x: Int, y: Int) -> Bool {
   @is_standing and @baseline.is_in_front_of(feet) and has(@mask.spans, y, x)
 }
 
-// Takes the pixels that are hidden from someone at `feet` out of `spans`, which lie within `area`.
-// It returns false if no outline was in the way.
-pub fn Occluders.cut(self, feet: Point, area: Rect, edit spans: List<Span>) -> Bool {
-  proved require is_ordered(spans)
-  proved require every y: Int, x: Int {
-    if has(spans, y, x) { area.has(x, y) and @clip.has(x, y) }
-  }
-
-  claim is_ordered(spans)
+// Returns what scenery leaves of `spans`, which lie within `area`, for someone who stands at
+// `feet`. If no outline is in the way it returns none, so that the spans needn't be copied.
+pub fn Occluders.cut(self, feet: Point, area: Rect, spans: [Span]) -> List<Span>? {
+  proved require @can_cut(spans, area)
+  claim if result is some(kept) { is_ordered(kept) }
   claim every y: Int, x: Int {
-    has(spans, y, x) == (has(old spans, y, x) and not @hides(feet, x, y))
+    (if result is some(kept) { has(kept, y, x) } else { has(spans, y, x) })
+      == (has(spans, y, x) and not @hides(feet, x, y))
   }
-
-  claim result or spans == old spans
 
   near = @grid.overlapping(area)
-  var is_cut = false, rest = List<Span>()
+  var is_cut = false, kept = List<Span>(), rest = List<Span>()
   for done, number in near {
+    invariant is_ordered(kept)
     invariant every y: Int, x: Int {
-      has(spans, y, x)
-        == (has(old spans, y, x) and not near[..done].any(n => @all[n].hides(feet, x, y)))
+      (if is_cut { has(kept, y, x) } else { has(spans, y, x) })
+        == (has(spans, y, x) and not near[..done].any(n => @all[n].hides(feet, x, y)))
     }
 
     occluder = @all[number]
     if occluder.is_standing and occluder.baseline.is_in_front_of(feet) {
-      subtract(spans, occluder.mask.spans, edit rest)
-      swap(edit spans, edit rest)
+      subtract(if is_cut { kept[..] } else { spans }, occluder.mask.spans, edit rest)
+      swap(edit kept, edit rest)
       is_cut = true
     }
   }
 
-  is_cut
+  if is_cut { kept } else { none }
+}
+
+// Whether the spans are in order, and lie within both `area` and the painting.
+pub spec fn Occluders.can_cut(self, spans: [Span], area: Rect) -> Bool {
+  is_ordered(spans) and every y: Int, x: Int {
+    if has(spans, y, x) { area.has(x, y) and @clip.has(x, y) }
+  }
 }
 
 // Returns the numbers of the standing outlines that have the pixel.
