@@ -3,11 +3,12 @@
 import ./contradiction { Contradiction }
 import ./damage { Damage }
 import ./geometry { Point, Rect }
+import ./ink { Ink }
 import ./location { Door, DoorState, Owner, Patch, Pose }
 import ./mask { Span, has, is_ordered }
 import ./occluders { Occluders, OccluderId }
 import ./picture { Color, Picture }
-import ./sprite { Sprite }
+import ./sprite { Sprite, SpriteInk }
 
 // The poses run from shut to open.
 pub data Doorway { poses: List<ReadyPose>, current: Size = 0 }
@@ -140,7 +141,8 @@ pub fn Doorway.draw(self, damage: Damage, edit frame: Picture) {
   }
 
   patch = @poses[@current].patch else return
-  patch.sprite.redraw(patch.at, patch.spans, damage, :in_view, edit frame)
+  ink = SpriteInk { sprite: patch.sprite, feet: patch.at }
+  ink.redraw(patch.spans, patch.bounds(), :in_view, damage, edit frame)
 }
 
 pub fn Doorway.is_solid(self, pixel: Point) -> Bool {
@@ -156,7 +158,7 @@ pub spec fn Doorway.has_solid(self, pixel: Point) -> Bool {
 // What the door's patch turns `under` into at (x, y).
 pub spec fn Doorway.paint(self, x: Int, y: Int, under: Color) -> Color {
   if @poses.get(@current)?.patch is some(patch) and patch.sprite.covers(patch.at, x, y) {
-    patch.sprite.paint(patch.at, :in_view, x, y, under)
+    SpriteInk { sprite: patch.sprite, feet: patch.at }.paint(:in_view, x, y, under)
   } else {
     under
   }

@@ -3,11 +3,13 @@
 import ./character { Character }
 import ./damage { Damage }
 import ./geometry { Rect }
+import ./ink { Ink }
 import ./layer { Layer, Layers }
 import ./mask { has, is_ordered }
 import ./occluders { Occluders }
 import ./picture { Color, Picture }
-import ./rim
+import ./rim { RimInk }
+import ./sprite { SpriteInk }
 
 // `serial` counts the characters that were added before this one.
 pub data Figure {
@@ -114,9 +116,11 @@ pub fn Figure.draw(
     }
   }
 
-  @character.sprite.redraw(@character.feet, @sprite_layers.spans(layer), damage, layer, edit frame)
+  area = @bounds()
+  ink = SpriteInk { sprite: @character.sprite, feet: @character.feet }
+  ink.redraw(@sprite_layers.spans(layer), area, layer, damage, edit frame)
   if @rim is some(color) {
-    rim.redraw(color, @rim_layers.spans(layer), @bounds(), damage, layer, edit frame)
+    RimInk { color }.redraw(@rim_layers.spans(layer), area, layer, damage, edit frame)
   }
 }
 
@@ -130,9 +134,9 @@ internal spec fn Figure.paint(
   under: Color,
 ) -> Color {
   if @rim is some(color) and @has_rim_in(occluders, layer, x, y) {
-    rim.paint(color, layer, x, y, under)
+    RimInk { color }.paint(layer, x, y, under)
   } else if @character.has_sprite_in(occluders, layer, x, y) {
-    @character.sprite.paint(@character.feet, layer, x, y, under)
+    SpriteInk { sprite: @character.sprite, feet: @character.feet }.paint(layer, x, y, under)
   } else {
     under
   }

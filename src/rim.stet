@@ -1,94 +1,30 @@
-// Draws the spans of a rim, which are all one color.
+// The ink of a rim, which is all one color.
 
-import ./damage { Damage, parts_at }
-import ./geometry { Rect }
+import ./ink { Ink }
 import ./layer { Layer }
-import ./mask { Span, has, is_ordered }
+import ./mask { Span }
 import ./picture { Color, Picture }
 
-// What a rim turns `under` into at (x, y), which is one of its pixels.
-pub spec fn paint(color: Color, layer: Layer, x: Int, y: Int, under: Color) -> Color {
-  if layer is :ghost and (x + y) % 2 != 0 { under } else { color | 0xff00_0000 }
-}
+pub data RimInk { color: Color }
 
-// Draws what `spans` have in the damaged tiles. They lie within `area`.
-pub fn redraw(
-  color: Color,
-  spans: [Span],
-  area: Rect,
-  damage: Damage,
-  layer: Layer,
-  edit frame: Picture,
-) {
-  proved require is_ordered(spans) and damage.bounds == frame.bounds()
-  proved require every y: Int, x: Int {
-    if has(spans, y, x) { area.has(x, y) }
-  }
+// A rim is opaque, whatever its color's alpha.
+pub RimInk is Ink {
+  spec fn color_at(self, _x: Int, _y: Int) -> Color { @color | 0xff00_0000 }
 
-  claim frame.bounds() == old frame.bounds()
-  claim every x: Int, y: Int {
-    frame.at(x, y)
-      == if damage.has(x, y) and has(spans, y, x) {
-        paint(color, layer, x, y, (old frame).at(x, y))
-      } else {
-        (old frame).at(x, y)
-      }
-  }
-
-  parts = damage.parts(area)
-  for done, part in parts {
-    invariant every x: Int, y: Int {
-      frame.at(x, y)
-        == if parts_at(parts[..done], x, y) > 0 and has(spans, y, x) {
-          paint(color, layer, x, y, (old frame).at(x, y))
-        } else {
-          (old frame).at(x, y)
-        }
-    }
-
-    draw(color, spans, part, layer, edit frame)
-  }
-}
-
-// Draws what `spans` have inside `clip`.
-fn draw(color: Color, spans: [Span], clip: Rect, layer: Layer, edit frame: Picture) {
-  proved require is_ordered(spans) and clip.is_part_of(frame.bounds())
-  claim frame.bounds() == old frame.bounds()
-  claim every x: Int, y: Int {
-    frame.at(x, y)
-      == if clip.has(x, y) and has(spans, y, x) {
-        paint(color, layer, x, y, (old frame).at(x, y))
-      } else {
-        (old frame).at(x, y)
-      }
-  }
-
-  for at in spans.partition_point(span => span.y < clip.top)..spans.size {
-    invariant every x: Int, y: Int {
-      frame.at(x, y)
-        == if clip.has(x, y) and has(spans[..at], y, x) {
-          paint(color, layer, x, y, (old frame).at(x, y))
-        } else {
-          (old frame).at(x, y)
-        }
-    }
-
-    span = spans[at]
-    if span.y >= clip.bottom { break }
-    left = max(Int(span.left), clip.left)
-    spec before = frame
-    for column in left..min(Int(span.right), clip.right) {
+  inline fn draw_span(self, span: Span, layer: Layer, edit frame: Picture) {
+    row = Int(span.y)
+    for column in Int(span.left)..span.right {
       invariant every x: Int, y: Int {
         frame.at(x, y)
-          == if y == span.y and left <= x < column {
-            paint(color, layer, x, y, before.at(x, y))
+          == if y == row and span.left <= x < column {
+            @paint(layer, x, y, (old frame).at(x, y))
           } else {
-            before.at(x, y)
+            (old frame).at(x, y)
           }
       }
 
-      if layer is :in_view or (column + span.y) % 2 == 0 {
-        frame.set(column, span.y, color | 0xff00_0000)
+      if layer is :in_view or (column + row) % 2 == 0 {
+        frame.set(column, row, @color | 0xff00_0000)
       }
     }
   }

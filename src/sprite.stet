@@ -1,10 +1,10 @@
-// Pictures with clear parts, and the loops that copy their spans into a frame.
+// Pictures with clear parts, and the spans and the ink that they have when they stand somewhere.
 
-import ./damage { Damage, parts_at }
 import ./geometry { Point, Rect }
-import ./mask { Mask, Span, has, is_ordered }
-import ./picture { Brush, Color, Picture, blend }
+import ./ink { Ink }
 import ./layer { Layer }
+import ./mask { Mask, Span, has, is_ordered }
+import ./picture { Brush, Color, Picture }
 
 // A pixel is solid from this alpha up. A fainter one, such as a shadow's, is drawn but catches no
 // clicks.
@@ -167,105 +167,20 @@ internal fn Sprite.bounds_at(self, feet: Point) -> Rect {
 // Where the top left corner of the sprite's picture goes.
 fn Sprite.offset(self, feet: Point) -> (Int, Int) { (feet.x - @art.feet.x, feet.y - @art.feet.y) }
 
-// Draws what `spans` have inside `clip`.
-internal simd fn Sprite.draw(
-  self,
-  feet: Point,
-  spans: [Span],
-  clip: Rect,
-  layer: Layer,
-  edit frame: Picture,
-) {
-  proved require @can_draw(feet, spans, frame.bounds())
-  claim frame.bounds() == old frame.bounds()
-  claim every x: Int, y: Int {
-    frame.at(x, y)
-      == if clip.has(x, y) and has(spans, y, x) {
-        @paint(feet, layer, x, y, (old frame).at(x, y))
-      } else {
-        (old frame).at(x, y)
-      }
-  }
+// A sprite that stands at `feet`. A door's patch is drawn as one too.
+pub data SpriteInk { sprite: read Sprite, feet: Point }
 
-  (dx, dy) = @offset(feet)
-  brush: Brush = match layer {
-    :in_view => if @art.is_translucent { :blend } else { :replace }
-    :ghost => :stipple
-  }
+pub SpriteInk is Ink {
+  spec fn color_at(self, x: Int, y: Int) -> Color { @sprite.color(@feet, x, y) }
 
-  for at in spans.partition_point(span => span.y < clip.top)..spans.size {
-    invariant frame.bounds() == old frame.bounds()
-    invariant every x: Int, y: Int {
-      frame.at(x, y)
-        == if clip.has(x, y) and has(spans[..at], y, x) {
-          @paint(feet, layer, x, y, (old frame).at(x, y))
-        } else {
-          (old frame).at(x, y)
-        }
+  inline fn draw_span(self, span: Span, layer: Layer, edit frame: Picture) {
+    (dx, dy) = @sprite.offset(@feet)
+    brush: Brush = match layer {
+      :ghost => :stipple
+      :in_view => if @sprite.art.is_translucent { :blend } else { :replace }
     }
 
-    span = spans[at]
-    if span.y >= clip.bottom { break }
-    left = max(Int(span.left), clip.left)
-    size = min(Int(span.right), clip.right) - left
-    if size <= 0 { continue }
-
-    prove has(spans, span.y, left) and has(spans, span.y, left + size - 1)
-    frame.lay(left, span.y, @art.picture.run(left - dx, span.y - dy, size), brush)
+    colors = @sprite.art.picture.run(span.left - dx, span.y - dy, Int(span.right) - span.left)
+    frame.lay(span.left, span.y, colors, brush)
   }
-}
-
-// Draws what `spans` have in the damaged tiles.
-internal fn Sprite.redraw(
-  self,
-  feet: Point,
-  spans: [Span],
-  damage: Damage,
-  layer: Layer,
-  edit frame: Picture,
-) {
-  proved require @can_draw(feet, spans, frame.bounds())
-  claim frame.bounds() == old frame.bounds()
-  claim every x: Int, y: Int {
-    frame.at(x, y)
-      == if damage.has(x, y) and has(spans, y, x) {
-        @paint(feet, layer, x, y, (old frame).at(x, y))
-      } else {
-        (old frame).at(x, y)
-      }
-  }
-
-  parts = damage.parts(@bounds_at(feet))
-  for done, part in parts {
-    invariant every x: Int, y: Int {
-      frame.at(x, y)
-        == if parts_at(parts[..done], x, y) > 0 and has(spans, y, x) {
-          @paint(feet, layer, x, y, (old frame).at(x, y))
-        } else {
-          (old frame).at(x, y)
-        }
-    }
-
-    @draw(feet, spans, part, layer, edit frame)
-  }
-}
-
-// Whether the spans are in order, and are part of what `place` gives.
-internal spec fn Sprite.can_draw(self, feet: Point, spans: [Span], clip: Rect) -> Bool {
-  is_ordered(spans) and every y: Int, x: Int {
-    if has(spans, y, x) { clip.has(x, y) and @covers(feet, x, y) }
-  }
-}
-
-// What the sprite turns `under` into at (x, y), when it stands at `feet`.
-internal spec fn Sprite.paint(
-  self,
-  feet: Point,
-  layer: Layer,
-  x: Int,
-  y: Int,
-  under: Color,
-) -> Color {
-  if layer is :ghost and (x + y) % 2 != 0 { return under }
-  blend(@color(feet, x, y), under)
 }

@@ -70,8 +70,17 @@ pub proof fn lone_figure_is_drawn(view: View, figure: Figure, x: Int, y: Int) {
   claim view.color(x, y)
     == if is_drawn { who.sprite.color(who.feet, x, y) } else { view.ground(x, y) }
 
-  same_color(view, [figure], x, y)
-  lone_color(View { ..view, figures: [figure] }, x, y)
+  // An opaque pixel has no rim on it, and replaces what's under it.
+  prove every layer: Layer, under: Color {
+    figure.paint(view.occluders, layer, x, y, under)
+      == if who.falls_in(view.occluders, layer, x, y) and (layer is :in_view or (x + y) % 2 == 0) {
+        who.sprite.color(who.feet, x, y)
+      } else {
+        under
+      }
+  }
+
+  lone_color(view, figure, x, y)
 }
 
 // The same goes for a rim, which is opaque whatever its alpha and whatever the sprite has there.
@@ -86,5 +95,5 @@ pub proof fn lone_rim_is_drawn(view: View, figure: Figure, color: Color, x: Int,
 
   claim view.color(x, y) == if is_drawn { color | 0xff00_0000 } else { view.ground(x, y) }
 
-  same_color(view, [figure], x, y)
+  lone_color(view, figure, x, y)
 }

@@ -145,13 +145,16 @@ proof fn same_color(view: View, figures: [Figure], x: Int, y: Int) {
   same_figures(view.figures, view.occluders, figures, view.occluders, :in_view, x, y, haunted)
 }
 
-// With just one figure, a pixel is its two layers on the ground.
-proof fn lone_color(view: View, x: Int, y: Int) {
-  require view.figures.size == 1
+// With nobody else at a pixel, it's one figure's two layers on the ground.
+proof fn lone_color(view: View, figure: Figure, x: Int, y: Int) {
+  require are_distinct(view.figures), view.figures.has(figure)
+  require every other in view.figures { other == figure or not other.reaches(view.occluders, x, y) }
 
-  spec haunted = view.figures[0].paint(view.occluders, :ghost, x, y, view.ground(x, y))
+  spec haunted = figure.paint(view.occluders, :ghost, x, y, view.ground(x, y))
 
-  claim view.color(x, y) == view.figures[0].paint(view.occluders, :in_view, x, y, haunted)
+  claim view.color(x, y) == figure.paint(view.occluders, :in_view, x, y, haunted)
+
+  same_color(view, [figure], x, y)
 }
 
 // A figure can be swapped for one that has the same depth, and paints the pixel the same way.

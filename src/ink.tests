@@ -1,11 +1,13 @@
+import ./geometry { Point }
 import ./helpers { picture_of, text_of }
+import ./sprite { Sprite, SpriteInk }
 import /tests/support/shapes { at }
 
 fn drawn(feet: Point, clip: Rect) -> List<Text> {
   sprite = Sprite(picture_of([" a ", "bcd", "e f"]), at(1, 2))
   var frame = picture_of(["....", "....", "...."])
   spans = sprite.place(feet, frame.bounds())
-  sprite.draw(feet, spans, clip, :in_view, edit frame)
+  SpriteInk { sprite, feet }.draw(spans, clip, :in_view, edit frame)
   text_of(frame)
 }
 
@@ -29,6 +31,6 @@ test "a shadow darkens what's under it" {
   sprite = Sprite(Picture { width: 2, height: 1, pixels: [0x8000_0000, 0xff12_3456] }, at(0, 0))
   var frame = Picture.filled(2, 1, 0xffff_ffff)
   spans = sprite.place(at(0, 0), frame.bounds())
-  sprite.draw(at(0, 0), spans, frame.bounds(), :in_view, edit frame)
+  SpriteInk { sprite, feet: at(0, 0) }.draw(spans, frame.bounds(), :in_view, edit frame)
   expect frame.pixels == [0xff7f_7f7f, 0xff12_3456]
 }
