@@ -1,11 +1,12 @@
 // A location's outlines, made ready for the question "what stands in front of this character?"
 
 import ./baseline { Baseline, is_usable }
+import ./buried { is_buried, meets_buried_rule }
 import ./contradiction { Contradiction, OutlineName }
 import ./geometry { Bounds, Point, Rect }
 import ./grid { Grid }
 import ./location { Outline, Owner }
-import ./mask { Mask, Span, count_pixels, has, is_ordered, subtract }
+import ./mask { Mask, Span, has, is_ordered, subtract }
 import ./polygon
 
 pub data Occluder { name: Text, mask: Mask, baseline: Baseline, owner: Owner?, is_standing: Bool }
@@ -63,15 +64,12 @@ pub fn Occluders.add(
 
   claim if result is some(id) {
     found
-      == if @all[id].buries(outline.corners) {
+      == if meets_buried_rule(@all[id].mask, @all[id].baseline, outline.corners) {
         old found + [Contradiction.buried(reported)]
       } else {
         old found
       }
   }
-
-  // However small it is, an outline that's all above its baseline is accepted.
-  claim if result is some(id) and @all[id].is_all_above() { found == old found }
 
   full_name = OutlineName { name: outline.name, owner }
   baseline = Baseline(outline.baseline) catch flaw {
@@ -84,31 +82,12 @@ pub fn Occluders.add(
   }
 
   mask = polygon.fill(outline.corners, outline.holes, @clip)
-  rises_out_of_sight =
-    outline.corners.any(corner => corner.y < 0 and baseline.is_in_front_of(corner))
-  if not rises_out_of_sight and is_under_a_tenth_above(mask.spans, baseline) {
-    found.push(:buried(full_name))
-  }
+  if is_buried(mask, baseline, outline.corners) { found.push(:buried(full_name)) }
 
   is_standing = owner is none or owner?.pose == :shut
   @grid.add(mask.bounds)
   @all.push(Occluder { name: outline.name, mask, baseline, owner, is_standing })
   OccluderId.at(@all, @all.size - 1)
-}
-
-fn is_under_a_tenth_above(spans: [Span], baseline: Baseline) -> Bool {
-  proved require is_ordered(spans)
-  claim result == (10 * pixels_above(spans, baseline) < pixel_count(spans))
-
-  total = count_pixels(spans)
-  var above = 0
-  for span in spans {
-    // The spans go from the top down, so a wall's first few rows usually settle it.
-    if 10 * above >= total { return false }
-    above += baseline.count_above(span)
-  }
-
-  10 * above < total
 }
 
 spec fn Occluder.is_made_from(self, outline: Outline, clip: Bounds) -> Bool {
@@ -119,27 +98,6 @@ spec fn Occluder.is_made_from(self, outline: Outline, clip: Bounds) -> Bool {
       has(@mask.spans, y, x)
         == (clip.has(x, y) and polygon.covers(outline.corners, outline.holes, x, y))
     }
-}
-
-// Whether less than a tenth of its pixels are above its baseline, and it doesn't stand up out of
-// sight. A mask's spans never overlap, so each pixel is counted once.
-spec fn Occluder.buries(self, corners: [Point]) -> Bool {
-  10 * pixels_above(@mask.spans, @baseline) < pixel_count(@mask.spans)
-    and not corners.any(corner => corner.y < 0 and @baseline.is_in_front_of(corner))
-}
-
-spec fn pixel_count(spans: [Span]) -> Int { spans.sum(span => span.right - span.left) }
-
-spec fn pixels_above(spans: [Span], baseline: Baseline) -> Int {
-  spans.sum(
-    span => range_list(span.left, span.right).count(x => baseline.is_below_pixel(x, span.y))
-  )
-}
-
-spec fn Occluder.is_all_above(self) -> Bool {
-  every y: Int, x: Int {
-    if has(@mask.spans, y, x) { @baseline.is_below_pixel(x, y) }
-  }
 }
 
 pub fn Occluders.set_standing(edit self, id: OccluderId, is_standing: Bool) {

@@ -64,25 +64,21 @@ pub proof fn no_crack(first: [Point], second: [Point], x: Int, y: Int) {
 }
 
 // An edge meets the middle of row `y`, and `x` is the first pixel that's to the right of it.
-data Crossing { y: i32, x: i32 }
+data EdgeHit { y: i32, x: i32 }
 
-spec fn in_row(crossings: [Crossing], y: Int) -> Int {
-  crossings.count(crossing => crossing.y == y)
+spec fn in_row(hits: [EdgeHit], y: Int) -> Int { hits.count(hit => hit.y == y) }
+
+spec fn left_of(hits: [EdgeHit], x: Int, y: Int) -> Int {
+  hits.count(hit => hit.y == y and hit.x <= x)
 }
 
-spec fn left_of(crossings: [Crossing], x: Int, y: Int) -> Int {
-  crossings.count(crossing => crossing.y == y and crossing.x <= x)
+spec fn are_within(hits: [EdgeHit], clip: Bounds) -> Bool {
+  every hit in hits { 0 <= hit.x <= clip.right and 0 <= hit.y < clip.bottom }
 }
 
-spec fn are_within(crossings: [Crossing], clip: Bounds) -> Bool {
-  every crossing in crossings {
-    0 <= crossing.x <= clip.right and 0 <= crossing.y < clip.bottom
-  }
-}
-
-spec fn is_sorted(crossings: [Crossing]) -> Bool {
-  every i, a in crossings {
-    every b in crossings[i..] { a.y < b.y or (a.y == b.y and a.x <= b.x) }
+spec fn is_sorted(hits: [EdgeHit]) -> Bool {
+  every i, a in hits {
+    every b in hits[i..] { a.y < b.y or (a.y == b.y and a.x <= b.x) }
   }
 }
 
@@ -92,14 +88,14 @@ fn spans_inside(corners: [Point], clip: Bounds) -> List<Span> {
     has(result, y, x) == (clip.has(x, y) and encloses(corners, x, y))
   }
 
-  var crossings = crossings_of(corners, clip)
-  crossings.sort_by_int(crossing => Int(crossing.y) * (clip.right + 1) + crossing.x)
-  pair_up(crossings)
+  var hits = hits_of(corners, clip)
+  hits.sort_by_int(hit => Int(hit.y) * (clip.right + 1) + hit.x)
+  pair_up(hits)
 }
 
 // Returns where the edges meet the rows of `clip`. A closed path meets each an even number of
 // times.
-fn crossings_of(corners: [Point], clip: Bounds) -> List<Crossing> {
+fn hits_of(corners: [Point], clip: Bounds) -> List<EdgeHit> {
   claim are_within(result, clip)
 
   claim every y: Int { in_row(result, y) % 2 == 0 }
@@ -107,86 +103,83 @@ fn crossings_of(corners: [Point], clip: Bounds) -> List<Crossing> {
     if clip.has(x, y) { (left_of(result, x, y) % 2 == 1) == encloses(corners, x, y) }
   }
 
-  var crossings = List<Crossing>()
-  start = corners.first() else return crossings
+  var hits = List<EdgeHit>()
+  start = corners.first() else return hits
   spec ring = corners + [start]
   for i, a in corners {
     invariant every y: Int {
-      (in_row(crossings, y) % 2 == 1)
-        == (0 <= y < clip.bottom and (start.y <= y) != (ring[i].y <= y))
+      (in_row(hits, y) % 2 == 1) == (0 <= y < clip.bottom and (start.y <= y) != (ring[i].y <= y))
     }
 
     invariant every y: Int, x: Int {
       if clip.has(x, y) {
-        (left_of(crossings, x, y) % 2 == 1) == is_met_oddly(ring[..i + 1], x, y)
+        (left_of(hits, x, y) % 2 == 1) == is_met_oddly(ring[..i + 1], x, y)
       }
     }
 
     b = corners.get(i + 1) else start
     (upper, lower) = if a.y < b.y { (a, b) } else { (b, a) }
-    add_edge(upper, lower, clip, edit crossings)
+    add_edge(upper, lower, clip, edit hits)
   }
 
-  crossings
+  hits
 }
 
-fn add_edge(upper: Point, lower: Point, clip: Bounds, edit crossings: List<Crossing>) {
+fn add_edge(upper: Point, lower: Point, clip: Bounds, edit hits: List<EdgeHit>) {
   proved require upper.y <= lower.y
-  proved require are_within(crossings, clip)
+  proved require are_within(hits, clip)
 
-  claim are_within(crossings, clip)
+  claim are_within(hits, clip)
 
   claim every y: Int {
-    in_row(crossings, y)
-      == in_row(old crossings, y) + Int(0 <= y < clip.bottom and upper.y <= y < lower.y)
+    in_row(hits, y) == in_row(old hits, y) + Int(0 <= y < clip.bottom and upper.y <= y < lower.y)
   }
 
   claim every y: Int, x: Int {
     if clip.has(x, y) {
-      left_of(crossings, x, y) == left_of(old crossings, x, y) + Int(is_met(upper, lower, x, y))
+      left_of(hits, x, y) == left_of(old hits, x, y) + Int(is_met(upper, lower, x, y))
     }
   }
 
   for row in max(upper.y, clip.top)..min(lower.y, clip.bottom) {
-    invariant are_within(crossings, clip)
+    invariant are_within(hits, clip)
 
     invariant every y: Int {
-      in_row(crossings, y) == in_row(old crossings, y) + Int(0 <= y < row and upper.y <= y)
+      in_row(hits, y) == in_row(old hits, y) + Int(0 <= y < row and upper.y <= y)
     }
 
     invariant every y: Int, x: Int {
       if clip.has(x, y) {
-        left_of(crossings, x, y)
-          == left_of(old crossings, x, y) + Int(y < row and is_met(upper, lower, x, y))
+        left_of(hits, x, y) == left_of(old hits, x, y) + Int(y < row and is_met(upper, lower, x, y))
       }
     }
 
     column = first_right_of(upper, lower, row).clamp(clip.left, clip.right)
-    crossings.push(Crossing { y: i32(row), x: i32(column) })
+    hits.push(EdgeHit { y: i32(row), x: i32(column) })
   }
 }
 
-// Returns the spans from the first crossing to the second, from the third to the fourth, and so on.
-fn pair_up(crossings: [Crossing]) -> List<Span> {
-  proved require is_sorted(crossings)
-  proved require every y: Int { in_row(crossings, y) % 2 == 0 }
+// Returns the spans from the first hit to the second, from the third to the fourth, and so on.
+fn pair_up(hits: [EdgeHit]) -> List<Span> {
+  proved require is_sorted(hits)
+  proved require every y: Int { in_row(hits, y) % 2 == 0 }
   claim is_ordered(result)
-  claim every y: Int, x: Int { has(result, y, x) == (left_of(crossings, x, y) % 2 == 1) }
+  claim every y: Int, x: Int { has(result, y, x) == (left_of(hits, x, y) % 2 == 1) }
 
   var spans = List<Span>(), i = 0
-  while i + 1 < crossings.size {
-    invariant 0 <= i <= crossings.size and is_ordered(spans)
+  while i + 1 < hits.size {
+    invariant 0 <= i <= hits.size and is_ordered(spans)
     invariant every span in spans {
-      every later in crossings[i..] {
+      every later in hits[i..] {
         span.y < later.y or (span.y == later.y and span.right <= later.x)
       }
     }
 
-    invariant every y: Int { in_row(crossings[i..], y) % 2 == 0 }
-    invariant every y: Int, x: Int { has(spans, y, x) == (left_of(crossings[..i], x, y) % 2 == 1) }
+    invariant every y: Int { in_row(hits[i..], y) % 2 == 0 }
+    invariant every y: Int, x: Int { has(spans, y, x) == (left_of(hits[..i], x, y) % 2 == 1) }
 
-    span = Span { y: crossings[i].y, left: crossings[i].x, right: crossings[i + 1].x }
-    prove in_row(crossings[i + 1..], span.y) > 0
+    span = Span { y: hits[i].y, left: hits[i].x, right: hits[i + 1].x }
+    prove in_row(hits[i + 1..], span.y) > 0
     if span.left < span.right { spans.push(span) }
     i += 2
   }
