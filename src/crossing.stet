@@ -77,12 +77,12 @@ fn crossing(first: Occluder, second: Occluder) -> Contradiction? {
     if lead < -slack { behind_at = behind_at else x }
   }
 
-  :crossing(first.full_name(), second.full_name(), try in_front_at, try behind_at)
+  :crossing(first.outline, second.outline, try in_front_at, try behind_at)
 }
 
 fn can_stand_together(first: Occluder, second: Occluder) -> Bool {
-  a = first.owner else return true
-  b = second.owner else return true
+  a = first.outline.owner else return true
+  b = second.outline.owner else return true
   a.door != b.door or a.pose == b.pose
 }
 
@@ -142,7 +142,10 @@ spec fn cross(a: Occluder, b: Occluder) -> Bool {
 
 // Whether they're in different poses of one door.
 spec fn are_alternatives(a: Occluder, b: Occluder) -> Bool {
-  a.owner is some(p) and b.owner is some(q) and p.door == q.door and p.pose != q.pose
+  a.outline.owner is some(p)
+    and b.outline.owner is some(q)
+    and p.door == q.door
+    and p.pose != q.pose
 }
 
 // Whether the outlines overlap in column x, where both baselines were drawn and the first is at
@@ -160,10 +163,8 @@ spec fn share_column(a: Mask, b: Mask, x: Int) -> Bool {
 
 spec fn describes(report: Contradiction, a: Occluder, b: Occluder) -> Bool {
   report is :crossing(first, second, in_front_at, behind_at)
-    and first.name == a.name
-    and first.owner == a.owner
-    and second.name == b.name
-    and second.owner == b.owner
+    and first == a.outline
+    and second == b.outline
     and not are_alternatives(a, b)
     and leads(a, b, in_front_at)
     and leads(b, a, behind_at)

@@ -6,14 +6,15 @@ import ./geometry { Point, Rect }
 import ./ink { Ink }
 import ./location { Door, DoorState, Owner, Patch, Pose }
 import ./mask { Span, has, is_ordered }
-import ./occluders { Occluders, OccluderId }
+import ./occluders { Occluders }
 import ./picture { Color, Picture }
 import ./sprite { Sprite, SpriteInk }
 
 // The poses run from shut to open.
 pub data Doorway { poses: List<ReadyPose>, current: Size = 0 }
 
-pub data ReadyPose { patch: ReadyPatch?, occluders: List<OccluderId> }
+// `outlines` has the numbers of its outlines in the scene's `Occluders`.
+pub data ReadyPose { patch: ReadyPatch?, outlines: List<Int> }
 
 pub type ReadyPatch { sprite: Sprite, at: Point, spans: List<Span> }
 
@@ -21,7 +22,7 @@ pub type ReadyPatch { sprite: Sprite, at: Point, spans: List<Span> }
 pub spec fn agree(doorways: Map<Text, Doorway>, occluders: Occluders) -> Bool {
   (every name, doorway in doorways { doorway.owns(name, occluders) })
     and every number, occluder in occluders.all {
-      match occluder.owner {
+      match occluder.outline.owner {
         none => occluder.is_standing
         some(owner) => doorways.get(owner.door) is some(doorway)
           and doorway.lists(number)
@@ -38,17 +39,15 @@ spec fn Doorway.owns(self, name: Str, occluders: Occluders) -> Bool {
 }
 
 spec fn ReadyPose.is_owned_by(self, door: Str, state: DoorState, occluders: Occluders) -> Bool {
-  every id in @occluders {
-    Int(id) < occluders.all.size
-      and occluders.all[id].owner is some(owner)
+  every number in @outlines {
+    0 <= number < occluders.all.size
+      and occluders.all[number].outline.owner is some(owner)
       and owner.door == door
       and owner.pose == state
   }
 }
 
-spec fn Doorway.lists(self, number: Int) -> Bool { @poses.any(pose => pose.lists(number)) }
-
-spec fn ReadyPose.lists(self, number: Int) -> Bool { @occluders.any(id => Int(id) == number) }
+spec fn Doorway.lists(self, number: Int) -> Bool { @poses.any(pose => pose.outlines.has(number)) }
 
 // Adds the outlines of all the poses to `occluders`. The door starts shut.
 pub fn Doorway.new(
@@ -60,7 +59,7 @@ pub fn Doorway.new(
   claim result.current == 0 and result.owns(name, occluders) and result.fits(occluders.clip)
   claim occluders.clip == old occluders.clip and (old occluders.all).is_prefix_of(occluders.all)
   claim every number in old occluders.all.size..occluders.all.size {
-    occluders.all[number].owner is some(owner)
+    occluders.all[number].outline.owner is some(owner)
       and owner.door == name
       and result.lists(number)
       and occluders.all[number].is_standing == (owner.pose is :shut)
@@ -79,7 +78,8 @@ pub fn Doorway.new(
     // None is left out, and just those of the shut pose stand.
     invariant every number in old occluders.all.size..occluders.all.size {
       Doorway { poses }.lists(number)
-        and occluders.all[number].is_standing == (occluders.all[number].owner?.pose == :shut)
+        and occluders.all[number].is_standing
+          == (occluders.all[number].outline.owner?.pose == :shut)
     }
 
     owner = Owner { door: name, pose: state_at(position, all.size) }
@@ -99,11 +99,11 @@ fn ReadyPose.new(
   claim if result.patch is some(patch) { patch.fits(occluders.clip) }
   claim occluders.clip == old occluders.clip and (old occluders.all).is_prefix_of(occluders.all)
   claim every number in old occluders.all.size..occluders.all.size {
-    result.lists(number) and occluders.all[number].is_standing == (owner.pose is :shut)
+    result.outlines.has(number) and occluders.all[number].is_standing == (owner.pose is :shut)
   }
 
-  ids = pose.outlines.filter_map(outline => occluders.add(outline, owner, edit found))
-  ReadyPose { patch: pose.patch.map(patch => ReadyPatch(patch, occluders.clip)), occluders: ids }
+  outlines = pose.outlines.filter_map(outline => occluders.add(outline, owner, edit found))
+  ReadyPose { patch: pose.patch.map(patch => ReadyPatch(patch, occluders.clip)), outlines }
 }
 
 pub fn Doorway.state(self) -> DoorState { state_at(@current, @poses.size) }

@@ -9,13 +9,10 @@ import ./location { Outline, Owner }
 import ./mask { Mask, Span, has, is_ordered, subtract }
 import ./polygon
 
-pub data Occluder { name: Text, mask: Mask, baseline: Baseline, owner: Owner?, is_standing: Bool }
+pub data Occluder { outline: OutlineName, mask: Mask, baseline: Baseline, is_standing: Bool }
 
-pub fn Occluder.full_name(self) -> OutlineName { OutlineName { name: @name, owner: @owner } }
-
-pub type OccluderId = index of Occluders.all
-
-// Masks are cut off at `clip`, which is the painting's bounds.
+// An outline's number is its position in `all`, and is its number in `grid` too. Masks are cut off
+// at `clip`, which is the painting's bounds.
 pub type Occluders {
   pub readonly clip: Bounds,
   pub readonly all: List<Occluder> = [],
@@ -31,23 +28,24 @@ pub type Occluders {
 
 pub fn Occluders.new(clip: Bounds) -> Occluders { Occluders { clip, grid: Grid(clip) } }
 
-// Reports in `found` if the outline contradicts itself. One with no usable baseline is left out.
+// Returns the outline's number, and reports in `found` if it contradicts itself. One with no usable
+// baseline is left out.
 pub fn Occluders.add(
   edit self,
   outline: Outline,
   take owner: Owner?,
   edit found: List<Contradiction>,
-) -> OccluderId? {
+) -> Int? {
   claim @clip == old @clip and (old @all).is_prefix_of(@all)
   claim @all.size == old @all.size + Int(result is not none)
-  claim if result is some(id) {
-    Int(id) == old @all.size
-      and @all[id].owner == owner
-      and @all[id].is_standing == (owner is none or owner?.pose == :shut)
+  claim if result is some(number) {
+    number == old @all.size
+      and @all[number].outline.owner == owner
+      and @all[number].is_standing == (owner is none or owner?.pose == :shut)
   }
 
   claim (result is not none) == is_usable(outline.baseline)
-  claim if result is some(id) { @all[id].is_made_from(outline, @clip) }
+  claim if result is some(number) { @all[number].is_made_from(outline, @clip) }
 
   // It's reported if and only if it contradicts itself, whoever owns it, and the report says who.
   spec reported = OutlineName { name: outline.name, owner: old owner }
@@ -62,15 +60,16 @@ pub fn Occluders.add(
     }
   }
 
-  claim if result is some(id) {
+  claim if result is some(number) {
     found
-      == if meets_buried_rule(@all[id].mask, @all[id].baseline, outline.corners) {
+      == if meets_buried_rule(@all[number].mask, @all[number].baseline, outline.corners) {
         old found + [Contradiction.buried(reported)]
       } else {
         old found
       }
   }
 
+  is_standing = owner is none or owner?.pose == :shut
   full_name = OutlineName { name: outline.name, owner }
   baseline = Baseline(outline.baseline) catch flaw {
     found.push(match flaw {
@@ -84,15 +83,14 @@ pub fn Occluders.add(
   mask = polygon.fill(outline.corners, outline.holes, @clip)
   if is_buried(mask, baseline, outline.corners) { found.push(:buried(full_name)) }
 
-  is_standing = owner is none or owner?.pose == :shut
   @grid.add(mask.bounds)
-  @all.push(Occluder { name: outline.name, mask, baseline, owner, is_standing })
-  OccluderId.at(@all, @all.size - 1)
+  @all.push(Occluder { outline: full_name, mask, baseline, is_standing })
+  @all.size - 1
 }
 
 spec fn Occluder.is_made_from(self, outline: Outline, clip: Bounds) -> Bool {
   line = outline.baseline.deduped()
-  @name == outline.name
+  @outline.name == outline.name
     and (@baseline.points == line or @baseline.points == line.reversed())
     and every y: Int, x: Int {
       has(@mask.spans, y, x)
@@ -100,25 +98,19 @@ spec fn Occluder.is_made_from(self, outline: Outline, clip: Bounds) -> Bool {
     }
 }
 
-pub fn Occluders.set_standing(edit self, id: OccluderId, is_standing: Bool) {
-  claim @is_after(old self, [id], is_standing)
+pub fn Occluders.set_standing(edit self, number: Int, is_standing: Bool) {
+  claim @is_after(old self, [number], is_standing)
   claim every feet: Point, x: Int, y: Int {
-    @all[id].mask.bounds.has(x, y) or @hides(feet, x, y) == (old self).hides(feet, x, y)
+    @all[number].mask.bounds.has(x, y) or @hides(feet, x, y) == (old self).hides(feet, x, y)
   }
 
-  @all[id].is_standing = is_standing
+  @all[number].is_standing = is_standing
 }
 
-// Whether this is `before`, except that the outlines in `ids` have been put up or taken down.
-pub spec fn Occluders.is_after(
-  self,
-  before: Occluders,
-  ids: [OccluderId],
-  is_standing: Bool,
-) -> Bool {
+// Whether this is `before`, except that the outlines in `numbers` have been put up or taken down.
+pub spec fn Occluders.is_after(self, before: Occluders, numbers: [Int], is_standing: Bool) -> Bool {
   @clip == before.clip and @all.size == before.all.size and every number, was in before.all {
-    @all[number]
-      == if ids.any(id => Int(id) == number) { Occluder { ..was, is_standing } } else { was }
+    @all[number] == if numbers.has(number) { Occluder { ..was, is_standing } } else { was }
   }
 }
 

@@ -78,7 +78,8 @@ fn Scene.outline_at(self, pixel: Point, standing: [Int]) -> Target? {
 
   all = @occluders.all
   nearest = try standing.max_by(number => (all[number].baseline.front_row(pixel.x), number))
-  if all[nearest].owner is some(owner) { :door(owner.door) } else { :scenery(all[nearest].name) }
+  outline = all[nearest].outline
+  if outline.owner is some(owner) { :door(owner.door) } else { :scenery(outline.name) }
 }
 
 // Lists whoever shows in the box that has these two pixels at opposite corners, in view or as a

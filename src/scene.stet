@@ -14,7 +14,7 @@ import ./doorway { Doorway, agree }
 import ./figure { Figure, stays_cut }
 import ./geometry { Point, Rect }
 import ./location { DoorState, Location }
-import ./occluders { Occluder, OccluderId, Occluders }
+import ./occluders { Occluder, Occluders }
 import ./picture { Color, Picture }
 import ./repaint { repaint }
 import ./view {
@@ -191,7 +191,7 @@ pub fn Scene.set_door(edit self, name: Str, state: DoorState) fails DoorError {
   doorway.poses[doorway.current].mark_patch(edit @damage)
   doorway.poses[next].mark_patch(edit @damage)
   set_standing(
-    doorway.poses[doorway.current].occluders,
+    doorway.poses[doorway.current].outlines,
     false,
     edit @occluders,
     edit @figures,
@@ -199,7 +199,7 @@ pub fn Scene.set_door(edit self, name: Str, state: DoorState) fails DoorError {
   )
   spec down = @occluders
   spec door = doorway
-  set_standing(doorway.poses[next].occluders, true, edit @occluders, edit @figures, edit @damage)
+  set_standing(doorway.poses[next].outlines, true, edit @occluders, edit @figures, edit @damage)
   doorway.current = next
   proof still_agree(old @doorways, @doorways, name, door, next, old @occluders, down, @occluders)
   proof doors_stay_marked(
@@ -216,7 +216,7 @@ pub fn Scene.set_door(edit self, name: Str, state: DoorState) fails DoorError {
 
 // Puts outlines up or takes them down, and erases whoever is near them.
 fn set_standing(
-  ids: [OccluderId],
+  numbers: [Int],
   is_standing: Bool,
   edit occluders: Occluders,
   edit figures: IdMap<Figure>,
@@ -225,14 +225,14 @@ fn set_standing(
   proved require are_cut(figures.values, occluders)
   claim are_cut(figures.values, occluders)
   claim are_erased(old figures.values, figures.values, damage) and damage.includes(old damage)
-  claim occluders.is_after(old occluders, ids, is_standing)
+  claim occluders.is_after(old occluders, numbers, is_standing)
   claim every id: Id<Figure> { is_same(figures.get(id), (old figures).get(id)) }
 
-  for done, id in ids {
+  for done, number in numbers {
     invariant are_cut(figures.values, occluders)
 
     // Only the outlines that are done have changed.
-    invariant occluders.is_after(old occluders, ids[..done], is_standing)
+    invariant occluders.is_after(old occluders, numbers[..done], is_standing)
 
     // Every id still has its character and its rim.
     invariant every other: Id<Figure> { is_same(figures.get(other), (old figures).get(other)) }
@@ -240,14 +240,14 @@ fn set_standing(
     // Whoever has gone stale has had their tiles marked.
     invariant are_erased(old figures.values, figures.values, damage) and damage.includes(old damage)
 
-    area = occluders.all[id].mask.bounds
+    area = occluders.all[number].mask.bounds
     figures.each((_, edit figure) => if figure.bounds().overlaps(area) {
       erase(edit figure, edit damage)
     })
 
     prove every figure in figures.values { figure.is_stale or not figure.bounds().overlaps(area) }
     spec before = occluders
-    occluders.set_standing(id, is_standing)
+    occluders.set_standing(number, is_standing)
     prove every figure in figures.values { figure.is_stale or figure.is_cut_by(occluders) } by {
       if not figure.is_stale { stays_cut(figure, before, occluders) }
     }

@@ -42,15 +42,18 @@ proof fn still_agree(
 ) {
   require agree(before, up), has_swung(before, now, name, next), before.get(name) == door
   require door.current < door.poses.size, next < door.poses.size
-  require down.is_after(up, door.poses[door.current].occluders, false)
-  require swung.is_after(down, door.poses[next].occluders, true)
+  require down.is_after(up, door.poses[door.current].outlines, false)
+  require swung.is_after(down, door.poses[next].outlines, true)
   claim agree(now, swung)
 
-  prove every number, occluder in up.all { swung.all[number].owner == occluder.owner }
+  prove every number, occluder in up.all {
+    swung.all[number].outline.owner == occluder.outline.owner
+  }
+
   prove every other: Text { now.get(other)?.poses == before.get(other)?.poses }
   prove every number, occluder in up.all {
     swung.all[number].is_standing
-      == if occluder.owner is some(owner) and owner.door == name {
+      == if occluder.outline.owner is some(owner) and owner.door == name {
         owner.pose == Doorway { ..door, current: next }.state()
       } else {
         occluder.is_standing

@@ -82,8 +82,8 @@ spec fn Scene.is_nearest_outline(self, pixel: Point, target: Target) -> Bool {
 
 spec fn Target.names(self, occluder: Occluder) -> Bool {
   match self {
-    :door(name) => occluder.owner is some(owner) and owner.door == name
-    :scenery(name) => occluder.owner is none and occluder.name == name
+    :door(name) => occluder.outline.owner is some(owner) and owner.door == name
+    :scenery(name) => occluder.outline.owner is none and occluder.outline.name == name
     else => false
   }
 }
