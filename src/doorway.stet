@@ -10,8 +10,10 @@ import ./occluders { Occluders }
 import ./picture { Color, Picture }
 import ./sprite { Sprite, SpriteInk }
 
-// The poses run from shut to open.
-pub data Doorway { poses: List<ReadyPose>, current: Size = 0 }
+pub data Doorway { poses: ReadyPoses, state: DoorState = :shut }
+
+// These are laid out as in the modder's `Door`.
+pub data ReadyPoses { shut: ReadyPose, swinging: List<ReadyPose>, open: ReadyPose }
 
 // `outlines` has the numbers of its outlines in the scene's `Occluders`.
 pub data ReadyPose { patch: ReadyPatch?, outlines: List<Int> }
@@ -25,16 +27,16 @@ pub spec fn agree(doorways: Map<Text, Doorway>, occluders: Occluders) -> Bool {
       match occluder.outline.owner {
         none => occluder.is_standing
         some(owner) => doorways.get(owner.door) is some(doorway)
-          and doorway.lists(number)
-          and occluder.is_standing == (owner.pose == doorway.state())
+          and doorway.lists(owner.pose, number)
+          and occluder.is_standing == (owner.pose == doorway.state)
       }
     }
 }
 
 // Whether each pose lists only outlines of its own.
 spec fn Doorway.owns(self, name: Str, occluders: Occluders) -> Bool {
-  @poses.size >= 2 and every position, pose in @poses {
-    pose.is_owned_by(name, state_at(position, @poses.size), occluders)
+  every state: DoorState {
+    if @poses.get(state) is some(pose) { pose.is_owned_by(name, state, occluders) }
   }
 }
 
@@ -47,7 +49,9 @@ spec fn ReadyPose.is_owned_by(self, door: Str, state: DoorState, occluders: Occl
   }
 }
 
-spec fn Doorway.lists(self, number: Int) -> Bool { @poses.any(pose => pose.outlines.has(number)) }
+spec fn Doorway.lists(self, state: DoorState, number: Int) -> Bool {
+  @poses.get(state) is some(pose) and pose.outlines.has(number)
+}
 
 // Adds the outlines of all the poses to `occluders`. The door starts shut.
 pub fn Doorway.new(
@@ -56,37 +60,38 @@ pub fn Doorway.new(
   edit occluders: Occluders,
   edit found: List<Contradiction>,
 ) -> Doorway {
-  claim result.current == 0 and result.owns(name, occluders) and result.fits(occluders.clip)
+  claim result.state is :shut and result.owns(name, occluders) and result.fits(occluders.clip)
   claim occluders.clip == old occluders.clip and (old occluders.all).is_prefix_of(occluders.all)
   claim every number in old occluders.all.size..occluders.all.size {
     occluders.all[number].outline.owner is some(owner)
       and owner.door == name
-      and result.lists(number)
+      and result.lists(owner.pose, number)
       and occluders.all[number].is_standing == (owner.pose is :shut)
   }
 
-  var poses = List<ReadyPose>()
-  all = [door.shut] + door.swinging + [door.open]
-  for position, pose in all {
-    invariant poses.size == position and Doorway { poses }.fits(occluders.clip)
+  shut = ReadyPose(door.shut, Owner { door: name, pose: :shut }, edit occluders, edit found)
 
-    // Each outline that has been added is in just the pose that owns it.
-    invariant every at, ready in poses {
-      ready.is_owned_by(name, state_at(at, all.size), occluders)
+  spec with_shut = occluders.all
+  var swinging = List<ReadyPose>()
+  for step, pose in door.swinging {
+    invariant swinging.size == step and with_shut.is_prefix_of(occluders.all)
+
+    // Each pose that's done lists only outlines of its own.
+    invariant every done, ready in swinging {
+      ready.is_owned_by(name, :swinging(done), occluders) and ready.fits(occluders.clip)
     }
 
-    // None is left out, and just those of the shut pose stand.
-    invariant every number in old occluders.all.size..occluders.all.size {
-      Doorway { poses }.lists(number)
-        and occluders.all[number].is_standing
-          == (occluders.all[number].outline.owner?.pose == :shut)
+    // No outline is left out, and none of them stands.
+    invariant every number in with_shut.size..occluders.all.size {
+      not occluders.all[number].is_standing and swinging.any(ready => ready.outlines.has(number))
     }
 
-    owner = Owner { door: name, pose: state_at(position, all.size) }
-    poses.push(ReadyPose(pose, owner, edit occluders, edit found))
+    owner = Owner { door: name, pose: :swinging(step) }
+    swinging.push(ReadyPose(pose, owner, edit occluders, edit found))
   }
 
-  Doorway { poses }
+  open = ReadyPose(door.open, Owner { door: name, pose: :open }, edit occluders, edit found)
+  Doorway { poses: ReadyPoses { shut, swinging, open } }
 }
 
 fn ReadyPose.new(
@@ -96,7 +101,7 @@ fn ReadyPose.new(
   edit found: List<Contradiction>,
 ) -> ReadyPose {
   claim result.is_owned_by(owner.door, owner.pose, occluders)
-  claim if result.patch is some(patch) { patch.fits(occluders.clip) }
+  claim result.fits(occluders.clip)
   claim occluders.clip == old occluders.clip and (old occluders.all).is_prefix_of(occluders.all)
   claim every number in old occluders.all.size..occluders.all.size {
     result.outlines.has(number) and occluders.all[number].is_standing == (owner.pose is :shut)
@@ -106,30 +111,21 @@ fn ReadyPose.new(
   ReadyPose { patch: pose.patch.map(patch => ReadyPatch(patch, occluders.clip)), outlines }
 }
 
-pub fn Doorway.state(self) -> DoorState { state_at(@current, @poses.size) }
-
-// Names the pose at this position, in a door that has `count` of them.
-fn state_at(position: Size, count: Size) -> DoorState {
-  if position == 0 {
-    :shut
-  } else if position == count - 1 {
-    :open
-  } else {
-    :swinging(position - 1)
+// Returns none if the door has no such pose.
+pub fn ReadyPoses.get(self, state: DoorState) -> read ReadyPose? {
+  match state {
+    :shut => @shut
+    :swinging(step) => @swinging.get(step)
+    :open => @open
   }
 }
 
 pub spec fn Doorway.has_pose(self, state: DoorState) -> Bool {
-  if state is :swinging(step) { 0 <= step < @poses.size - 2 } else { true }
+  if state is :swinging(step) { 0 <= step < @poses.swinging.size }
 }
 
-// Returns the position in `poses`, or none if the door has no such pose.
-pub fn Doorway.find(self, state: DoorState) -> Size? {
-  match state {
-    :shut => 0
-    :swinging(step) => if 0 <= step < @poses.size - 2 { step + 1 } else { none }
-    :open => @poses.size - 1
-  }
+pub fn Doorway.present_pose(self) -> read ReadyPose {
+  @poses.get(@state) else panic("a door is only put in a pose that it has")
 }
 
 pub fn Doorway.draw(self, damage: Damage, edit frame: Picture) {
@@ -140,7 +136,7 @@ pub fn Doorway.draw(self, damage: Damage, edit frame: Picture) {
       == if damage.has(x, y) { @paint(x, y, (old frame).at(x, y)) } else { (old frame).at(x, y) }
   }
 
-  patch = @poses[@current].patch else return
+  patch = @present_pose().patch else return
   ink = SpriteInk { sprite: patch.sprite, feet: patch.at }
   ink.redraw(patch.spans, patch.bounds(), :in_view, damage, edit frame)
 }
@@ -148,16 +144,16 @@ pub fn Doorway.draw(self, damage: Damage, edit frame: Picture) {
 pub fn Doorway.is_solid(self, pixel: Point) -> Bool {
   claim result == @has_solid(pixel)
 
-  @poses[@current].patch is some(patch) and patch.sprite.is_solid(patch.at, pixel.x, pixel.y)
+  @present_pose().patch is some(patch) and patch.sprite.is_solid(patch.at, pixel.x, pixel.y)
 }
 
 pub spec fn Doorway.has_solid(self, pixel: Point) -> Bool {
-  @poses.get(@current)?.patch is some(patch) and patch.sprite.has_solid(patch.at, pixel.x, pixel.y)
+  @poses.get(@state)?.patch is some(patch) and patch.sprite.has_solid(patch.at, pixel.x, pixel.y)
 }
 
 // What the door's patch turns `under` into at (x, y).
 pub spec fn Doorway.paint(self, x: Int, y: Int, under: Color) -> Color {
-  if @poses.get(@current)?.patch is some(patch) and patch.sprite.covers(patch.at, x, y) {
+  if @poses.get(@state)?.patch is some(patch) and patch.sprite.covers(patch.at, x, y) {
     SpriteInk { sprite: patch.sprite, feet: patch.at }.paint(:in_view, x, y, under)
   } else {
     under
@@ -176,9 +172,13 @@ pub spec fn ReadyPose.is_patch_marked(self, damage: Damage) -> Bool {
 
 // Whether each patch's spans are its pixels inside `clip`.
 pub spec fn Doorway.fits(self, clip: Rect) -> Bool {
-  every pose in @poses {
-    if pose.patch is some(patch) { patch.fits(clip) }
+  every state: DoorState {
+    if @poses.get(state) is some(pose) { pose.fits(clip) }
   }
+}
+
+spec fn ReadyPose.fits(self, clip: Rect) -> Bool {
+  if @patch is some(patch) { patch.fits(clip) }
 }
 
 spec fn ReadyPatch.fits(self, clip: Rect) -> Bool {

@@ -176,7 +176,7 @@ pub fn Scene.remove(edit self, who: CharacterId) fails NoSuchCharacter {
   erase(edit figure, edit @damage)
 }
 
-pub fn Scene.door(self, name: Str) -> DoorState? { (try @doorways.get(name)).state() }
+pub fn Scene.door(self, name: Str) -> DoorState? { @doorways.get(name)?.state }
 
 pub fn Scene.set_door(edit self, name: Str, state: DoorState) fails DoorError {
   claim succeeds == ((old @doorways).get(name) is some(doorway) and doorway.has_pose(state))
@@ -185,30 +185,25 @@ pub fn Scene.set_door(edit self, name: Str, state: DoorState) fails DoorError {
   claim @has_same_tracing(old self) and every who: CharacterId { @is_unchanged(old self, who) }
 
   edit doorway = @doorways.get(name) else fail :no_such_door(name)
-  next = doorway.find(state) else fail :no_such_pose(name, state)
-  if next == doorway.current { return }
+  next = doorway.poses.get(state) else fail :no_such_pose(name, state)
+  if state == doorway.state { return }
 
-  doorway.poses[doorway.current].mark_patch(edit @damage)
-  doorway.poses[next].mark_patch(edit @damage)
-  set_standing(
-    doorway.poses[doorway.current].outlines,
-    false,
-    edit @occluders,
-    edit @figures,
-    edit @damage,
-  )
+  present = doorway.present_pose()
+  present.mark_patch(edit @damage)
+  next.mark_patch(edit @damage)
+  set_standing(present.outlines, false, edit @occluders, edit @figures, edit @damage)
   spec down = @occluders
   spec door = doorway
-  set_standing(doorway.poses[next].outlines, true, edit @occluders, edit @figures, edit @damage)
-  doorway.current = next
-  proof still_agree(old @doorways, @doorways, name, door, next, old @occluders, down, @occluders)
+  set_standing(next.outlines, true, edit @occluders, edit @figures, edit @damage)
+  doorway.state = state
+  proof still_agree(old @doorways, @doorways, name, door, state, old @occluders, down, @occluders)
   proof doors_stay_marked(
     @drawn.doorways,
     old @doorways,
     @doorways,
     name,
     door,
-    next,
+    state,
     old @damage,
     @damage,
   )

@@ -19,13 +19,13 @@ spec fn has_swung(
   before: Map<Text, Doorway>,
   now: Map<Text, Doorway>,
   name: Str,
-  next: Size,
+  next: DoorState,
 ) -> Bool {
   now.size == before.size and every at in 0..now.size {
     now.key_at(at) == before.key_at(at)
       and now.value_at(at).poses == before.value_at(at).poses
-      and now.value_at(at).current
-        == if now.key_at(at) == name { next } else { before.value_at(at).current }
+      and now.value_at(at).state
+        == if now.key_at(at) == name { next } else { before.value_at(at).state }
   }
 }
 
@@ -35,15 +35,14 @@ proof fn still_agree(
   now: Map<Text, Doorway>,
   name: Str,
   door: Doorway,
-  next: Size,
+  next: DoorState,
   up: Occluders,
   down: Occluders,
   swung: Occluders,
 ) {
   require agree(before, up), has_swung(before, now, name, next), before.get(name) == door
-  require door.current < door.poses.size, next < door.poses.size
-  require down.is_after(up, door.poses[door.current].outlines, false)
-  require swung.is_after(down, door.poses[next].outlines, true)
+  require door.poses.get(door.state) is some(pose) and down.is_after(up, pose.outlines, false)
+  require door.poses.get(next) is some(pose) and swung.is_after(down, pose.outlines, true)
   claim agree(now, swung)
 
   prove every number, occluder in up.all {
@@ -54,7 +53,7 @@ proof fn still_agree(
   prove every number, occluder in up.all {
     swung.all[number].is_standing
       == if occluder.outline.owner is some(owner) and owner.door == name {
-        owner.pose == Doorway { ..door, current: next }.state()
+        owner.pose == next
       } else {
         occluder.is_standing
       }
@@ -68,25 +67,25 @@ proof fn doors_stay_marked(
   now: Map<Text, Doorway>,
   name: Str,
   door: Doorway,
-  next: Size,
+  next: DoorState,
   earlier: Damage,
   damage: Damage,
 ) {
   require are_doors_marked(drawn, before.values(), earlier), damage.includes(earlier)
   require has_swung(before, now, name, next), before.get(name) == door
-  require door.current < door.poses.size, next < door.poses.size
-  require door.poses[door.current].is_patch_marked(damage), door.poses[next].is_patch_marked(damage)
+  require door.poses.get(door.state) is some(pose) and pose.is_patch_marked(damage)
+  require door.poses.get(next) is some(pose) and pose.is_patch_marked(damage)
   claim are_doors_marked(drawn, now.values(), damage)
 
   prove every x: Int, y: Int, under: Color {
     if damage.bounds.has(x, y) and not damage.has(x, y) {
       door.paint(x, y, under) == under
-        and Doorway { ..door, current: next }.paint(x, y, under) == under
+        and Doorway { ..door, state: next }.paint(x, y, under) == under
     }
   }
 
   prove every at in 0..now.size {
     now.values()[at] == before.values()[at]
-      or (before.values()[at] == door and now.values()[at] == Doorway { ..door, current: next })
+      or (before.values()[at] == door and now.values()[at] == Doorway { ..door, state: next })
   }
 }
