@@ -35,7 +35,7 @@ pub fn repaint(
     frame.at(x, y) == if damage.has(x, y) { view.color(x, y) } else { (old frame).at(x, y) }
   }
 
-  drawn = restore(painting, damage, edit frame)
+  areas = restore(painting, damage, edit frame)
   draw_doors(doorways, damage, edit frame)
 
   // Ghosts go first. Whoever is in view on the same pixel is in front of the scenery that hides the
@@ -43,7 +43,7 @@ pub fn repaint(
   touched = back_to_front(figures, damage)
   draw_figures(touched, view, :ghost, damage, edit frame)
   draw_figures(touched, view, :in_view, damage, edit frame)
-  drawn
+  areas
 }
 
 fn restore(painting: Picture, damage: Damage, edit frame: Picture) -> List<Rect> {

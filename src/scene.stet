@@ -3,7 +3,8 @@
 // A change only marks the tiles that it affects. `draw` then builds those tiles again from the
 // painting up, so nothing of an earlier frame is left in them.
 
-part pointing, proofs/changes, proofs/pointing, proofs/rims, proofs/secrecy
+part pointing
+part proofs/calls, proofs/changes, proofs/one_answer, proofs/pointing, proofs/rims, proofs/secrecy
 
 import idmap { Id, IdMap }
 import ./character { Character, Exposure }
@@ -31,19 +32,19 @@ pub type Scene {
   figures: IdMap<Figure> = IdMap(),
   added: Int = 0,
   // What the last call of `draw` drew.
-  drawn: ProofOnly<View>,
+  last_view: ProofOnly<View>,
 }
   // Outside the damaged tiles, that's still in the picture.
   claim every x: Int, y: Int {
     if @picture.bounds().has(x, y) and not @damage.has(x, y) {
-      @picture.at(x, y) == @drawn.color(x, y)
+      @picture.at(x, y) == @last_view.color(x, y)
     }
   }
-  claim @drawn.painting == @painting and @drawn.occluders.clip == @occluders.clip
-  claim are_distinct(@drawn.figures) and are_cut(@drawn.figures, @drawn.occluders)
+  claim @last_view.painting == @painting and @last_view.occluders.clip == @occluders.clip
+  claim are_distinct(@last_view.figures) and are_cut(@last_view.figures, @last_view.occluders)
   // Every change since then has marked the tiles that it affects.
-  claim are_figures_marked(@drawn.figures, @figures.values, @damage)
-  claim are_doors_marked(@drawn.doorways, @doorways.values(), @damage)
+  claim are_figures_marked(@last_view.figures, @figures.values, @damage)
+  claim are_doors_marked(@last_view.doorways, @doorways.values(), @damage)
   // What's kept about the figures and the doors is up to date.
   claim are_cut(@figures.values, @occluders) and agree(@doorways, @occluders)
   claim every _, doorway in @doorways { doorway.fits(@painting.bounds()) }
@@ -101,10 +102,13 @@ pub fn Scene.despite_contradictions(take location: Location) -> (Scene, List<Con
   picture = copy location.painting
   var damage = Damage(whole)
   damage.add(whole)
-  drawn: ProofOnly<View> = proof_only(
+  last_view: ProofOnly<View> = proof_only(
     View { painting: location.painting, doorways: doorways.values(), occluders, figures: [] }
   )
-  (Scene { picture, painting: take location.painting, occluders, doorways, damage, drawn }, found)
+  (
+    Scene { picture, painting: take location.painting, occluders, doorways, damage, last_view },
+    found,
+  )
 }
 
 pub fn Scene.add(edit self, take character: Character) -> CharacterId {
@@ -198,7 +202,7 @@ pub fn Scene.set_door(edit self, name: Str, state: DoorState) fails DoorError {
   doorway.state = state
   proof still_agree(old @doorways, @doorways, name, door, state, old @occluders, down, @occluders)
   proof doors_stay_marked(
-    @drawn.doorways,
+    @last_view.doorways,
     old @doorways,
     @doorways,
     name,
@@ -207,6 +211,66 @@ pub fn Scene.set_door(edit self, name: Str, state: DoorState) fails DoorError {
     old @damage,
     @damage,
   )
+}
+
+// Brings `picture` up to date. It returns the areas that it drew, which don't overlap, so that a
+// game can send just those to the screen. The first call draws all of the picture.
+pub fn Scene.draw(edit self) -> ignorable List<Rect> {
+  // Whatever came before, it's exactly the picture that a fresh draw would give.
+  claim every x: Int, y: Int {
+    if @picture.bounds().has(x, y) { @picture.at(x, y) == @view().color(x, y) }
+  }
+
+  // A game that copies just those areas to the screen stays inside the picture, and misses nothing.
+  claim every area in result { area.is_part_of(@picture.bounds()) }
+  claim every x: Int, y: Int {
+    parts_at(result, x, y) == 1
+      or (parts_at(result, x, y) == 0 and @picture.at(x, y) == (old @picture).at(x, y))
+  }
+
+  claim @has_same_scenery(old self) and every who: CharacterId { @is_unchanged(old self, who) }
+
+  @cut_stale_figures()
+  spec now = @view()
+
+  // The next step takes a long search unless what its lemma requires is proved first.
+  proof {
+    prove are_doors_marked(@last_view.doorways, now.doorways, @damage)
+    prove are_figures_marked(@last_view.figures, now.figures, @damage)
+    prove every figure in @last_view.figures { figure.is_cut_by(@last_view.occluders) }
+    prove every figure in now.figures { not figure.is_stale and figure.is_cut_by(now.occluders) }
+  }
+
+  // Outside the damaged tiles, the last view looks the same as this one.
+  prove every x: Int, y: Int {
+    if @damage.bounds.has(x, y) and not @damage.has(x, y) {
+      @last_view.color(x, y) == now.color(x, y)
+    }
+  } by {
+    unmarked_is_same(@last_view, now, @damage, x, y)
+  }
+
+  areas = repaint(@painting, @doorways, @figures.values, proof_only(now), @damage, edit @picture)
+
+  // The damaged pixels are now right too.
+  prove every x: Int, y: Int {
+    if @picture.bounds().has(x, y) { @picture.at(x, y) == now.color(x, y) }
+  }
+
+  @damage.clear()
+  @last_view = proof_only(now)
+  areas
+}
+
+fn Scene.cut_stale_figures(edit self) {
+  claim every figure in @figures.values { not figure.is_stale }
+  claim @picture == old @picture
+  claim @has_same_scenery(old self) and every who: CharacterId { @is_unchanged(old self, who) }
+
+  @figures.each((_, edit figure) => if figure.is_stale {
+    figure.cut(@occluders)
+    @damage.add(figure.bounds())
+  })
 }
 
 // Puts outlines up or takes them down, and erases whoever is near them.
@@ -249,18 +313,6 @@ fn set_standing(
   }
 }
 
-// Whether each figure's spans are right for the scenery, or else are marked to be worked out again.
-spec fn are_cut(figures: [Figure], occluders: Occluders) -> Bool {
-  every figure in figures { figure.is_stale or figure.is_cut_by(occluders) }
-}
-
-// Whether each figure is as it was, or has been erased.
-spec fn are_erased(before: [Figure], now: [Figure], damage: Damage) -> Bool {
-  now.size == before.size and every i, was in before {
-    now[i] == was or (now[i] == Figure { ..was, is_stale: true } and damage.covers(was.bounds()))
-  }
-}
-
 // This has to come before a change to the character or its rim. A stale figure has been erased
 // already, or was never drawn.
 fn erase(edit figure: Figure, edit damage: Damage) {
@@ -270,99 +322,4 @@ fn erase(edit figure: Figure, edit damage: Damage) {
 
   if not figure.is_stale { damage.add(figure.bounds()) }
   figure.is_stale = true
-}
-
-// Brings `picture` up to date. It returns the areas that it drew, which don't overlap, so that a
-// game can send just those to the screen. The first call draws all of the picture.
-pub fn Scene.draw(edit self) -> ignorable List<Rect> {
-  // Whatever came before, it's exactly the picture that a fresh draw would give.
-  claim every x: Int, y: Int {
-    if @picture.bounds().has(x, y) { @picture.at(x, y) == @view().color(x, y) }
-  }
-
-  // A game that copies just those areas to the screen stays inside the picture, and misses nothing.
-  claim every area in result { area.is_part_of(@picture.bounds()) }
-  claim every x: Int, y: Int {
-    parts_at(result, x, y) == 1
-      or (parts_at(result, x, y) == 0 and @picture.at(x, y) == (old @picture).at(x, y))
-  }
-
-  claim @has_same_scenery(old self) and every who: CharacterId { @is_unchanged(old self, who) }
-
-  @cut_stale_figures()
-  prove every x: Int, y: Int {
-    if @picture.bounds().has(x, y) and not @damage.has(x, y) {
-      @picture.at(x, y) == @view().color(x, y)
-    }
-  } by {
-    unmarked_is_same(@drawn, @view(), @damage, x, y)
-  }
-
-  drawn =
-    repaint(@painting, @doorways, @figures.values, proof_only(@view()), @damage, edit @picture)
-
-  spec now = @view()
-
-  // The damaged pixels are now right too.
-  prove every x: Int, y: Int {
-    if @picture.bounds().has(x, y) { @picture.at(x, y) == now.color(x, y) }
-  }
-
-  @damage.clear()
-  @drawn = proof_only(now)
-  drawn
-}
-
-spec fn Scene.view(self) -> View {
-  View {
-    painting: @painting,
-    doorways: @doorways.values(),
-    occluders: @occluders,
-    figures: @figures.values,
-  }
-}
-
-spec fn Scene.serial(self, who: CharacterId) -> Int? { @figures.get(who.id)?.serial }
-
-spec fn Scene.rim(self, who: CharacterId) -> Color? { (try @figures.get(who.id)).rim }
-
-spec fn Scene.only_changed(self, before: Scene, who: CharacterId) -> Bool {
-  @has_same_scenery(before)
-    and every other: CharacterId { other == who or @is_unchanged(before, other) }
-}
-
-spec fn Scene.has_same_scenery(self, before: Scene) -> Bool {
-  @painting == before.painting
-    and @occluders == before.occluders
-    and identical(@doorways, before.doorways)
-}
-
-// Whether the scenery is the same, apart from which poses the doors are in.
-spec fn Scene.has_same_tracing(self, before: Scene) -> Bool {
-  @painting == before.painting
-    and @doorways.keys() == before.doorways.keys()
-    and (every name, was in before.doorways { @doorways.get(name)?.poses == was.poses })
-    and @occluders.all.size == before.occluders.all.size
-    and every number, was in before.occluders.all {
-      @occluders.all[number] == Occluder { ..was, is_standing: @occluders.all[number].is_standing }
-    }
-}
-
-spec fn Scene.is_unchanged(self, before: Scene, who: CharacterId) -> Bool {
-  is_same(@figures.get(who.id), before.figures.get(who.id))
-}
-
-spec fn is_same(a: Figure?, b: Figure?) -> Bool {
-  a?.character == b?.character and a?.serial == b?.serial and a?.rim == b?.rim
-}
-
-fn Scene.cut_stale_figures(edit self) {
-  claim every figure in @figures.values { not figure.is_stale }
-  claim @picture == old @picture
-  claim @has_same_scenery(old self) and every who: CharacterId { @is_unchanged(old self, who) }
-
-  @figures.each((_, edit figure) => if figure.is_stale {
-    figure.cut(@occluders)
-    @damage.add(figure.bounds())
-  })
 }

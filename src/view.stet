@@ -19,6 +19,9 @@ pub spec data View {
 // The color that a fresh draw gives a pixel. Over the painting come the doors' patches, then the
 // ghosts, and then whoever is in view, each with its rim. It doesn't depend on any spans that a
 // figure has kept.
+//
+// `opaque` isn't about alpha. It asks the prover to look inside last, since every call on a scene
+// has to keep a claim about this color, and only needs to know that the view hasn't changed.
 pub spec fn View.color(self, x: Int, y: Int) -> Color {
   opaque
 
@@ -76,21 +79,21 @@ pub spec fn are_distinct(figures: [Figure]) -> Bool {
 }
 
 // Whether each figure that was drawn is untouched or else erased, and any other is due to be drawn.
-pub spec fn are_figures_marked(drawn: [Figure], now: [Figure], damage: Damage) -> Bool {
-  (every figure in drawn {
+pub spec fn are_figures_marked(last_drawn: [Figure], now: [Figure], damage: Damage) -> Bool {
+  (every figure in last_drawn {
     not figure.is_stale and (now.has(figure) or damage.covers(figure.bounds()))
   })
     and every figure in now {
-      figure.is_stale or drawn.has(figure) or damage.covers(figure.bounds())
+      figure.is_stale or last_drawn.has(figure) or damage.covers(figure.bounds())
     }
 }
 
 // Whether each door looks as it did, outside the damaged tiles.
-pub spec fn are_doors_marked(drawn: [Doorway], now: [Doorway], damage: Damage) -> Bool {
-  drawn.size == now.size and every i in 0..now.size {
+pub spec fn are_doors_marked(last_drawn: [Doorway], now: [Doorway], damage: Damage) -> Bool {
+  last_drawn.size == now.size and every i in 0..now.size {
     every x: Int, y: Int, under: Color {
       if damage.bounds.has(x, y) and not damage.has(x, y) {
-        now[i].paint(x, y, under) == drawn[i].paint(x, y, under)
+        now[i].paint(x, y, under) == last_drawn[i].paint(x, y, under)
       }
     }
   }

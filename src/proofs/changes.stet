@@ -2,6 +2,18 @@
 
 part of scene
 
+// Whether each figure's spans are right for the scenery, or else are marked to be worked out again.
+spec fn are_cut(figures: [Figure], occluders: Occluders) -> Bool {
+  every figure in figures { figure.is_stale or figure.is_cut_by(occluders) }
+}
+
+// Whether each figure is as it was, or has been erased.
+spec fn are_erased(before: [Figure], now: [Figure], damage: Damage) -> Bool {
+  now.size == before.size and every i, was in before {
+    now[i] == was or (now[i] == Figure { ..was, is_stale: true } and damage.covers(was.bounds()))
+  }
+}
+
 // What a removal does to the ids, it does to the list of figures too.
 proof fn others_remain(before: IdMap<Figure>, now: IdMap<Figure>, id: Id<Figure>) {
   require before.has(id), not now.has(id), are_distinct(before.values)
@@ -62,7 +74,7 @@ proof fn still_agree(
 
 // Outside the patches of its two poses, a door looks the same in both.
 proof fn doors_stay_marked(
-  drawn: [Doorway],
+  last_drawn: [Doorway],
   before: Map<Text, Doorway>,
   now: Map<Text, Doorway>,
   name: Str,
@@ -71,11 +83,11 @@ proof fn doors_stay_marked(
   earlier: Damage,
   damage: Damage,
 ) {
-  require are_doors_marked(drawn, before.values(), earlier), damage.includes(earlier)
+  require are_doors_marked(last_drawn, before.values(), earlier), damage.includes(earlier)
   require has_swung(before, now, name, next), before.get(name) == door
   require door.poses.get(door.state) is some(pose) and pose.is_patch_marked(damage)
   require door.poses.get(next) is some(pose) and pose.is_patch_marked(damage)
-  claim are_doors_marked(drawn, now.values(), damage)
+  claim are_doors_marked(last_drawn, now.values(), damage)
 
   prove every x: Int, y: Int, under: Color {
     if damage.bounds.has(x, y) and not damage.has(x, y) {

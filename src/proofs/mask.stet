@@ -1,3 +1,5 @@
+// Why counting by spans is counting by pixels, for exposure.
+
 part of mask
 
 // How many of a picture's pixels pass the test, counted one at a time.

@@ -1,3 +1,5 @@
+// The lemma behind `no_crack`.
+
 part of polygon
 
 // A path that follows another meets the edges of both, and the one between them.

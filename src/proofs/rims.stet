@@ -2,12 +2,6 @@
 
 part of scene
 
-spec fn Scene.differs_by_rim(self, before: Scene, who: CharacterId) -> Bool {
-  @only_changed(before, who)
-    and @character(who) == before.character(who)
-    and @serial(who) == before.serial(who)
-}
-
 pub proof fn pointing_ignores_rims(scene: Scene, before: Scene, who: CharacterId, pixel: Point) {
   require scene.differs_by_rim(before, who)
   claim scene.target_at(pixel) == before.target_at(pixel)
@@ -16,6 +10,9 @@ pub proof fn pointing_ignores_rims(scene: Scene, before: Scene, who: CharacterId
     scene.shows(other, pixel) == before.shows(other, pixel)
       and scene.has_solid_in_view(other, pixel) == before.has_solid_in_view(other, pixel)
   }
+
+  // A rim leaves the order alone too.
+  prove every p: CharacterId, q: CharacterId { scene.is_over(p, q) == before.is_over(p, q) }
 
   prove every a: Target, b: Target {
     if scene.is_target(pixel, a) and before.is_target(pixel, b) { a == b }

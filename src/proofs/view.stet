@@ -1,3 +1,5 @@
+// The lemmas that compare two views at one pixel, for `Scene.draw` and for promises.stet.
+
 part of view
 
 // Whether each figure of `a` that has this pixel in the layer is also in `b`, and has the same
@@ -56,25 +58,29 @@ proof fn others_stay(figures: [Figure], at: Int) {
 }
 
 // A pixel that no change has marked should look as it did.
-pub proof fn unmarked_is_same(drawn: View, now: View, damage: Damage, x: Int, y: Int) {
+pub proof fn unmarked_is_same(last_drawn: View, now: View, damage: Damage, x: Int, y: Int) {
   require damage.bounds.has(x, y), not damage.has(x, y)
-  require drawn.painting == now.painting,
-    drawn.occluders.clip == damage.bounds,
+  require last_drawn.painting == now.painting,
+    last_drawn.occluders.clip == damage.bounds,
     now.occluders.clip == damage.bounds
-  require are_doors_marked(drawn.doorways, now.doorways, damage)
-  require are_figures_marked(drawn.figures, now.figures, damage)
-  require are_distinct(drawn.figures), are_distinct(now.figures)
-  require every figure in drawn.figures { figure.is_cut_by(drawn.occluders) }
+  require are_doors_marked(last_drawn.doorways, now.doorways, damage)
+  require are_figures_marked(last_drawn.figures, now.figures, damage)
+  require are_distinct(last_drawn.figures), are_distinct(now.figures)
+  require every figure in last_drawn.figures { figure.is_cut_by(last_drawn.occluders) }
   require every figure in now.figures { not figure.is_stale and figure.is_cut_by(now.occluders) }
-  claim drawn.color(x, y) == now.color(x, y)
+  claim last_drawn.color(x, y) == now.color(x, y)
 
-  same_doors(drawn.doorways, now.doorways, damage, x, y, now.painting.at(x, y))
-  stays_drawn(drawn, now, damage, x, y)
-  stays_drawn(now, drawn, damage, x, y)
+  same_doors(last_drawn.doorways, now.doorways, damage, x, y, now.painting.at(x, y))
+  stays_drawn(last_drawn, now, damage, x, y)
+  stays_drawn(now, last_drawn, damage, x, y)
   ground = with_doors(now.doorways, x, y, now.painting.at(x, y))
   haunted = with_figures(now.figures, now.occluders, :ghost, x, y, ground)
-  same_figures(drawn.figures, drawn.occluders, now.figures, now.occluders, :ghost, x, y, ground)
-  same_figures(drawn.figures, drawn.occluders, now.figures, now.occluders, :in_view, x, y, haunted)
+  same_figures(
+    last_drawn.figures, last_drawn.occluders, now.figures, now.occluders, :ghost, x, y, ground,
+  )
+  same_figures(
+    last_drawn.figures, last_drawn.occluders, now.figures, now.occluders, :in_view, x, y, haunted,
+  )
 }
 
 proof fn same_doors(a: [Doorway], b: [Doorway], damage: Damage, x: Int, y: Int, under: Color) {
