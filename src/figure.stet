@@ -52,11 +52,6 @@ pub fn Figure.cut(edit self, occluders: Occluders) {
   claim @is_cut_by(occluders) and not @is_stale
   claim identical(@character, old @character) and @serial == old @serial and @rim == old @rim
 
-  // Whatever the scenery is, it can't give an enemy away.
-  claim if @character.side is :enemy {
-    @sprite_layers.ghost.is_empty() and @rim_layers.ghost.is_empty()
-  }
-
   area = @bounds()
   placed = @character.sprite.place(@character.feet, occluders.clip)
   @sprite_layers = @character.split(occluders, area, placed)
@@ -89,13 +84,6 @@ pub fn Figure.draw(
       } else {
         (old frame).at(x, y)
       }
-  }
-
-  // A hidden enemy leaves no pixels at all.
-  claim every x: Int, y: Int {
-    if @character.side is :enemy and occluders.hides(@character.feet, x, y) {
-      frame.at(x, y) == (old frame).at(x, y)
-    }
   }
 
   area = @bounds()

@@ -14,6 +14,8 @@ pub proof fn hidden_enemy_leaves_nothing(view: View, at: Int, x: Int, y: Int) {
 }
 
 // If all of its sprite is hidden, that goes for every pixel, even where its rim would stick out.
+// The promise above says nothing of the pixels that scenery doesn't cover, and the one below only
+// compares with the same enemy without a rim. So only this rules out any other mark around it.
 pub proof fn hidden_enemy_leaves_no_rim(view: View, at: Int, x: Int, y: Int) {
   require are_distinct(view.figures), 0 <= at < view.figures.size
   require view.figures[at].character.side is not :party
