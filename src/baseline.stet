@@ -105,6 +105,7 @@ pub fn Baseline.count_above(self, span: Span) -> Int {
     (span.y >= @top or @is_below_pixel(x, span.y))
       and (span.y < @bottom or not @is_below_pixel(x, span.y))
   } by {
+    // This lemma spares a game's prover a search.
     is_within_rows(self, x, span.y)
   }
 

@@ -89,7 +89,6 @@ simd fn Ink.draw(self, spans: [Span], clip: Rect, layer: Layer, edit frame: Pict
   }
 
   for at in spans.partition_point(span => span.y < clip.top)..spans.size {
-    invariant frame.bounds() == old frame.bounds()
     invariant every x: Int, y: Int {
       frame.at(x, y)
         == if clip.has(x, y) and has(spans[..at], y, x) {

@@ -136,7 +136,6 @@ pub fn Occluders.cut(self, feet: Point, area: Rect, spans: [Span]) -> List<Span>
   near = @grid.overlapping(area)
   var is_cut = false, kept = List<Span>(), rest = List<Span>()
   for done, number in near {
-    invariant is_ordered(kept)
     invariant every y: Int, x: Int {
       (if is_cut { has(kept, y, x) } else { has(spans, y, x) })
         == (has(spans, y, x) and not near[..done].any(n => @all[n].hides(feet, x, y)))

@@ -178,6 +178,7 @@ fn draw_figures(
         and is_drawn_too(touched, view.occluders, view.figures, view.occluders, layer, x, y)
     }
   } by {
+    // This lemma spares a game's prover a search.
     touched_are_enough(touched, view, layer, damage, x, y)
   }
 

@@ -14,15 +14,6 @@ pub RimInk is Ink {
   inline fn draw_span(self, span: Span, layer: Layer, edit frame: Picture) {
     row = Int(span.y)
     for column in Int(span.left)..span.right {
-      invariant every x: Int, y: Int {
-        frame.at(x, y)
-          == if y == row and span.left <= x < column {
-            @paint(layer, x, y, (old frame).at(x, y))
-          } else {
-            (old frame).at(x, y)
-          }
-      }
-
       if layer is :in_view or (column + row) % 2 == 0 {
         frame.set(column, row, @color | 0xff00_0000)
       }

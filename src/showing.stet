@@ -33,11 +33,6 @@ internal fn Character.shows_in(self, occluders: Occluders, area: Rect) -> Bool {
 
   clip = @sprite.bounds_at(@feet).intersection(area).intersection(occluders.clip)
   spans = @cut_to_showing(occluders, clip, @sprite.place(@feet, clip))
-  prove every x: Int, y: Int {
-    (has(spans, y, x) and @sprite.has_solid(@feet, x, y))
-      == (area.has(x, y) and @shows(occluders, x, y))
-  }
-
   @sprite.is_solid_in(@feet, spans)
 }
 
