@@ -5,6 +5,7 @@ import scenery { Color, Door, Location, Outline, Patch, Picture, Point, Pose }
 
 const width = 320
 const height = 240
+const origin = Point { x: 0, y: 0 }
 
 pub fn location() -> Location {
   var painting = Picture.filled(width, height, 0)
@@ -21,10 +22,15 @@ pub fn location() -> Location {
     ],
   }
 
-  paint(edit painting, wall, (x, y) => masonry(wall, x, y))
+  paint(edit painting, origin, wall, (x, y) => masonry(wall, x, y))
   pillars = [pillar(168, 194), pillar(252, 186), pillar(296, 150)]
   for each in pillars {
-    paint(edit painting, each, (x, y) => marble(x - each.baseline[0].x, each.baseline[0].y - y))
+    paint(
+      edit painting,
+      origin,
+      each,
+      (x, y) => marble(x - each.baseline[0].x, each.baseline[0].y - y),
+    )
   }
 
   gate = Door {
@@ -73,17 +79,28 @@ fn leaf(dx: Int, dy: Int, pillars: [Outline]) -> Pose {
   corners: List<Point> = [hinge, edge, Point { ..edge, y: edge.y - 50 }, on_wall(220, 50)]
   outline = Outline { name: "gate", corners, baseline: [hinge, edge] }
 
-  var picture = Picture.filled(width, height, 0)
-  paint(edit picture, outline, (x, y) => {
+  var patch = clear_patch_around(corners)
+  paint(edit patch.picture, patch.at, outline, (x, y) => {
     along = (x - hinge.x) * 32 / dx
     up = hinge.y + (x - hinge.x) * dy / dx - y
     if up % 26 is 10..=13 { return 0xff38_3840 }
     shade(0x8c_5a2c, if along % 8 == 0 { 60 } else { 95 + noise(along, up / 9) })
   })
 
-  // A patch is laid over all of the painting, so it's left clear where something is nearer.
-  for each in pillars { paint(edit picture, each, (_, _) => 0) }
-  Pose { patch: Patch { picture, at: Point { x: 0, y: 0 } }, outlines: [outline] }
+  // A patch is laid over painted scenery too, so it's left clear where something is nearer.
+  for each in pillars { paint(edit patch.picture, patch.at, each, (_, _) => 0) }
+  Pose { patch, outlines: [outline] }
+}
+
+// A scene keeps a patch's clear pixels too, so this is no larger than the corners need.
+fn clear_patch_around(corners: [Point]) -> Patch {
+  var at = corners[0], end = corners[0]
+  for corner in corners {
+    at = Point { x: min(at.x, corner.x), y: min(at.y, corner.y) }
+    end = Point { x: max(end.x, corner.x), y: max(end.y, corner.y) }
+  }
+
+  Patch { picture: Picture.filled(end.x - at.x, end.y - at.y, 0), at }
 }
 
 // Grass beyond the wall, and flagstones this side of it.
@@ -124,9 +141,10 @@ fn shade(rgb: Int, percent: Int) -> Color {
   )
 }
 
-fn paint(edit picture: Picture, outline: Outline, color_at: fn(Int, Int) -> Color) {
+// `at` is where the picture's top left corner lies in the painting.
+fn paint(edit picture: Picture, at: Point, outline: Outline, color_at: fn(Int, Int) -> Color) {
   for i, edit color in picture.pixels {
-    (x, y) = (i % width, i / width)
+    (x, y) = (at.x + i % picture.width, at.y + i / picture.width)
     if encloses(outline.corners, x, y) and not outline.holes.any(hole => encloses(hole, x, y)) {
       color = color_at(x, y)
     }
