@@ -13,10 +13,8 @@
 10. A scene's memory goes by what's in it, and not by how many frames it has drawn.
 
 ## Other rules
-- Feet that are exactly on a baseline are in front of it.
 - What's inside an outline goes by the even-odd rule. A pixel whose center is on an edge goes to the right of that edge.
-- Moving or replacing a character doesn't change its place in a tie.
-- A ghost has the pixels where x + y is even in the painting.
+- Moving or replacing a character doesn't change who is on top when feet are in the same row.
 - A sprite's or a patch's partly clear pixels are blended with what's under them. The painting may be partly clear too, and then counts by its own alpha.
 - In the search for crossings, each pose of a door is compared with all other scenery, including every pose of the other doors.
 - Only an outline's own corners excuse it from being `buried`, and not those of its holes. A corner on the painting's top edge isn't above it.
